@@ -1,0 +1,21 @@
+# Notes
+
+## Open questions about the spec
+1. **How does a pulse count in a rolling window that covers only part of it?** The spec says "whole units of load". We count all of its load in every window that it touches, so it counts from its start until one window after its end. That is the cautious reading. Counting it only at its start would let some pulses go one pulse length sooner.
+2. **Does a recovering system stop every pulse, or only those that load it?** Only those that load it. Otherwise no standby pulse could go in a cooling wait. To stop every pulse, give each a load of at least 1 on that system.
+3. **What if a load falls between two rows of a recovery table, or past its end?** Between rows, the row above applies, with no interpolation. Past the end, the day is refused, since any wait would be a guess.
+4. **May a short pulse overtake one that no longer fits in the shift?** No, the list's order is kept. The pulses that overrun still get the times that they would have on overtime, and no standby pulse may delay those times either.
+5. **Is there load left from before the shift?** We assume not: every system starts the shift recovered, with empty windows. So a day can't be planned again halfway through by moving the shift's start.
+
+## Rules that must always hold
+1. No rolling window holds more whole units of load than its system allows.
+2. No pulse falls during hall access or the clearance period after it.
+3. No pulse loads a system that is still recovering, and no two pulses overlap.
+4. Inserting a standby pulse never delays a pulse on the main list.
+5. Every pulse on my list gets a time, in my order, and none waits a second longer than it has to.
+6. The limit that is named for a wait really did forbid an earlier start.
+7. A pulse that is shown as fitting lies wholly inside the shift.
+
+## Other rules
+- If several limits release a pulse in the same second, only one is named.
+- A hall visit that began before the shift, or comes after it, still counts.
