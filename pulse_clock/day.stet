@@ -1,0 +1,51 @@
+// What the control group supplies: the shift, the systems, the hall visits and the pulses.
+
+// About 31 years. It's only there to keep sums of times far from overflow.
+pub const max_seconds = 1_000_000_000
+
+// A wait, or a time of day counted from midnight.
+pub type Seconds = Int where 0 <= it <= max_seconds
+pub type Length = Int where 1 <= it <= max_seconds
+
+// A load, in whatever unit its system uses.
+pub type Units = Int where it >= 0
+
+// It includes `start`, and stops just before `end`.
+pub data Period { start: Seconds, end: Seconds } where start < end
+
+// After a load of at most `up_to`, the system needs `wait` before it's loaded again.
+pub data RecoveryRow { up_to: Units, wait: Seconds }
+
+// The pulses that touch any stretch of time as long as `window` may add up to `max_load`.
+pub data RollingLimit { window: Length, max_load: Units }
+
+pub data System {
+  name: Text,
+  recovery: List<RecoveryRow> = [],  // by rising load, and empty if the system needs no rest
+  limits: List<RollingLimit> = [],
+}
+
+pub data Pulse {
+  name: Text,
+  length: Length,
+  loads: Map<Text, Units>,  // by the system's name
+}
+
+pub data Visit { name: Text, period: Period }
+
+pub data Day {
+  shift: Period,
+  clearance: Seconds,  // how long the search of the hall takes after each visit
+  systems: List<System> = [],
+  visits: List<Visit> = [],   // in any order, and they may overlap
+  pulses: List<Pulse> = [],   // the main list, in firing order
+  standby: List<Pulse> = [],  // with the most wanted first
+}
+
+pub fn Pulse.load_on(self, system: Str) -> Units { @loads.get(system) else 0 }
+
+// Returns the rest that the system needs after a load, or none if its table doesn't go that high.
+pub fn System.rest_after(self, load: Units) -> Seconds? {
+  if load == 0 or @recovery.is_empty() { return 0 }
+  @recovery.first_where(row => load <= row.up_to)?.wait
+}
