@@ -1,0 +1,38 @@
+// Tracks one limit through the day.
+//
+// Each limit is treated as a capacity, of which a pulse takes some for a while from its start. The
+// machine has a capacity of 1, which a pulse takes while it runs. So has a system's recovery, which
+// is taken until the rest is over too.
+import ./day { Pulse }
+import ./profile { Profile, Whole }
+import ./slots { Limit, Time }
+
+pub type Gauge { pub readonly limit: Limit, taken: Profile }
+
+// What a pulse takes of a limit's capacity, and for how long.
+data Demand { amount: Whole, length: Whole }
+
+pub fn Gauge.new(limit: Limit) -> Gauge { Gauge { limit, taken: Profile.new() } }
+
+// Returns the first time, from `from` on, at which this limit lets the pulse start.
+pub fn Gauge.first_start(self, pulse: Pulse, from: Time) -> Time {
+  need = demand(@limit, pulse) else return from
+  @taken.first_room(from, need.length, 1 - need.amount)
+}
+
+pub fn Gauge.record(edit self, pulse: Pulse, start: Time) {
+  if demand(@limit, pulse) is some(need) { @taken.add(start, need.length, need.amount) }
+}
+
+// Returns none if the pulse takes nothing.
+fn demand(limit: Limit, pulse: Pulse) -> Demand? {
+  match limit {
+    :machine => Demand { amount: 1, length: pulse.length }
+    :recovery(system) => {
+      load = pulse.load_on(system.name)
+      if load == 0 { return none }
+      rest = system.rest_after(load) else panic("a load that's off the table was refused")
+      Demand { amount: 1, length: pulse.length + rest }
+    }
+  }
+}

@@ -1,0 +1,49 @@
+import ./samples { cooling, empty_day, pulse }
+
+fn starts(slots: [Slot]) -> List<Int> { slots.map(slot => slot.start) }
+
+test "a day with no pulses has an empty schedule" {
+  schedule = plan(empty_day())
+  expect schedule.main.is_empty() and schedule.overrun.is_empty()
+}
+
+test "a day with a problem isn't timed" {
+  day = Day { ..empty_day(), pulses: [pulse("a", 5, [("coil", 1)])] }
+  expect plan(day) fails :unknown_system("a", "coil")
+}
+
+test "with nothing to wait for, pulses follow each other from the start of the shift" {
+  schedule = plan(Day { ..empty_day(), pulses: [pulse("a", 5), pulse("b", 7), pulse("c", 1)] })
+  expect starts(schedule.main) == [1000, 1005, 1012]
+  expect schedule.main.all(slot => slot.held_by is none)
+}
+
+test "a pulse waits for the slowest of the systems that it loads, and for no other" {
+  coil = cooling("coil", [(10, 60), (50, 300)])
+  beam = cooling("beam", [(9, 100)])
+  pulses: List<Pulse> = [
+    pulse("heavy", 5, [("coil", 11), ("beam", 1)]),
+    pulse("beam only", 5, [("coil", 0), ("beam", 1)]),
+    pulse("light", 5, [("coil", 10), ("beam", 1)]),
+    pulse("last", 5, [("coil", 1), ("beam", 1)]),
+  ]
+
+  main = plan(Day { ..empty_day(), systems: [coil, beam], pulses }).main
+  expect starts(main) == [1000, 1105, 1305, 1410]
+  expect main[1].held_by == :recovery(beam)
+  expect main[2].held_by == :recovery(coil)
+  expect main[3].held_by == :recovery(beam)
+}
+
+test "a pulse fits if it's over as the shift ends, even if its recovery isn't" {
+  pulses: List<Pulse> = [pulse("a", 1000, [("coil", 1)]), pulse("b", 1, [("coil", 1)])]
+  schedule = plan(Day { ..empty_day(), systems: [cooling("coil", [(1, 60)])], pulses })
+  expect starts(schedule.main) == [1000]
+  expect starts(schedule.overrun) == [2060]
+}
+
+test "a short pulse doesn't overtake one that overruns" {
+  schedule = plan(Day { ..empty_day(), pulses: [pulse("long", 1001), pulse("short", 1)] })
+  expect schedule.main.is_empty()
+  expect starts(schedule.overrun) == [1000, 2001]
+}

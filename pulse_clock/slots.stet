@@ -1,0 +1,18 @@
+// When a pulse is fired, and what kept it from going sooner.
+import ./day { Pulse, System }
+
+// Seconds from midnight. It has no upper limit, since a list may overrun by any amount.
+pub type Time = Int where it >= 0
+
+// Something that can hold a pulse back.
+pub type Limit =
+  | machine  // only one pulse runs at a time
+  | recovery(System)
+
+pub data Slot {
+  pulse: Pulse,
+  start: Time,
+  held_by: Limit?,  // what forbade starting a second sooner, or none if the pulse didn't wait
+}
+
+pub fn Slot.end(self) -> Int { @start + @pulse.length }
