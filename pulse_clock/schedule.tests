@@ -1,4 +1,4 @@
-import ./samples { cooling, empty_day, pulse }
+import ./samples { cooling, empty_day, limited, pulse }
 
 fn starts(slots: [Slot]) -> List<Int> { slots.map(slot => slot.start) }
 
@@ -46,4 +46,33 @@ test "a short pulse doesn't overtake one that overruns" {
   schedule = plan(Day { ..empty_day(), pulses: [pulse("long", 1001), pulse("short", 1)] })
   expect schedule.main.is_empty()
   expect starts(schedule.overrun) == [1000, 2001]
+}
+
+fn beam_pulses(loads: [Int]) -> List<Pulse> { loads.map(load => pulse("p", 5, [("beam", load)])) }
+
+test "a window may be filled exactly, and then a pulse waits for just enough load to leave it" {
+  beam = limited("beam", [(100, 10)])
+  main = plan(Day { ..empty_day(), systems: [beam], pulses: beam_pulses([3, 3, 4, 4, 3]) }).main
+  expect starts(main) == [1000, 1005, 1010, 1110, 1115]
+  expect main[3].held_by == :rolling("beam", beam.limits[0])
+  expect main[4].held_by is none
+}
+
+test "a system can have a short window and a long one" {
+  beam = limited("beam", [(50, 1), (500, 2)])
+  main = plan(Day { ..empty_day(), systems: [beam], pulses: beam_pulses([1, 1, 1]) }).main
+  expect starts(main) == [1000, 1055, 1505]
+  expect main[1].held_by == :rolling("beam", beam.limits[0])
+  expect main[2].held_by == :rolling("beam", beam.limits[1])
+}
+
+test "the largest loads don't overflow" {
+  most = Int.max_value()
+  day = Day {
+    ..empty_day(),
+    systems: [limited("beam", [(100, most)])],
+    pulses: beam_pulses([most, most - 1, 1, 1]),
+  }
+
+  expect starts(plan(day).main) == [1000, 1105, 1110, 1210]
 }

@@ -1,5 +1,5 @@
 // When a pulse is fired, and what kept it from going sooner.
-import ./day { Pulse, System }
+import ./day { Pulse, RollingLimit, System }
 
 // Seconds from midnight. It has no upper limit, since a list may overrun by any amount.
 pub type Time = Int where it >= 0
@@ -8,6 +8,7 @@ pub type Time = Int where it >= 0
 pub type Limit =
   | machine  // only one pulse runs at a time
   | recovery(System)
+  | rolling(system: Text, RollingLimit)
 
 pub data Slot {
   pulse: Pulse,

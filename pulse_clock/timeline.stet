@@ -33,6 +33,10 @@ pub fn Timeline.book(edit self, slot: Slot) {
 
 fn limits_of(day: Day) -> List<Limit> {
   var limits: List<Limit> = [:machine]
-  for system in day.systems { limits.push(:recovery(system)) }
+  for system in day.systems {
+    limits.push(:recovery(system))
+    for rule in system.limits { limits.push(:rolling(system.name, rule)) }
+  }
+
   limits
 }
