@@ -17,6 +17,12 @@ pub fn Gauge.new(limit: Limit) -> Gauge { Gauge { limit, taken: Profile.new() } 
 
 // Returns the first time, from `from` on, at which this limit lets the pulse start.
 pub fn Gauge.first_start(self, pulse: Pulse, from: Time) -> Time {
+  if @limit is :hall(visit, clearance) {
+    cleared = visit.period.end + clearance
+    is_outside = from >= cleared or from <= visit.period.start - pulse.length
+    return if is_outside { from } else { cleared }
+  }
+
   need = demand(@limit, pulse) else return from
   @taken.first_room(from, need.length, capacity(@limit) - need.amount)
 }
@@ -44,5 +50,6 @@ fn demand(limit: Limit, pulse: Pulse) -> Demand? {
       if load == 0 { return none }
       Demand { amount: load, length: pulse.length + rule.window }
     }
+    :hall(_, _) => none
   }
 }

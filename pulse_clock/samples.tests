@@ -1,5 +1,7 @@
 // Short ways to write a day in a test.
-import ./day { Day, Length, Period, Pulse, RecoveryRow, RollingLimit, Seconds, System, Units }
+import ./day {
+  Day, Length, Period, Pulse, RecoveryRow, RollingLimit, Seconds, System, Units, Visit,
+}
 
 // A shift from second 1,000 to second 2,000, with nothing in it.
 pub fn empty_day() -> Day {
@@ -18,4 +20,8 @@ pub fn cooling(name: Str, rows: [(Units, Seconds)]) -> System {
 // A system with rolling limits of these windows and loads.
 pub fn limited(name: Str, limits: [(Length, Units)]) -> System {
   System { name, limits: limits.map(((window, max_load)) => RollingLimit { window, max_load }) }
+}
+
+pub fn visit(start: Seconds, end: Seconds) -> Visit {
+  Visit { name: "visit", period: Period { start, end } }
 }

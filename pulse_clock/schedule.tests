@@ -1,4 +1,4 @@
-import ./samples { cooling, empty_day, limited, pulse }
+import ./samples { cooling, empty_day, limited, pulse, visit }
 
 fn starts(slots: [Slot]) -> List<Int> { slots.map(slot => slot.start) }
 
@@ -75,4 +75,48 @@ test "the largest loads don't overflow" {
   }
 
   expect starts(plan(day).main) == [1000, 1105, 1110, 1210]
+}
+
+// The start of a 10-second pulse, with these visits and 30 seconds of clearance after each.
+fn start_among(visits: [(Int, Int)]) -> Int {
+  day = Day {
+    ..empty_day(),
+    clearance: 30,
+    visits: visits.map(((start, end)) => visit(start, end)),
+    pulses: [pulse("a", 10)],
+  }
+
+  plan(day).main[0].start
+}
+
+test "a pulse may end as a visit begins, and start as its clearance ends" {
+  expect start_among([(1010, 1100)]) == 1000
+  expect start_among([(1009, 1100)]) == 1130
+}
+
+test "a visit that falls wholly within a pulse stops it" {
+  expect start_among([(1004, 1005)]) == 1035
+}
+
+test "the clearance of a visit before the shift still counts" {
+  expect start_among([(900, 970)]) == 1000
+  expect start_among([(900, 971)]) == 1001
+}
+
+test "visits may overlap, and come in any order" {
+  expect start_among([(1239, 1300), (1120, 1200), (1010, 1020), (1000, 1100)]) == 1330
+}
+
+test "a pulse whose cooling ends during a visit is held by that visit" {
+  day = Day {
+    ..empty_day(),
+    clearance: 30,
+    systems: [cooling("beam", [(1, 100)])],
+    visits: [visit(1050, 1200)],
+    pulses: beam_pulses([1, 1]),
+  }
+
+  main = plan(day).main
+  expect starts(main) == [1000, 1230]
+  expect main[1].held_by == :hall(visit(1050, 1200), 30)
 }

@@ -1,5 +1,5 @@
 // When a pulse is fired, and what kept it from going sooner.
-import ./day { Pulse, RollingLimit, System }
+import ./day { Pulse, RollingLimit, Seconds, System, Visit }
 
 // Seconds from midnight. It has no upper limit, since a list may overrun by any amount.
 pub type Time = Int where it >= 0
@@ -9,6 +9,7 @@ pub type Limit =
   | machine  // only one pulse runs at a time
   | recovery(System)
   | rolling(system: Text, RollingLimit)
+  | hall(Visit, clearance: Seconds)
 
 pub data Slot {
   pulse: Pulse,

@@ -38,5 +38,6 @@ fn limits_of(day: Day) -> List<Limit> {
     for rule in system.limits { limits.push(:rolling(system.name, rule)) }
   }
 
+  for visit in day.visits { limits.push(:hall(visit, day.clearance)) }
   limits
 }
