@@ -120,3 +120,51 @@ test "a pulse whose cooling ends during a visit is held by that visit" {
   expect starts(main) == [1000, 1230]
   expect main[1].held_by == :hall(visit(1050, 1200), 30)
 }
+
+// Two main pulses at 1000 and 1505, with the coil cooling between them.
+fn day_with_a_wait(standby: [Pulse]) -> Day {
+  main_pulse = pulse("main", 5, [("coil", 1), ("beam", 1), ("gas", 4)])
+  Day {
+    ..empty_day(),
+    systems: [
+      cooling("coil", [(1, 500)]),
+      cooling("beam", [(1, 100), (2, 395), (3, 396)]),
+      limited("gas", [(600, 10)]),
+    ],
+    pulses: [main_pulse, main_pulse],
+    standby,
+  }
+}
+
+fn standby_start(system: Str, load: Int) -> Int? {
+  plan(day_with_a_wait([pulse("spare", 5, [(system, load)])])).standby.first()?.start
+}
+
+test "a standby pulse goes in a wait only if its system recovers for the next main pulse" {
+  expect standby_start("beam", 2) == 1105
+  expect standby_start("beam", 3) == 1610
+}
+
+test "a standby pulse goes in a wait only if it leaves room in the next main pulse's window" {
+  expect standby_start("gas", 2) == 1005
+  expect standby_start("gas", 3) == 1605
+}
+
+test "a standby pulse that can't be over by the end of the shift is left out" {
+  schedule = plan(day_with_a_wait([pulse("hot", 5, [("coil", 1)]), pulse("cold", 5)]))
+  expect schedule.left_out.map(left => left.name) == ["hot"]
+  expect starts(schedule.standby) == [1005]
+  expect schedule.standby[0].held_by == :machine
+}
+
+test "the standby pulse that's listed first gets the first choice" {
+  schedule = plan(day_with_a_wait([pulse("a", 300), pulse("b", 300), pulse("c", 200)]))
+  expect starts(schedule.standby) == [1005, 1510, 1305]
+}
+
+test "a standby pulse doesn't delay even a main pulse that overruns" {
+  day = day_with_a_wait([pulse("spare", 5, [("gas", 3)])])
+  schedule = plan(Day { ..day, shift: Period { start: 1000, end: 1500 } })
+  expect starts(schedule.overrun) == [1505]
+  expect schedule.standby.is_empty()
+}
