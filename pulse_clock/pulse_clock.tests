@@ -1,0 +1,153 @@
+// Compares `plan` with a model that tries each second in turn, and shares no code with it.
+import random { Rng }
+
+data Shot { pulse: Pulse, start: Int, end: Int }
+
+fn shot_at(pulse: Pulse, start: Int) -> Shot { Shot { pulse, start, end: start + pulse.length } }
+
+fn Shot.load(self, system: Str) -> Int { @pulse.loads.get(system) else 0 }
+
+// Whether these pulses, which may be in any order, keep to a limit.
+fn obeys(shots: [Shot], limit: Limit) -> Bool {
+  in_order = shots.sorted_by(shot => shot.start)
+  match limit {
+    :machine => rests_enough(in_order, _ => 0)
+    :recovery(system) => rests_enough(in_order.filter(shot => shot.load(system.name) > 0), shot => {
+      rows = system.recovery.filter(row => row.up_to >= shot.load(system.name))
+      rows.min_by(row => row.up_to)?.wait else 0
+    })
+    // The fullest window opens just before some pulse ends, so this counts in half seconds.
+    :rolling(system, rule) => shots.all(first => {
+      opens = 2 * first.end - 1
+      closes = opens + 2 * rule.window
+      touching = shots.filter(shot => 2 * shot.start < closes and opens < 2 * shot.end)
+      touching.sum(shot => shot.load(system)) <= rule.max_load
+    })
+    :hall(visit, clearance) => shots.all(shot => {
+      max(shot.start, visit.period.start) >= min(shot.end, visit.period.end + clearance)
+    })
+  }
+}
+
+fn rests_enough(in_order: [Shot], rest: fn(Shot) -> Int) -> Bool {
+  for i in 1..in_order.size {
+    if in_order[i].start < in_order[i - 1].end + rest(in_order[i - 1]) { return false }
+  }
+
+  true
+}
+
+fn broken_limits(given: Day, shots: [Shot]) -> List<Limit> {
+  var all: List<Limit> = [:machine]
+  all.append(given.visits.map(visit => Limit.hall(visit, given.clearance)))
+  for system in given.systems {
+    all.push(:recovery(system))
+    all.append(system.limits.map(rule => Limit.rolling(system.name, rule)))
+  }
+
+  all.filter(limit => not obeys(shots, limit))
+}
+
+fn first_shot(given: Day, booked: List<Shot>, pulse: Pulse, from: Int) -> Shot {
+  var start = from
+  while not broken_limits(given, booked + [shot_at(pulse, start)]).is_empty() { start += 1 }
+  shot_at(pulse, start)
+}
+
+// Whether the library's slot is the model's shot, and names a limit that forbade the second before.
+fn agrees(given: Day, booked: List<Shot>, from: Int, shot: Shot, slot: Slot) -> Bool {
+  if slot.pulse != shot.pulse or slot.start != shot.start { return false }
+  limit = slot.held_by else return shot.start == from
+  sooner = shot_at(shot.pulse, shot.start - 1)
+  shot.start > from and broken_limits(given, booked + [sooner]).has(limit)
+}
+
+fn random_period(edit rng: Rng, latest_start: Int, longest: Int) -> Period {
+  start = rng.below(latest_start + 1)
+  Period { start, end: start + 1 + rng.below(longest) }
+}
+
+fn random_system(edit rng: Rng, name: Str) -> System {
+  var system = System { name }
+  if rng.below(3) > 0 {
+    for up_to in [1, 3, 4] {
+      system.recovery.push(RecoveryRow { up_to, wait: rng.below(12) })
+    }
+  }
+
+  for _ in 0..rng.below(3) {
+    system.limits.push(RollingLimit { window: 1 + rng.below(25), max_load: 4 + rng.below(6) })
+  }
+
+  system
+}
+
+fn random_pulse(edit rng: Rng, name: Str, systems: [System]) -> Pulse {
+  var pulse = Pulse { name, length: 1 + rng.below(4), loads: Map() }
+  for system in systems {
+    if rng.below(3) > 0 { pulse.loads[system.name] = rng.below(5) }
+  }
+
+  pulse
+}
+
+// All of its times are a few seconds long, so that ties and near misses are common.
+fn random_day(edit rng: Rng) -> Day {
+  var made = Day { shift: random_period(edit rng, 10, 120), clearance: rng.below(4) }
+  for i in 0..rng.below(4) { made.systems.push(random_system(edit rng, "system {i}")) }
+  for i in 0..rng.below(4) {
+    made.visits.push(Visit { name: "visit {i}", period: random_period(edit rng, 80, 10) })
+  }
+
+  for i in 0..rng.below(9) {
+    made.pulses.push(random_pulse(edit rng, "main {i}", made.systems))
+  }
+
+  for i in 0..rng.below(6) {
+    made.standby.push(random_pulse(edit rng, "spare {i}", made.systems))
+  }
+
+  made
+}
+
+test "a schedule is the one that trying every second gives" (seed: Int) {
+  var rng = random.new(seed)
+  for _ in 0..10 {
+    given = random_day(edit rng)
+    planned = plan(given)
+    listed = planned.main + planned.overrun
+    expect listed.size == given.pulses.size
+
+    var booked = List<Shot>()
+    for i, pulse in given.pulses {
+      from = booked.last()?.end else given.shift.start
+      shot = first_shot(given, booked, pulse, from)
+      expect agrees(given, booked, from, shot, listed[i])
+      expect (i < planned.main.size) == (shot.end <= given.shift.end)
+      booked.push(shot)
+    }
+
+    var fitted = 0, left_out = List<Pulse>()
+    for pulse in given.standby {
+      shot = first_shot(given, booked, pulse, given.shift.start)
+      if shot.end > given.shift.end {
+        left_out.push(pulse)
+        continue
+      }
+
+      expect agrees(given, booked, given.shift.start, shot, planned.standby[fitted])
+      fitted += 1
+      booked.push(shot)
+    }
+
+    expect planned.standby.size == fitted and planned.left_out == left_out
+  }
+}
+
+test "the main list has the same times with no standby pulses" (seed: Int) {
+  var rng = random.new(seed)
+  given = random_day(edit rng)
+  with_standby = plan(given)
+  without = plan(Day { ..given, standby: [] })
+  expect with_standby.main == without.main and with_standby.overrun == without.overrun
+}
