@@ -1,0 +1,69 @@
+#!/usr/bin/env python3
+"""Runs the built program on a day far busier than a real one, and checks the printed times."""
+import json
+import os
+import random
+import subprocess
+
+PULSES, STANDBY, SYSTEMS, VISITS, CLEARANCE = 2000, 1000, 12, 40, 120
+WAITS = [(3, 5), (6, 20), (9, 60)]
+LIMITS = [(600, 25), (3600, 120)]
+
+
+def clock(seconds):
+    return f"{seconds // 3600}:{seconds // 60 % 60:02}:{seconds % 60:02}"
+
+
+def seconds(text):
+    hours, minutes, rest = map(int, text.split(":"))
+    return hours * 3600 + minutes * 60 + rest
+
+
+rng = random.Random(1)
+systems = [f"s{i}" for i in range(SYSTEMS)]
+loads = {
+    f"p{i}": {system: rng.randint(1, 9) for system in rng.sample(systems, 3 if i < PULSES else 1)}
+    for i in range(PULSES + STANDBY)
+}
+pulses = [{"name": name, "length": f"{rng.randint(1, 9)}s", "loads": loads[name]} for name in loads]
+visits = [(start, start + 300) for start in rng.sample(range(86400), VISITS)]
+day = {
+    "shift": {"start": "00:00", "end": "24:00"},
+    "clearance": f"{CLEARANCE}s",
+    "systems": [
+        {
+            "name": system,
+            "recovery": [{"up_to": up_to, "wait": f"{wait}s"} for up_to, wait in WAITS],
+            "limits": [{"window": f"{window}s", "max_load": most} for window, most in LIMITS],
+        }
+        for system in systems
+    ],
+    "visits": [{"name": "visit", "start": clock(a), "end": clock(b)} for a, b in visits],
+    "pulses": pulses[:PULSES],
+    "standby": pulses[PULSES:],
+}
+
+
+def timetable(day):
+    """Returns each printed row's start, end, list and pulse, in order of time."""
+    report = subprocess.check_output(os.environ["PROGRAM"], input=json.dumps(day), text=True)
+    rows = [line.split() for line in report.splitlines() if line[:1].isdigit()]
+    return sorted((seconds(row[0]), seconds(row[1]), row[2], row[3]) for row in rows)
+
+
+rows = timetable(day)
+main = [row for row in rows if row[2] == "main"]
+assert [row[3] for row in main] == list(loads)[:PULSES], "the main list isn't whole and in order"
+assert len(rows) > len(main), "no standby pulse was placed"
+assert main == timetable({**day, "standby": []}), "a standby pulse moved a main one"
+assert all(a[1] <= b[0] for a, b in zip(rows, rows[1:])), "two pulses overlap"
+for start, end, _, name in rows:
+    assert all(end <= a or start >= b + CLEARANCE for a, b in visits), f"{name} meets a visit"
+
+for system in systems:
+    uses = [(start, end, loads[name][system]) for start, end, _, name in rows if system in loads[name]]
+    for (_, end, load), (start, _, _) in zip(uses, uses[1:]):
+        assert start >= end + next(wait for up_to, wait in WAITS if load <= up_to), "too soon"
+    for window, most in LIMITS:
+        for now, _, _ in uses:
+            assert sum(load for start, end, load in uses if start <= now < end + window) <= most
