@@ -8,29 +8,106 @@ const end_of_time = Int.max_value()
 // The level is the same from `from` until just before `until`.
 data Segment { from: Whole, until: Whole, level: Whole }
 
-// The segments are in order, and cover all time with no gaps.
-pub type Profile { segments: List<Segment> }
+data Addition { start: Whole, length: Whole, amount: Whole }
+
+pub type Profile { segments: List<Segment>, additions: ProofOnly<List<Addition>> }
+  // The segments are in order, and cover all time with no gaps.
+  claim @segments.size > 0 and @segments[0].from == 0
+  claim @segments[@segments.size - 1].until == end_of_time
+  claim @segments[@segments.size - 1].level == 0
+  claim every segment in @segments { segment.from < segment.until }
+  claim every i in 1..@segments.size { @segments[i - 1].until == @segments[i].from }
+  claim every j in 0..@segments.size {
+    every i in 0..j { @segments[i].until <= @segments[j].from }
+  }
+
+  claim every segment in @segments {
+    every time in segment.from..segment.until { total_at(@additions, time) == segment.level }
+  }
+
+spec fn total_at(additions: [Addition], time: Int) -> Int {
+  additions.sum(added => if added.start <= time < added.start + added.length {
+    added.amount
+  } else {
+    0
+  })
+}
+
+pub spec fn Profile.level(self, time: Int) -> Int { total_at(@additions, time) }
+
+pub spec fn Profile.has_room(self, start: Int, length: Int, ceiling: Int) -> Bool {
+  every time in start..start + length { @level(time) <= ceiling }
+}
 
 pub fn Profile.new() -> Profile {
-  Profile { segments: [Segment { from: 0, until: end_of_time, level: 0 }] }
+  claim every time: Int { result.level(time) == 0 }
+
+  Profile {
+    segments: [Segment { from: 0, until: end_of_time, level: 0 }],
+    additions: proof_only([]),
+  }
 }
 
 // Raises the level by `amount`, for `length` seconds from `start`.
 pub fn Profile.add(edit self, start: Whole, length: Whole, amount: Whole) {
+  claim every time: Int {
+    @level(time) == (old self).level(time) + if start <= time < start + length { amount } else { 0 }
+  }
+
   first = @split_at(start)
   after_last = @split_at(start + length)
-  for at in first..after_last { @segments[at].level += amount }
+  spec before = @segments
+  for at in first..after_last {
+    invariant @segments.size == before.size
+    invariant every i, segment in @segments {
+      segment.from == before[i].from
+        and segment.until == before[i].until
+        and segment.level == before[i].level + if first <= i < at { amount } else { 0 }
+    }
+
+    @segments[at].level += amount
+  }
+
+  @additions = proof_only(@additions + [Addition { start, length, amount }])
 }
 
 // Returns the first time, from `from` on, that begins `length` seconds in which the level never
 // exceeds `ceiling`.
 pub fn Profile.first_room(self, from: Whole, length: Whole, ceiling: Whole) -> Whole {
   require length > 0
+  claim result >= from and @has_room(result, length, ceiling)
+  claim result + length <= end_of_time
+  claim every sooner in from..result { not @has_room(sooner, length, ceiling) }
 
-  var start = from
-  for segment in @segments[@index_at(from)..] {
-    if segment.from - start >= length { break }
-    if segment.level > ceiling { start = segment.until }
+  var start = from, at = @index_at(from)
+  while at < @segments.size and @segments[at].from < start + length {
+    invariant 0 <= at <= @segments.size and start >= from
+    invariant if at < @segments.size {
+      start < @segments[at].until
+    } else {
+      start + length <= end_of_time
+    }
+
+    invariant every time in start..if at < @segments.size {
+      @segments[at].from
+    } else {
+      end_of_time
+    } {
+      @level(time) <= ceiling
+    }
+
+    invariant every sooner in from..start { not @has_room(sooner, length, ceiling) }
+
+    segment = @segments[at]
+    if segment.level > ceiling {
+      prove every sooner in start..segment.until { not @has_room(sooner, length, ceiling) } by {
+        prove @level(max(sooner, segment.from)) > ceiling
+      }
+
+      start = segment.until
+    }
+
+    at += 1
   }
 
   start
@@ -39,12 +116,19 @@ pub fn Profile.first_room(self, from: Whole, length: Whole, ceiling: Whole) -> W
 // Returns the index of the segment that covers `time`.
 fn Profile.index_at(self, time: Whole) -> Int {
   require time < end_of_time
+  claim 0 <= result < @segments.size and @segments[result].from <= time < @segments[result].until
 
   @segments.partition_point(segment => segment.until <= time)
 }
 
 // Makes a segment begin at `time`, and returns its index. No level changes.
 fn Profile.split_at(edit self, time: Whole) -> Int {
+  claim 0 <= result < @segments.size and @segments[result].from == time
+  claim @additions == old @additions
+  claim every i, segment in old @segments {
+    if segment.from <= time { i <= result and @segments[i].from == segment.from }
+  }
+
   at = @index_at(time)
   segment = @segments[at]
   if segment.from == time { return at }

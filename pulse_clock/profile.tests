@@ -10,9 +10,12 @@ test "a gap is used only if it's long enough" {
 }
 
 type Small = Int where 0 <= it <= 12
-data Addition { start: Small, length: Small, amount: Small }
+data SmallAddition { start: Small, length: Small, amount: Small }
 
-test "a profile agrees with a level for each second" (additions: List<Addition>, ceiling: Small) {
+test "a profile agrees with a level for each second" (
+  additions: List<SmallAddition>,
+  ceiling: Small,
+) {
   var profile = Profile.new(), levels = List.filled(40, 0)
   for addition in additions {
     profile.add(addition.start, addition.length, addition.amount)
