@@ -1,22 +1,38 @@
 // Tracks one limit through the day.
 //
-// Each limit is treated as a capacity, of which a pulse takes some for a while from its start. The
-// machine has a capacity of 1, which a pulse takes while it runs. So has a system's recovery, which
-// is taken until the rest is over too. A rolling limit's capacity is its load, and a pulse keeps
-// its share until a whole window has passed since it ended.
+// A system's or the machine's limit is treated as a capacity, of which a pulse takes some for a
+// while from its start. The machine has a capacity of 1, which a pulse takes while it runs. So has
+// a system's recovery, which is taken until the rest is over too. A rolling limit's capacity is its
+// load, and a pulse keeps its share until a whole window has passed since it ended. A hall visit
+// doesn't depend on the other pulses, so it has nothing to track.
+part proofs/gauge
+
 import ./day { Pulse }
 import ./profile { Profile, Whole }
-import ./slots { Limit, Time }
+import ./rules { allows, window_load }
+import ./slots { Limit, Slot, Time }
 
-pub type Gauge { pub readonly limit: Limit, taken: Profile }
+pub type Gauge {
+  pub readonly limit: Limit,
+  pub readonly booked: ProofOnly<List<Slot>>,
+  taken: Profile,
+}
+  claim every time: Int { @taken.level(time) == taken_at(@limit, @booked, time) }
 
 // What a pulse takes of a limit's capacity, and for how long.
 data Demand { amount: Whole, length: Whole }
 
-pub fn Gauge.new(limit: Limit) -> Gauge { Gauge { limit, taken: Profile.new() } }
+pub fn Gauge.new(limit: Limit) -> Gauge {
+  claim result.limit == limit and result.booked.size == 0
+
+  Gauge { limit, booked: proof_only([]), taken: Profile.new() }
+}
 
 // Returns the first time, from `from` on, at which this limit lets the pulse start.
 pub fn Gauge.first_start(self, pulse: Pulse, from: Time) -> Time {
+  claim result >= from and allows(@limit, @booked, pulse, result)
+  claim every sooner in from..result { not allows(@limit, @booked, pulse, sooner) }
+
   if @limit is :hall(visit, clearance) {
     cleared = visit.period.end + clearance
     is_outside = from >= cleared or from <= visit.period.start - pulse.length
@@ -24,11 +40,22 @@ pub fn Gauge.first_start(self, pulse: Pulse, from: Time) -> Time {
   }
 
   need = demand(@limit, pulse) else return from
-  @taken.first_room(from, need.length, capacity(@limit) - need.amount)
+  start = @taken.first_room(from, need.length, capacity(@limit) - need.amount)
+  prove every tried in from..=start {
+    allows(@limit, @booked, pulse, tried)
+      == @taken.has_room(tried, need.length, capacity(@limit) - need.amount)
+  } by {
+    room_is_permission(@limit, @booked, pulse, tried)
+  }
+
+  start
 }
 
-pub fn Gauge.record(edit self, pulse: Pulse, start: Time) {
-  if demand(@limit, pulse) is some(need) { @taken.add(start, need.length, need.amount) }
+pub fn Gauge.record(edit self, slot: Slot) {
+  claim @limit == old @limit and identical(@booked, old @booked + [slot])
+
+  if demand(@limit, slot.pulse) is some(need) { @taken.add(slot.start, need.length, need.amount) }
+  @booked = proof_only(@booked + [slot])
 }
 
 fn capacity(limit: Limit) -> Whole {
@@ -37,6 +64,11 @@ fn capacity(limit: Limit) -> Whole {
 
 // Returns none if the pulse takes nothing.
 fn demand(limit: Limit, pulse: Pulse) -> Demand? {
+  claim (result is none) == (amount_taken(limit, pulse) == 0)
+  claim if result is some(need) {
+    need.amount == amount_taken(limit, pulse) and need.length == length_taken(limit, pulse)
+  }
+
   match limit {
     :machine => Demand { amount: 1, length: pulse.length }
     :recovery(system) => {

@@ -28,7 +28,7 @@ pub fn Timeline.first_slot(self, pulse: Pulse, from: Time) -> Slot {
 }
 
 pub fn Timeline.book(edit self, slot: Slot) {
-  for edit gauge in @gauges { gauge.record(slot.pulse, slot.start) }
+  for edit gauge in @gauges { gauge.record(slot) }
 }
 
 fn limits_of(day: Day) -> List<Limit> {
