@@ -1,5 +1,5 @@
 // What each limit means, for claims to use. None of this is ever run.
-import ./day { Pulse, System, Visit }
+import ./day { Day, Pulse, System, Visit }
 import ./slots { Limit, Slot }
 
 pub spec fn end_of(slot: Slot) -> Int { slot.start + slot.pulse.length }
@@ -46,5 +46,74 @@ pub spec fn allows(limit: Limit, booked: [Slot], pulse: Pulse, start: Int) -> Bo
         window_load(booked, system, rule.window, time) + pulse.load_on(system) <= rule.max_load
       }
     :hall(visit, clearance) => is_clear(visit, clearance, pulse, start)
+  }
+}
+
+pub spec fn all_allow(limits: [Limit], booked: [Slot], pulse: Pulse, start: Int) -> Bool {
+  every limit in limits { allows(limit, booked, pulse, start) }
+}
+
+// Whether the pulse can't go between `from` and `start`, and `held_by` forbade the last of those
+// seconds.
+pub spec fn is_held(
+  limits: [Limit],
+  booked: [Slot],
+  pulse: Pulse,
+  from: Int,
+  start: Int,
+  held_by: Limit?,
+) -> Bool {
+  if held_by is some(limit) {
+    start > from
+      and limits.has(limit)
+      and not allows(limit, booked, pulse, start - 1)
+      and every sooner in from..start { not all_allow(limits, booked, pulse, sooner) }
+  } else {
+    start == from
+  }
+}
+
+// Whether a slot is the first from `from` on that all the limits allow, and rightly says why.
+pub spec fn is_first(limits: [Limit], booked: [Slot], from: Int, slot: Slot) -> Bool {
+  all_allow(limits, booked, slot.pulse, slot.start)
+    and is_held(limits, booked, slot.pulse, from, slot.start, slot.held_by)
+}
+
+// Whether a whole timetable, in any order, keeps to a limit.
+pub spec fn keeps(limit: Limit, slots: [Slot]) -> Bool {
+  match limit {
+    :machine => every j, slot in slots {
+      every i in 0..j { is_apart(slots[i], slot.pulse, slot.start) }
+    }
+    :recovery(system) => every j, slot in slots {
+      every i in 0..j { is_rested(system, slots[i], slot.pulse, slot.start) }
+    }
+    :rolling(system, rule) => every time: Int {
+      window_load(slots, system, rule.window, time) <= rule.max_load
+    }
+    :hall(visit, clearance) => every slot in slots {
+      is_clear(visit, clearance, slot.pulse, slot.start)
+    }
+  }
+}
+
+// `allows` is no looser and no stricter than `keeps`. The bound on the start is only there because
+// `keeps` looks at the times that fit in an Int.
+pub proof fn allows_what_keeps(limit: Limit, booked: [Slot], slot: Slot) {
+  require keeps(limit, booked)
+  claim if allows(limit, booked, slot.pulse, slot.start) { keeps(limit, booked + [slot]) }
+  claim if keeps(limit, booked + [slot]) and slot.start <= 1 << 62 {
+    allows(limit, booked, slot.pulse, slot.start)
+  }
+}
+
+pub spec fn is_limit_of(day: Day, limit: Limit) -> Bool {
+  match limit {
+    :machine => true
+    :recovery(system) => day.systems.has(system)
+    :rolling(name, rule) => any system in day.systems {
+      system.name == name and system.limits.has(rule)
+    }
+    :hall(visit, clearance) => day.visits.has(visit) and clearance == day.clearance
   }
 }

@@ -2,7 +2,7 @@
 import ./day { Day, Period, Pulse }
 import ./problems { Problem }
 import ./slots { Slot, Time }
-import ./timeline { Timeline }
+import ./timeline { Timeline, limits_of }
 
 // `main` followed by `overrun` is the whole main list, in its order.
 pub data Schedule {
@@ -14,7 +14,7 @@ pub data Schedule {
 
 pub fn plan(day: Day) -> Schedule fails Problem {
   problems.check(day)
-  var timeline = Timeline.new(day)
+  var timeline = Timeline.new(limits_of(day))
 
   // All of the main list is booked before any standby pulse is looked at, so none can delay it.
   var main = book_in_order(edit timeline, day.pulses, day.shift.start)

@@ -1,21 +1,46 @@
 // The pulses that have been given a time so far, as each of the day's limits sees them.
 import ./day { Day, Pulse }
 import ./gauge { Gauge }
+import ./rules { all_allow, allows, is_first, keeps }
 import ./slots { Limit, Slot, Time }
 
-pub type Timeline { gauges: List<Gauge> }
+pub type Timeline {
+  gauges: List<Gauge>,
+  pub readonly limits: ProofOnly<List<Limit>>,
+  pub readonly booked: ProofOnly<List<Slot>>,
+}
+  claim @gauges.size == @limits.size
+  claim every i, gauge in @gauges {
+    gauge.limit == @limits[i] and identical(gauge.booked, @booked)
+  }
 
-pub fn Timeline.new(day: Day) -> Timeline {
-  Timeline { gauges: limits_of(day).map(limit => Gauge.new(limit)) }
+  // No booking ever breaks a limit.
+  claim every limit in @limits { keeps(limit, @booked) }
+
+pub fn Timeline.new(limits: [Limit]) -> Timeline {
+  claim result.limits == limits and result.booked.size == 0
+
+  Timeline {
+    gauges: limits.map(limit => Gauge.new(limit)),
+    limits: proof_only(limits),
+    booked: proof_only([]),
+  }
 }
 
 // Returns the first slot, from `from` on, that every limit allows.
 pub fn Timeline.first_slot(self, pulse: Pulse, from: Time) -> Slot {
+  claim identical(result.pulse, pulse) and is_first(@limits, @booked, from, result)
+
   var start = from, held_by: Limit? = none
   loop {
+    invariant rules.is_held(@limits, @booked, pulse, from, start, held_by)
+
     // Waiting for one limit can run into another, so ask them all again until none objects.
     proposed = start
-    for gauge in @gauges {
+    for at, gauge in @gauges {
+      invariant start >= proposed and rules.is_held(@limits, @booked, pulse, from, start, held_by)
+      invariant start > proposed or every i in 0..at { allows(@limits[i], @booked, pulse, start) }
+
       allowed = gauge.first_start(pulse, start)
       if allowed > start {
         start = allowed
@@ -28,10 +53,20 @@ pub fn Timeline.first_slot(self, pulse: Pulse, from: Time) -> Slot {
 }
 
 pub fn Timeline.book(edit self, slot: Slot) {
+  proved require all_allow(@limits, @booked, slot.pulse, slot.start)
+  claim @limits == old @limits and identical(@booked, old @booked + [slot])
+
+  prove every limit in @limits { keeps(limit, @booked + [slot]) } by {
+    rules.allows_what_keeps(limit, @booked, slot)
+  }
+
   for edit gauge in @gauges { gauge.record(slot) }
+  @booked = proof_only(@booked + [slot])
 }
 
-fn limits_of(day: Day) -> List<Limit> {
+pub fn limits_of(day: Day) -> List<Limit> {
+  claim every limit: Limit { result.has(limit) == rules.is_limit_of(day, limit) }
+
   var limits: List<Limit> = [:machine]
   for system in day.systems {
     limits.push(:recovery(system))
