@@ -42,10 +42,24 @@ pub data Day {
   standby: List<Pulse> = [],  // with the most wanted first
 }
 
-pub fn Pulse.load_on(self, system: Str) -> Units { @loads.get(system) else 0 }
+pub fn Pulse.load_on(self, system: Str) -> Units {
+  claim result == if @loads.get(system) is some(load) { load } else { 0 }
+
+  @loads.get(system) else 0
+}
 
 // Returns the rest that the system needs after a load, or none if its table doesn't go that high.
 pub fn System.rest_after(self, load: Units) -> Seconds? {
+  claim if load == 0 or @recovery.is_empty() {
+    result == 0
+  } else if result is some(wait) {
+    any i, row in @recovery {
+      wait == row.wait and load <= row.up_to and every j in 0..i { @recovery[j].up_to < load }
+    }
+  } else {
+    every row in @recovery { row.up_to < load }
+  }
+
   if load == 0 or @recovery.is_empty() { return 0 }
   @recovery.first_where(row => load <= row.up_to)?.wait
 }

@@ -1,5 +1,5 @@
 // What each limit means, for claims to use. None of this is ever run.
-import ./day { Day, Pulse, System, Visit }
+import ./day { Day, Period, Pulse, System, Visit }
 import ./slots { Limit, Slot }
 
 pub spec fn end_of(slot: Slot) -> Int { slot.start + slot.pulse.length }
@@ -116,4 +116,16 @@ pub spec fn is_limit_of(day: Day, limit: Limit) -> Bool {
     }
     :hall(visit, clearance) => day.visits.has(visit) and clearance == day.clearance
   }
+}
+
+// Whether these slots are those pulses, each as soon as it can go after the one before it.
+pub spec fn is_timed_in_order(limits: [Limit], pulses: [Pulse], from: Int, slots: [Slot]) -> Bool {
+  slots.size == pulses.size and every i, slot in slots {
+    identical(slot.pulse, pulses[i])
+      and is_first(limits, slots[..i], if i == 0 { from } else { end_of(slots[i - 1]) }, slot)
+  }
+}
+
+pub spec fn is_within(shift: Period, slot: Slot) -> Bool {
+  shift.start <= slot.start and end_of(slot) <= shift.end
 }

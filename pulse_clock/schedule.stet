@@ -1,7 +1,8 @@
 // Gives each of a day's pulses its time.
 import ./day { Day, Period, Pulse }
 import ./problems { Problem }
-import ./slots { Slot, Time }
+import ./rules { end_of, is_timed_in_order, is_within, keeps }
+import ./slots { Limit, Slot, Time }
 import ./timeline { Timeline, limits_of }
 
 // `main` followed by `overrun` is the whole main list, in its order.
@@ -13,6 +14,28 @@ pub data Schedule {
 }
 
 pub fn plan(day: Day) -> Schedule fails Problem {
+  // With the standby pulses in it, the day keeps to every one of its limits.
+  claim if succeeds {
+    every limit: Limit {
+      if rules.is_limit_of(day, limit) {
+        keeps(limit, result.main + result.overrun + result.standby)
+      }
+    }
+  }
+
+  // Each main pulse has its earliest time, judged as if there were no standby pulses.
+  claim if succeeds {
+    is_timed_in_order(limits_of(day), day.pulses, day.shift.start, result.main + result.overrun)
+  }
+
+  claim if succeeds {
+    every slot in result.main { is_within(day.shift, slot) }
+  }
+
+  claim if succeeds {
+    every slot in result.overrun { end_of(slot) > day.shift.end }
+  }
+
   problems.check(day)
   var timeline = Timeline.new(limits_of(day))
 
@@ -25,8 +48,23 @@ pub fn plan(day: Day) -> Schedule fails Problem {
 
 // Books each pulse as soon as it can go after the one before it.
 fn book_in_order(edit timeline: Timeline, pulses: [Pulse], from: Time) -> List<Slot> {
+  proved require timeline.booked.size == 0
+  claim timeline.limits == old timeline.limits and identical(timeline.booked, result)
+  claim is_timed_in_order(timeline.limits, pulses, from, result)
+  claim every j, slot in result {
+    from <= slot.start and every i in 0..j { end_of(result[i]) <= slot.start }
+  }
+
   var booked = List<Slot>(), ready = from
-  for pulse in pulses {
+  for at, pulse in pulses {
+    invariant timeline.limits == old timeline.limits and identical(timeline.booked, booked)
+    invariant is_timed_in_order(timeline.limits, pulses[..at], from, booked)
+    invariant ready == if at == 0 { from } else { end_of(booked[at - 1]) }
+    invariant from <= ready and every slot in booked { end_of(slot) <= ready }
+    invariant every j, slot in booked {
+      from <= slot.start and every i in 0..j { end_of(booked[i]) <= slot.start }
+    }
+
     slot = timeline.first_slot(pulse, ready)
     timeline.book(slot)
     ready = slot.end()
@@ -43,8 +81,14 @@ fn book_into_gaps(
   pulses: [Pulse],
   shift: Period,
 ) -> (List<Slot>, List<Pulse>) {
+  claim timeline.limits == old timeline.limits
+  claim identical(timeline.booked, old timeline.booked + result.0)
+
   var booked = List<Slot>(), left_out = List<Pulse>()
   for pulse in pulses {
+    invariant timeline.limits == old timeline.limits
+    invariant identical(timeline.booked, old timeline.booked + booked)
+
     slot = timeline.first_slot(pulse, shift.start)
     if slot.end() <= shift.end {
       timeline.book(slot)
