@@ -129,3 +129,27 @@ pub spec fn is_timed_in_order(limits: [Limit], pulses: [Pulse], from: Int, slots
 pub spec fn is_within(shift: Period, slot: Slot) -> Bool {
   shift.start <= slot.start and end_of(slot) <= shift.end
 }
+
+// Whether each of these slots is the shift's first with room, given those that came before it.
+pub spec fn fills_gaps(limits: [Limit], booked: [Slot], shift: Period, slots: [Slot]) -> Bool {
+  every i, slot in slots {
+    is_within(shift, slot) and is_first(limits, booked + slots[..i], shift.start, slot)
+  }
+}
+
+pub spec fn fits_nowhere(limits: [Limit], booked: [Slot], shift: Period, pulse: Pulse) -> Bool {
+  every start in shift.start..=shift.end - pulse.length {
+    not all_allow(limits, booked, pulse, start)
+  }
+}
+
+pub proof fn booking_makes_no_room(
+  limits: [Limit],
+  booked: [Slot],
+  slot: Slot,
+  shift: Period,
+  pulse: Pulse,
+) {
+  require fits_nowhere(limits, booked, shift, pulse)
+  claim fits_nowhere(limits, booked + [slot], shift, pulse)
+}

@@ -1,7 +1,7 @@
 // Gives each of a day's pulses its time.
 import ./day { Day, Period, Pulse }
 import ./problems { Problem }
-import ./rules { end_of, is_timed_in_order, is_within, keeps }
+import ./rules { end_of, fills_gaps, fits_nowhere, is_timed_in_order, is_within, keeps }
 import ./slots { Limit, Slot, Time }
 import ./timeline { Timeline, limits_of }
 
@@ -34,6 +34,21 @@ pub fn plan(day: Day) -> Schedule fails Problem {
 
   claim if succeeds {
     every slot in result.overrun { end_of(slot) > day.shift.end }
+  }
+
+  // Each standby pulse either has the shift's first gap with room for it, or has room nowhere.
+  claim if succeeds {
+    fills_gaps(limits_of(day), result.main + result.overrun, day.shift, result.standby)
+  }
+
+  claim if succeeds {
+    every pulse in result.left_out {
+      fits_nowhere(limits_of(day), result.main + result.overrun + result.standby, day.shift, pulse)
+    }
+  }
+
+  claim if succeeds {
+    is_permutation(result.standby.map(slot => slot.pulse) + result.left_out, day.standby)
   }
 
   problems.check(day)
@@ -83,14 +98,26 @@ fn book_into_gaps(
 ) -> (List<Slot>, List<Pulse>) {
   claim timeline.limits == old timeline.limits
   claim identical(timeline.booked, old timeline.booked + result.0)
+  claim fills_gaps(timeline.limits, old timeline.booked, shift, result.0)
+  claim every pulse in result.1 { fits_nowhere(timeline.limits, timeline.booked, shift, pulse) }
+  claim is_permutation(result.0.map(slot => slot.pulse) + result.1, pulses)
 
   var booked = List<Slot>(), left_out = List<Pulse>()
-  for pulse in pulses {
+  for at, pulse in pulses {
     invariant timeline.limits == old timeline.limits
     invariant identical(timeline.booked, old timeline.booked + booked)
+    invariant fills_gaps(timeline.limits, old timeline.booked, shift, booked)
+    invariant every left in left_out { fits_nowhere(timeline.limits, timeline.booked, shift, left) }
+    invariant is_permutation(booked.map(slot => slot.pulse) + left_out, pulses[..at])
 
     slot = timeline.first_slot(pulse, shift.start)
     if slot.end() <= shift.end {
+      prove every left in left_out {
+        fits_nowhere(timeline.limits, timeline.booked + [slot], shift, left)
+      } by {
+        rules.booking_makes_no_room(timeline.limits, timeline.booked, slot, shift, left)
+      }
+
       timeline.book(slot)
       booked.push(slot)
     } else {
@@ -99,4 +126,11 @@ fn book_into_gaps(
   }
 
   (booked, left_out)
+}
+
+// The main list comes out the same whatever is on standby.
+pub proof fn standby_delays_nothing(day: Day, other_standby: List<Pulse>) {
+  claim if plan(day) returns one and plan(Day { ..day, standby: other_standby }) returns other {
+    identical(one.main, other.main) and identical(one.overrun, other.overrun)
+  }
 }
