@@ -1,5 +1,5 @@
 // Finds the mistakes that keep a day from being timed.
-import ./day { Day, Pulse, System, Units }
+import ./day { Day, Pulse, RecoveryRow, System, Units }
 
 pub type Problem =
   | repeated_system(system: Text)
@@ -23,31 +23,60 @@ pub Problem is Shown {
   }
 }
 
+// Whether a day has none of those problems.
+pub spec fn is_sound(day: Day) -> Bool {
+  every j, system in day.systems {
+    rises(system.recovery) and every i in 0..j { day.systems[i].name != system.name }
+  }
+    and every pulse in day.pulses { can_fire(pulse, day.systems) }
+    and every pulse in day.standby { can_fire(pulse, day.systems) }
+}
+
+spec fn rises(rows: [RecoveryRow]) -> Bool {
+  every i in 1..rows.size { rows[i - 1].up_to < rows[i].up_to }
+}
+
+spec fn can_fire(pulse: Pulse, systems: [System]) -> Bool {
+  every name, _ in pulse.loads {
+    any system in systems { system.name == name }
+  }
+    and every system in systems {
+      system.rest_after(pulse.load_on(system.name)) is not none
+        and every limit in system.limits { pulse.load_on(system.name) <= limit.max_load }
+    }
+}
+
 // Fails with the day's first problem, if it has one.
 pub fn check(day: Day) fails Problem {
-  var names = Set<Text>()
-  for system in day.systems {
-    if names.has(system.name) { fail :repeated_system(system.name) }
-    names.add(system.name)
+  claim succeeds == is_sound(day)
+
+  for at, system in day.systems {
+    if has_system(day.systems[..at], system.name) { fail :repeated_system(system.name) }
     check_table(system)
   }
 
-  for pulse in day.pulses { check_pulse(pulse, day.systems, names) }
-  for pulse in day.standby { check_pulse(pulse, day.systems, names) }
+  for pulse in day.pulses { check_pulse(pulse, day.systems) }
+  for pulse in day.standby { check_pulse(pulse, day.systems) }
 }
+
+fn has_system(systems: [System], name: Str) -> Bool { systems.any(system => system.name == name) }
 
 // A row that's out of place is most likely a typing error, and could hide a longer wait.
 fn check_table(system: System) fails Problem {
+  claim succeeds == rises(system.recovery)
+
   rows = system.recovery
   for i in 1..rows.size {
     if rows[i].up_to <= rows[i - 1].up_to { fail :table_out_of_order(system.name) }
   }
 }
 
-fn check_pulse(pulse: Pulse, systems: [System], names: Set<Text>) fails Problem {
+fn check_pulse(pulse: Pulse, systems: [System]) fails Problem {
+  claim succeeds == can_fire(pulse, systems)
+
   // A load under a misspelled name would escape its system's limits.
   for name, _ in pulse.loads {
-    if not names.has(name) { fail :unknown_system(pulse.name, name) }
+    if not has_system(systems, name) { fail :unknown_system(pulse.name, name) }
   }
 
   for system in systems {

@@ -14,6 +14,8 @@ pub data Schedule {
 }
 
 pub fn plan(day: Day) -> Schedule fails Problem {
+  claim succeeds == problems.is_sound(day)
+
   // With the standby pulses in it, the day keeps to every one of its limits.
   claim if succeeds {
     every limit: Limit {
