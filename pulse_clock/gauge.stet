@@ -9,7 +9,7 @@ part proofs/gauge
 
 import ./day { Pulse }
 import ./profile { Profile, Whole }
-import ./rules { allows, window_load }
+import ./rules { allows }
 import ./slots { Limit, Slot, Time }
 
 pub type Gauge {

@@ -8,6 +8,7 @@ const end_of_time = Int.max_value()
 // The level is the same from `from` until just before `until`.
 data Segment { from: Whole, until: Whole, level: Whole }
 
+// A call of `add`, which only proofs remember.
 data Addition { start: Whole, length: Whole, amount: Whole }
 
 pub type Profile { segments: List<Segment>, additions: ProofOnly<List<Addition>> }
@@ -21,6 +22,7 @@ pub type Profile { segments: List<Segment>, additions: ProofOnly<List<Addition>>
     every i in 0..j { @segments[i].until <= @segments[j].from }
   }
 
+  // Each level is the total of what has been added at that time.
   claim every segment in @segments {
     every time in segment.from..segment.until { total_at(@additions, time) == segment.level }
   }
@@ -37,6 +39,11 @@ pub spec fn Profile.level(self, time: Int) -> Int { total_at(@additions, time) }
 
 pub spec fn Profile.has_room(self, start: Int, length: Int, ceiling: Int) -> Bool {
   every time in start..start + length { @level(time) <= ceiling }
+}
+
+// The time at which the first `count` segments end.
+spec fn Profile.boundary(self, count: Int) -> Int {
+  if 0 <= count < @segments.size { @segments[count].from } else { end_of_time }
 }
 
 pub fn Profile.new() -> Profile {
@@ -81,22 +88,13 @@ pub fn Profile.first_room(self, from: Whole, length: Whole, ceiling: Whole) -> W
 
   var start = from, at = @index_at(from)
   while at < @segments.size and @segments[at].from < start + length {
-    invariant 0 <= at <= @segments.size and start >= from
     invariant if at < @segments.size {
       start < @segments[at].until
     } else {
       start + length <= end_of_time
     }
 
-    invariant every time in start..if at < @segments.size {
-      @segments[at].from
-    } else {
-      end_of_time
-    } {
-      @level(time) <= ceiling
-    }
-
-    invariant every sooner in from..start { not @has_room(sooner, length, ceiling) }
+    invariant every time in start..@boundary(at) { @level(time) <= ceiling }
 
     segment = @segments[at]
     if segment.level > ceiling {

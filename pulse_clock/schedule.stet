@@ -74,13 +74,7 @@ fn book_in_order(edit timeline: Timeline, pulses: [Pulse], from: Time) -> List<S
 
   var booked = List<Slot>(), ready = from
   for at, pulse in pulses {
-    invariant timeline.limits == old timeline.limits and identical(timeline.booked, booked)
-    invariant is_timed_in_order(timeline.limits, pulses[..at], from, booked)
     invariant ready == if at == 0 { from } else { end_of(booked[at - 1]) }
-    invariant from <= ready and every slot in booked { end_of(slot) <= ready }
-    invariant every j, slot in booked {
-      from <= slot.start and every i in 0..j { end_of(booked[i]) <= slot.start }
-    }
 
     slot = timeline.first_slot(pulse, ready)
     timeline.book(slot)
@@ -106,9 +100,6 @@ fn book_into_gaps(
 
   var booked = List<Slot>(), left_out = List<Pulse>()
   for at, pulse in pulses {
-    invariant timeline.limits == old timeline.limits
-    invariant identical(timeline.booked, old timeline.booked + booked)
-    invariant fills_gaps(timeline.limits, old timeline.booked, shift, booked)
     invariant every left in left_out { fits_nowhere(timeline.limits, timeline.booked, shift, left) }
     invariant is_permutation(booked.map(slot => slot.pulse) + left_out, pulses[..at])
 

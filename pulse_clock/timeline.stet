@@ -56,9 +56,7 @@ pub fn Timeline.book(edit self, slot: Slot) {
   proved require all_allow(@limits, @booked, slot.pulse, slot.start)
   claim @limits == old @limits and identical(@booked, old @booked + [slot])
 
-  prove every limit in @limits { keeps(limit, @booked + [slot]) } by {
-    rules.allows_what_keeps(limit, @booked, slot)
-  }
+  prove every limit in @limits { keeps(limit, @booked + [slot]) }
 
   for edit gauge in @gauges { gauge.record(slot) }
   @booked = proof_only(@booked + [slot])

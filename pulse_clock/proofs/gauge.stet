@@ -43,27 +43,13 @@ proof fn room_is_permission(limit: Limit, booked: [Slot], pulse: Pulse, start: I
   require amount_taken(limit, pulse) > 0
   claim allows(limit, booked, pulse, start) == has_room_for(limit, booked, pulse, start)
 
-  end = start + length_taken(limit, pulse)
-  if limit is :rolling(system, rule) {
-    prove every time in start..end {
-      taken_at(limit, booked, time) == window_load(booked, system, rule.window, time)
-    }
-  } else if allows(limit, booked, pulse, start) {
-    prove every time in start..end { taken_at(limit, booked, time) == 0 } by {
-      nothing_taken(limit, booked, time)
-    }
-  } else {
-    // Two stretches of time that overlap do so at the later of their starts.
-    prove if has_room_for(limit, booked, pulse, start) {
-      every other in booked {
-        other.start >= end or share_at(limit, other, max(start, other.start)) == 0
-      }
+  // With a capacity of 1, any clash shows at the later of the two pulses' starts.
+  if limit is not :rolling(_, _) and has_room_for(limit, booked, pulse, start) {
+    end = start + length_taken(limit, pulse)
+    prove every other in booked {
+      other.start >= end or share_at(limit, other, max(start, other.start)) == 0
     } by {
-      prove every other in booked {
-        other.start >= end or share_at(limit, other, max(start, other.start)) == 0
-      } by {
-        nothing_taken(limit, booked, max(start, other.start))
-      }
+      nothing_taken(limit, booked, max(start, other.start))
     }
   }
 }
