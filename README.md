@@ -1,3 +1,94 @@
 # Fusion Pulse Day Clock
 
-Times a day of experimental pulses around cooling waits, rolling duty limits and hall access, and shows what still fits before the shift ends.
+Times a day of experimental pulses around cooling waits, rolling duty limits and hall access, and shows what still fits before the shift ends. Each pulse gets its earliest permitted time and the name of the limit that held it back, and standby pulses are fitted into the waits. It's a library, in pulse_clock/, with a small command in src/.
+
+NOTES.md says how the spec was read where it leaves a choice. Check those readings against your machine before you rely on a timetable.
+
+## The command
+    stet build -o tmp/pulse-clock
+    tmp/pulse-clock examples/day.json
+
+```
+Shift ends:      13:00:00
+Main pulses:     6 of 7 fit
+Standby pulses:  3 of 4 fit
+
+In the shift
+Start     End       List     Pulse              Held back by
+09:00:00  09:00:08  main     reference          -
+09:00:08  09:00:10  standby  beam conditioning  another pulse
+09:20:08  09:20:18  main     scan 1             toroidal field: recovery
+09:40:18  09:40:28  main     scan 2             toroidal field: recovery
+10:00:28  10:00:31  standby  coil check         toroidal field: recovery
+10:08:31  10:08:51  standby  calibration        toroidal field: recovery
+11:15:00  11:15:10  main     scan 3             leak check: hall access until 11:00:00, then 15m clearance
+11:35:10  11:35:22  main     high field         toroidal field: recovery
+12:15:10  12:15:40  main     long pulse         neutral beam: limit of 250 in 1h
+
+Only with overtime
+Start     End       List  Pulse   Held back by
+13:15:40  13:16:10  main  repeat  neutral beam: limit of 250 in 1h
+
+Standby pulses with no room
+stress test
+```
+
+With no file, it reads standard input. It exits with 0 if the day was timed, even if not all of it fits, with 1 for a mistake in the day, 2 for a wrong option or a file that can't be read, and 3 if output was lost.
+
+A day is a JSON object, as in [examples/day.json](examples/day.json). A field that isn't listed here is refused.
+
+| Field | What it holds |
+|-|-|
+| `shift` | `start` and `end` |
+| `clearance` | How long pulses stay barred after each visit |
+| `systems` | Each has a `name`, and may have `recovery` rows and rolling `limits`. A row says that a load of at most `up_to` needs a `wait`, counted from the pulse's end, and rows go by rising load. A limit allows `max_load` in any `window` |
+| `visits` (optional) | Each has a `name`, `start` and `end`. They may overlap, and come in any order |
+| `pulses` | The main list, in firing order. Each has a `name`, a `length`, and `loads` by system name |
+| `standby` (optional) | More pulses, with the most wanted first |
+
+Times are written `09:00` or `09:00:30`, and go on past midnight, so 2 a.m. the next day is `26:00`. Lengths are whole seconds, written `8s`, `20m` or `1h30m`. Neither may pass a billion seconds. Loads are whole numbers, in any unit that you choose for each system.
+
+## The library
+`pulse_clock.plan` takes a `Day`, with times in seconds from midnight, and returns a `Schedule` or fails with a `Problem`. It only computes, and reaches no file, clock or network. This is examples/demo.stet:
+
+```
+import pulse_clock { Day, Period, Pulse, RecoveryRow, System }
+
+fn main() {
+  coil = System { name: "coil", recovery: [RecoveryRow { up_to: 600, wait: 20 * 60 }] }
+  shot = Pulse { name: "shot", length: 8, loads: Map.of_pairs([("coil", 400)]) }
+  schedule = pulse_clock.plan(Day {
+    shift: Period { start: 9 * 3600, end: 10 * 3600 },
+    clearance: 15 * 60,
+    systems: [coil],
+    pulses: [shot, shot, shot, shot],
+  })
+
+  for slot in schedule.main {
+    reason = if slot.held_by is :recovery(system) { ", once {system.name} has cooled" } else { "" }
+    Console.print("{slot.pulse.name} at second {slot.start}{reason}")
+  }
+
+  Console.print("{schedule.overrun.size} left over")
+}
+```
+
+A Schedule has four lists: the `main` pulses that fit in the shift, those that `overrun` it, the `standby` pulses that fit, and those that are `left_out`.
+
+## What's proved
+These hold for every schedule that `plan` returns. The claims are in pulse_clock/schedule.stet, and their terms in pulse_clock/rules.stet.
+- No rolling window holds more load than its system allows, counting in full each pulse that touches it.
+- No part of a pulse falls during a hall visit or the clearance after it.
+- No two pulses overlap, and none loads a system before the wait in its recovery table is over.
+- The main list has the same times whatever is on standby.
+- Every main pulse gets a time, in order, and it's the first second after the pulse before it (or from the shift's start) that every limit allows.
+- A pulse that had to wait names one of the day's limits, and that limit forbade starting a second sooner.
+- The pulses that are said to fit lie wholly inside the shift, and those that overrun end after it.
+- Each standby pulse is either given the first time in the shift that has room for it, or left out because there's room nowhere.
+
+It's also proved that a day is refused just when two systems share a name, a recovery table is out of order, or a pulse loads an unknown system, goes past the end of a recovery table, or exceeds a rolling limit by itself.
+
+## What's only tested
+- That `plan` always finishes without a panic. It's compared on random days with a model that tries every second. Overflow is checked at run time.
+- That a refusal names the right problem.
+- The command: reading the file, times as text, and the printed report. One script runs it on a day of 3,000 pulses, and checks the printed times against the limits.
