@@ -76,7 +76,7 @@ fn main() {
 A Schedule has four lists: the `main` pulses that fit in the shift, those that `overrun` it, the `standby` pulses that fit, and those that are `left_out`.
 
 ## What's proved
-These hold for every schedule that `plan` returns. The claims are in pulse_clock/schedule.stet, and their terms in pulse_clock/rules.stet.
+These hold for every schedule that `plan` returns. The claims are on the public `plan`, in pulse_clock/pulse_clock.stet, and their terms in pulse_clock/rules.stet.
 - No rolling window holds more load than its system allows, counting in full each pulse that touches it.
 - No part of a pulse falls during a hall visit or the clearance after it.
 - No two pulses overlap, and none loads a system before the wait in its recovery table is over.

@@ -4,8 +4,10 @@ pub module
 
 import ./day
 import ./problems
+import ./rules { end_of, fills_gaps, fits_nowhere, is_timed_in_order, is_within, keeps }
 import ./schedule
 import ./slots
+import ./timeline { limits_of }
 
 pub type Seconds = day.Seconds
 pub type Length = day.Length
@@ -24,4 +26,55 @@ pub type Slot = slots.Slot
 pub type Schedule = schedule.Schedule
 
 // Gives each pulse its earliest permitted time. Fails if the day has a mistake in it.
-pub fn plan(given: Day) -> Schedule fails Problem { schedule.plan(given) }
+pub fn plan(given: Day) -> Schedule fails Problem {
+  claim succeeds == problems.is_sound(given)
+
+  // With the standby pulses in it, the day keeps to every one of its limits.
+  claim if succeeds {
+    every limit: Limit {
+      if rules.is_limit_of(given, limit) { keeps(limit, timed(result)) }
+    }
+  }
+
+  // Each main pulse has its earliest time, and names a limit that forbade the second before.
+  claim if succeeds {
+    is_timed_in_order(limits_of(given), given.pulses, given.shift.start, main_list(result))
+  }
+
+  // The main list is split just where the shift ends.
+  claim if succeeds {
+    every slot in result.main { is_within(given.shift, slot) }
+      and every slot in result.overrun { end_of(slot) > given.shift.end }
+  }
+
+  // Each standby pulse either has the shift's first gap with room for it, or has room nowhere.
+  claim if succeeds {
+    fills_gaps(limits_of(given), main_list(result), given.shift, result.standby)
+  }
+
+  claim if succeeds {
+    every pulse in result.left_out {
+      fits_nowhere(limits_of(given), timed(result), given.shift, pulse)
+    }
+  }
+
+  claim if succeeds {
+    is_permutation(result.standby.map(slot => slot.pulse) + result.left_out, given.standby)
+  }
+
+  schedule.plan(given)
+}
+
+spec fn main_list(planned: Schedule) -> [Slot] { planned.main + planned.overrun }
+
+// Every pulse that was given a time.
+spec fn timed(planned: Schedule) -> [Slot] { main_list(planned) + planned.standby }
+
+// The main list comes out the same whatever is on standby.
+pub proof fn standby_delays_nothing(given: Day, other_standby: List<Pulse>) {
+  claim if plan(given) returns one and plan(Day { ..given, standby: other_standby }) returns other {
+    identical(one.main, other.main) and identical(one.overrun, other.overrun)
+  }
+
+  schedule.standby_delays_nothing(given, other_standby)
+}
