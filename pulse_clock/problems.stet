@@ -32,11 +32,11 @@ pub spec fn is_sound(day: Day) -> Bool {
     and every pulse in day.standby { can_fire(pulse, day.systems) }
 }
 
-spec fn rises(rows: [RecoveryRow]) -> Bool {
+pub spec fn rises(rows: [RecoveryRow]) -> Bool {
   every i in 1..rows.size { rows[i - 1].up_to < rows[i].up_to }
 }
 
-spec fn can_fire(pulse: Pulse, systems: [System]) -> Bool {
+pub spec fn can_fire(pulse: Pulse, systems: [System]) -> Bool {
   every name, _ in pulse.loads {
     any system in systems { system.name == name }
   }

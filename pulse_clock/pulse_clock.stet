@@ -3,8 +3,9 @@
 pub module
 
 import ./day
+import ./harms
 import ./problems
-import ./rules { end_of, fills_gaps, fits_nowhere, is_timed_in_order, is_within, keeps }
+import ./rules { end_of, fills_gaps, fits_nowhere, is_timed_in_order, is_within, keeps_all }
 import ./schedule
 import ./slots
 import ./timeline { limits_of }
@@ -29,12 +30,14 @@ pub type Schedule = schedule.Schedule
 pub fn plan(given: Day) -> Schedule fails Problem {
   claim succeeds == problems.is_sound(given)
 
+  // No pulse does harm, whether it's on the main list, on overtime or on standby.
+  claim if succeeds { not harms.overloads_a_system(given, timed(result)) }
+  claim if succeeds { not harms.endangers_a_visitor(given, timed(result)) }
+  claim if succeeds { not harms.fires_two_at_once(timed(result)) }
+  claim if succeeds { not harms.cuts_a_recovery_short(given, timed(result)) }
+
   // With the standby pulses in it, the day keeps to every one of its limits.
-  claim if succeeds {
-    every limit: Limit {
-      if rules.is_limit_of(given, limit) { keeps(limit, timed(result)) }
-    }
-  }
+  claim if succeeds { keeps_all(given, timed(result)) }
 
   // Each main pulse has its earliest time, and names a limit that forbade the second before.
   claim if succeeds {
@@ -62,7 +65,19 @@ pub fn plan(given: Day) -> Schedule fails Problem {
     is_permutation(result.standby.map(slot => slot.pulse) + result.left_out, given.standby)
   }
 
-  schedule.plan(given)
+  planned = schedule.plan(given)
+  prove every slot in main_list(planned) { problems.can_fire(slot.pulse, given.systems) }
+  prove every pulse in planned.standby.map(slot => slot.pulse) + planned.left_out {
+    problems.can_fire(pulse, given.systems)
+  }
+
+  prove every pulse in planned.standby.map(slot => slot.pulse) {
+    problems.can_fire(pulse, given.systems)
+  }
+
+  prove every slot in planned.standby { problems.can_fire(slot.pulse, given.systems) }
+  proof harms.limits_prevent_harm(given, timed(planned))
+  planned
 }
 
 spec fn main_list(planned: Schedule) -> [Slot] { planned.main + planned.overrun }

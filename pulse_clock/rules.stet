@@ -118,6 +118,12 @@ pub spec fn is_limit_of(day: Day, limit: Limit) -> Bool {
   }
 }
 
+pub spec fn keeps_all(day: Day, slots: [Slot]) -> Bool {
+  every limit: Limit {
+    if is_limit_of(day, limit) { keeps(limit, slots) }
+  }
+}
+
 // Whether these slots are those pulses, each as soon as it can go after the one before it.
 pub spec fn is_timed_in_order(limits: [Limit], pulses: [Pulse], from: Int, slots: [Slot]) -> Bool {
   slots.size == pulses.size and every i, slot in slots {
