@@ -86,9 +86,8 @@ These hold for every schedule that `plan` returns. The claims are on the public 
 - The pulses that are said to fit lie wholly inside the shift, and those that overrun end after it.
 - Each standby pulse is either given the first time in the shift that has room for it, or left out because there's room nowhere.
 
-It's also proved that a day is refused just when two systems share a name, a recovery table is out of order, or a pulse loads an unknown system, goes past the end of a recovery table, or exceeds a rolling limit by itself.
+It's also proved that a day is refused just when two systems share a name, a recovery table is out of order, or a pulse loads an unknown system, goes past the end of a recovery table, or exceeds a rolling limit by itself. The refusal names a problem that the day really has, with the right pulse, system and numbers.
 
 ## What's only tested
 - That `plan` always finishes without a panic. It's compared on random days with a model that tries every second. Overflow is checked at run time.
-- That a refusal names the right problem.
 - The command: reading the file, times as text, and the printed report. One script runs it on a day of 3,000 pulses, and checks the printed times against the limits.

@@ -46,9 +46,45 @@ pub spec fn can_fire(pulse: Pulse, systems: [System]) -> Bool {
     }
 }
 
+// Whether all that a refusal says about the day is true.
+pub spec fn has_problem(day: Day, problem: Problem) -> Bool {
+  match problem {
+    :repeated_system(name) => any j, system in day.systems {
+      system.name == name and any i in 0..j { day.systems[i].name == name }
+    }
+    :table_out_of_order(name) => any system in day.systems {
+      system.name == name and not rises(system.recovery)
+    }
+    :unknown_system(_, _)
+      | :off_the_table(_, _, _)
+      | :over_the_limit(_, _, _, _) => any pulse in day.pulses {
+        is_fault_of(pulse, day.systems, problem)
+      } or any pulse in day.standby { is_fault_of(pulse, day.systems, problem) }
+  }
+}
+
+spec fn is_fault_of(pulse: Pulse, systems: [System], problem: Problem) -> Bool {
+  match problem {
+    :unknown_system(culprit, name) => pulse.name == culprit
+      and pulse.loads.has(name)
+      and every system in systems { system.name != name }
+    :off_the_table(culprit, name, load) => pulse.name == culprit
+      and pulse.load_on(name) == load
+      and any system in systems { system.name == name and system.rest_after(load) is none }
+    :over_the_limit(culprit, name, load, max_load) => pulse.name == culprit
+      and pulse.load_on(name) == load
+      and load > max_load
+      and any system in systems {
+        system.name == name and any limit in system.limits { limit.max_load == max_load }
+      }
+    else => false
+  }
+}
+
 // Fails with the day's first problem, if it has one.
 pub fn check(day: Day) fails Problem {
   claim succeeds == is_sound(day)
+  claim if fails Problem(problem) { has_problem(day, problem) }
 
   for at, system in day.systems {
     if has_system(day.systems[..at], system.name) { fail :repeated_system(system.name) }
@@ -64,6 +100,7 @@ fn has_system(systems: [System], name: Str) -> Bool { systems.any(system => syst
 // A row that's out of place is most likely a typing error, and could hide a longer wait.
 fn check_table(system: System) fails Problem {
   claim succeeds == rises(system.recovery)
+  claim if fails Problem(problem) { problem == :table_out_of_order(system.name) }
 
   rows = system.recovery
   for i in 1..rows.size {
@@ -73,6 +110,7 @@ fn check_table(system: System) fails Problem {
 
 fn check_pulse(pulse: Pulse, systems: [System]) fails Problem {
   claim succeeds == can_fire(pulse, systems)
+  claim if fails Problem(problem) { is_fault_of(pulse, systems, problem) }
 
   // A load under a misspelled name would escape its system's limits.
   for name, _ in pulse.loads {

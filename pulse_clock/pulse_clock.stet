@@ -28,7 +28,9 @@ pub type Schedule = schedule.Schedule
 
 // Gives each pulse its earliest permitted time. Fails if the day has a mistake in it.
 pub fn plan(given: Day) -> Schedule fails Problem {
+  // A day is refused just when it has a mistake, and the refusal names one that it really has.
   claim succeeds == problems.is_sound(given)
+  claim if fails Problem(problem) { problems.has_problem(given, problem) }
 
   // No pulse does harm, whether it's on the main list, on overtime or on standby.
   claim if succeeds { not harms.overloads_a_system(given, timed(result)) }

@@ -15,6 +15,7 @@ pub data Schedule {
 
 pub fn plan(day: Day) -> Schedule fails Problem {
   claim succeeds == problems.is_sound(day)
+  claim if fails Problem(problem) { problems.has_problem(day, problem) }
 
   // With the standby pulses in it, the day keeps to every one of its limits.
   claim if succeeds {
