@@ -15,6 +15,7 @@
 5. Every pulse on my list gets a time, in my order, and none waits a second longer than it has to.
 6. The limit that is named for a wait really did forbid an earlier start.
 7. A pulse that is shown as fitting lies wholly inside the shift.
+8. Every day gets an answer, which is a timetable or a refusal that names a real mistake.
 
 ## Other rules
 - If several limits release a pulse in the same second, only one is named.

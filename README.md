@@ -76,7 +76,7 @@ fn main() {
 A Schedule has four lists: the `main` pulses that fit in the shift, those that `overrun` it, the `standby` pulses that fit, and those that are `left_out`.
 
 ## What's proved
-These hold for every schedule that `plan` returns. The claims are on the public `plan`, in pulse_clock/pulse_clock.stet, and their terms in pulse_clock/rules.stet.
+`plan` always finishes, with a schedule or a refusal, and never panics or overflows. These hold for every schedule that it returns. The claims are on the public `plan`, in pulse_clock/pulse_clock.stet, and their terms in pulse_clock/rules.stet.
 - No rolling window holds more load than its system allows, counting in full each pulse that touches it.
 - No part of a pulse falls during a hall visit or the clearance after it.
 - No two pulses overlap, and none loads a system before the wait in its recovery table is over.
@@ -86,8 +86,7 @@ These hold for every schedule that `plan` returns. The claims are on the public 
 - The pulses that are said to fit lie wholly inside the shift, and those that overrun end after it.
 - Each standby pulse is either given the first time in the shift that has room for it, or left out because there's room nowhere.
 
-It's also proved that a day is refused just when two systems share a name, a recovery table is out of order, or a pulse loads an unknown system, goes past the end of a recovery table, or exceeds a rolling limit by itself. The refusal names a problem that the day really has, with the right pulse, system and numbers.
+It's also proved that a day is refused just when it has over two billion pulses, two systems share a name, a recovery table is out of order, or a pulse loads an unknown system, goes past the end of a recovery table, or exceeds a rolling limit by itself. The refusal names a problem that the day really has, with the right pulse, system and numbers.
 
 ## What's only tested
-- That `plan` always finishes without a panic. It's compared on random days with a model that tries every second. Overflow is checked at run time.
 - The command: reading the file, times as text, and the printed report. One script runs it on a day of 3,000 pulses, and checks the printed times against the limits.

@@ -3,6 +3,9 @@
 // About 31 years. It's only there to keep sums of times far from overflow.
 pub const max_seconds = 1_000_000_000
 
+// Each pulse can put the next one off by twice `max_seconds`, so this keeps every time below 2^62.
+pub const max_pulses = 2_000_000_000
+
 // A wait, or a time of day counted from midnight.
 pub type Seconds = Int where 0 <= it <= max_seconds
 pub type Length = Int where 1 <= it <= max_seconds

@@ -9,7 +9,7 @@ part proofs/gauge
 
 import ./day { Pulse }
 import ./profile { Profile, Whole }
-import ./rules { allows }
+import ./rules { allows, can_ever_allow, horizon, is_in_range }
 import ./slots { Limit, Slot, Time }
 
 pub type Gauge {
@@ -18,6 +18,7 @@ pub type Gauge {
   taken: Profile,
 }
   claim every time: Int { @taken.level(time) == taken_at(@limit, @booked, time) }
+  claim @taken.idle_from() <= horizon(@booked.size)
 
 // What a pulse takes of a limit's capacity, and for how long.
 data Demand { amount: Whole, length: Whole }
@@ -30,6 +31,9 @@ pub fn Gauge.new(limit: Limit) -> Gauge {
 
 // Returns the first time, from `from` on, at which this limit lets the pulse start.
 pub fn Gauge.first_start(self, pulse: Pulse, from: Time) -> Time {
+  proved require can_ever_allow(@limit, pulse) and is_in_range(@booked, from)
+  claim never panics
+  claim is_in_range(@booked, result)
   claim result >= from and allows(@limit, @booked, pulse, result)
   claim every sooner in from..result { not allows(@limit, @booked, pulse, sooner) }
 
@@ -52,9 +56,16 @@ pub fn Gauge.first_start(self, pulse: Pulse, from: Time) -> Time {
 }
 
 pub fn Gauge.record(edit self, slot: Slot) {
+  proved require can_ever_allow(@limit, slot.pulse) and is_in_range(@booked, slot.start)
+  proved require allows(@limit, @booked, slot.pulse, slot.start)
+  claim never panics
   claim @limit == old @limit and identical(@booked, old @booked + [slot])
 
-  if demand(@limit, slot.pulse) is some(need) { @taken.add(slot.start, need.length, need.amount) }
+  if demand(@limit, slot.pulse) is some(need) {
+    proof room_is_permission(@limit, @booked, slot.pulse, slot.start)
+    @taken.add(slot.start, need.length, need.amount)
+  }
+
   @booked = proof_only(@booked + [slot])
 }
 
@@ -64,6 +75,8 @@ fn capacity(limit: Limit) -> Whole {
 
 // Returns none if the pulse takes nothing.
 fn demand(limit: Limit, pulse: Pulse) -> Demand? {
+  proved require can_ever_allow(limit, pulse)
+  claim never panics
   claim (result is none) == (amount_taken(limit, pulse) == 0)
   claim if result is some(need) {
     need.amount == amount_taken(limit, pulse) and need.length == length_taken(limit, pulse)

@@ -1,5 +1,5 @@
 // Finds the mistakes that keep a day from being timed.
-import ./day { Day, Pulse, RecoveryRow, System, Units }
+import ./day { Day, Pulse, RecoveryRow, System, Units, max_pulses }
 
 pub type Problem =
   | repeated_system(system: Text)
@@ -7,6 +7,7 @@ pub type Problem =
   | unknown_system(pulse: Text, system: Text)
   | off_the_table(pulse: Text, system: Text, load: Units)
   | over_the_limit(pulse: Text, system: Text, load: Units, max_load: Units)
+  | too_many_pulses
 
 pub Problem is Shown {
   fn text(self) -> Text {
@@ -19,6 +20,7 @@ pub Problem is Shown {
         "pulse {pulse} puts {load} on {system}, whose recovery table doesn't go that high"
       :over_the_limit(pulse, system, load, max_load) =>
         "pulse {pulse} puts {load} on {system}, which allows only {max_load} in a window"
+      :too_many_pulses => "a day can't have more than {max_pulses.with_commas()} pulses"
     }
   }
 }
@@ -30,6 +32,7 @@ pub spec fn is_sound(day: Day) -> Bool {
   }
     and every pulse in day.pulses { can_fire(pulse, day.systems) }
     and every pulse in day.standby { can_fire(pulse, day.systems) }
+    and day.pulses.size + day.standby.size <= max_pulses
 }
 
 pub spec fn rises(rows: [RecoveryRow]) -> Bool {
@@ -49,6 +52,7 @@ pub spec fn can_fire(pulse: Pulse, systems: [System]) -> Bool {
 // Whether all that a refusal says about the day is true.
 pub spec fn has_problem(day: Day, problem: Problem) -> Bool {
   match problem {
+    :too_many_pulses => day.pulses.size + day.standby.size > max_pulses
     :repeated_system(name) => any j, system in day.systems {
       system.name == name and any i in 0..j { day.systems[i].name == name }
     }
@@ -86,6 +90,7 @@ pub fn check(day: Day) fails Problem {
   claim succeeds == is_sound(day)
   claim if fails Problem(problem) { has_problem(day, problem) }
 
+  if day.pulses.size + day.standby.size > max_pulses { fail :too_many_pulses }
   for at, system in day.systems {
     if has_system(day.systems[..at], system.name) { fail :repeated_system(system.name) }
     check_table(system)

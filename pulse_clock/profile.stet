@@ -41,6 +41,9 @@ pub spec fn Profile.has_room(self, start: Int, length: Int, ceiling: Int) -> Boo
   every time in start..start + length { @level(time) <= ceiling }
 }
 
+// The level is 0 from this time on.
+pub spec fn Profile.idle_from(self) -> Int { @segments[@segments.size - 1].from }
+
 // The time at which the first `count` segments end.
 spec fn Profile.boundary(self, count: Int) -> Int {
   if 0 <= count < @segments.size { @segments[count].from } else { end_of_time }
@@ -48,6 +51,7 @@ spec fn Profile.boundary(self, count: Int) -> Int {
 
 pub fn Profile.new() -> Profile {
   claim every time: Int { result.level(time) == 0 }
+  claim result.idle_from() == 0
 
   Profile {
     segments: [Segment { from: 0, until: end_of_time, level: 0 }],
@@ -57,6 +61,9 @@ pub fn Profile.new() -> Profile {
 
 // Raises the level by `amount`, for `length` seconds from `start`.
 pub fn Profile.add(edit self, start: Whole, length: Whole, amount: Whole) {
+  proved require start + length < end_of_time and @has_room(start, length, Int.max_value() - amount)
+  claim never panics
+  claim @idle_from() == max((old self).idle_from(), start + length)
   claim every time: Int {
     @level(time) == (old self).level(time) + if start <= time < start + length { amount } else { 0 }
   }
@@ -82,6 +89,9 @@ pub fn Profile.add(edit self, start: Whole, length: Whole, amount: Whole) {
 // exceeds `ceiling`.
 pub fn Profile.first_room(self, from: Whole, length: Whole, ceiling: Whole) -> Whole {
   require length > 0
+  proved require max(from, @idle_from()) + length <= end_of_time
+  claim never panics
+  claim result <= max(from, @idle_from())
   claim result >= from and @has_room(result, length, ceiling)
   claim result + length <= end_of_time
   claim every sooner in from..result { not @has_room(sooner, length, ceiling) }
@@ -121,6 +131,9 @@ fn Profile.index_at(self, time: Whole) -> Int {
 
 // Makes a segment begin at `time`, and returns its index. No level changes.
 fn Profile.split_at(edit self, time: Whole) -> Int {
+  proved require time < end_of_time
+  claim never panics
+  claim @idle_from() == max((old self).idle_from(), time)
   claim 0 <= result < @segments.size and @segments[result].from == time
   claim @additions == old @additions
   claim every i, segment in old @segments {

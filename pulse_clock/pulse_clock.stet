@@ -28,6 +28,9 @@ pub type Schedule = schedule.Schedule
 
 // Gives each pulse its earliest permitted time. Fails if the day has a mistake in it.
 pub fn plan(given: Day) -> Schedule fails Problem {
+  claim never panics
+  claim terminates
+
   // A day is refused just when it has a mistake, and the refusal names one that it really has.
   claim succeeds == problems.is_sound(given)
   claim if fails Problem(problem) { problems.has_problem(given, problem) }

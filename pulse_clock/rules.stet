@@ -1,5 +1,5 @@
 // What each limit means, for claims to use. None of this is ever run.
-import ./day { Day, Period, Pulse, System, Visit }
+import ./day { Day, Period, Pulse, System, Visit, max_pulses, max_seconds }
 import ./slots { Limit, Slot }
 
 pub spec fn end_of(slot: Slot) -> Int { slot.start + slot.pulse.length }
@@ -47,6 +47,24 @@ pub spec fn allows(limit: Limit, booked: [Slot], pulse: Pulse, start: Int) -> Bo
       }
     :hall(visit, clearance) => is_clear(visit, clearance, pulse, start)
   }
+}
+
+// Whether a limit would let a pulse go once everything else is long over.
+pub spec fn can_ever_allow(limit: Limit, pulse: Pulse) -> Bool {
+  match limit {
+    :recovery(system) => system.rest_after(pulse.load_on(system.name)) is not none
+    :rolling(system, rule) => pulse.load_on(system) <= rule.max_load
+    :machine | :hall(_, _) => true
+  }
+}
+
+// A time by which the visits and the first `count` pulses have stopped holding anything back. A
+// visit is cleared by twice `max_seconds`, and a pulse with its wait or window lasts no longer.
+pub spec fn horizon(count: Int) -> Int { (count + 1) * 2 * max_seconds }
+
+// Whether one more pulse can be timed from `start` with no risk of overflow.
+pub spec fn is_in_range(booked: [Slot], start: Int) -> Bool {
+  booked.size < max_pulses and start <= horizon(booked.size)
 }
 
 pub spec fn all_allow(limits: [Limit], booked: [Slot], pulse: Pulse, start: Int) -> Bool {

@@ -1,7 +1,9 @@
 // Gives each of a day's pulses its time.
-import ./day { Day, Period, Pulse }
+import ./day { Day, Period, Pulse, max_pulses, max_seconds }
 import ./problems { Problem }
-import ./rules { end_of, fills_gaps, fits_nowhere, is_timed_in_order, is_within, keeps }
+import ./rules {
+  can_ever_allow, end_of, fills_gaps, fits_nowhere, is_timed_in_order, is_within, keeps,
+}
 import ./slots { Limit, Slot, Time }
 import ./timeline { Timeline, limits_of }
 
@@ -14,6 +16,8 @@ pub data Schedule {
 }
 
 pub fn plan(day: Day) -> Schedule fails Problem {
+  claim never panics
+  claim terminates
   claim succeeds == problems.is_sound(day)
   claim if fails Problem(problem) { problems.has_problem(day, problem) }
 
@@ -64,9 +68,18 @@ pub fn plan(day: Day) -> Schedule fails Problem {
   Schedule { main, overrun, standby, left_out }
 }
 
+// Whether there's sure to be a time for each of these pulses.
+spec fn can_book(timeline: Timeline, pulses: [Pulse]) -> Bool {
+  timeline.booked.size + pulses.size <= max_pulses and every pulse in pulses {
+    every limit in timeline.limits { can_ever_allow(limit, pulse) }
+  }
+}
+
 // Books each pulse as soon as it can go after the one before it.
 fn book_in_order(edit timeline: Timeline, pulses: [Pulse], from: Time) -> List<Slot> {
-  proved require timeline.booked.size == 0
+  proved require timeline.booked.size == 0 and from <= max_seconds
+  proved require can_book(timeline, pulses)
+  claim never panics
   claim timeline.limits == old timeline.limits and identical(timeline.booked, result)
   claim is_timed_in_order(timeline.limits, pulses, from, result)
   claim every j, slot in result {
@@ -75,6 +88,7 @@ fn book_in_order(edit timeline: Timeline, pulses: [Pulse], from: Time) -> List<S
 
   var booked = List<Slot>(), ready = from
   for at, pulse in pulses {
+    invariant ready <= rules.horizon(at)
     invariant ready == if at == 0 { from } else { end_of(booked[at - 1]) }
 
     slot = timeline.first_slot(pulse, ready)
@@ -93,6 +107,8 @@ fn book_into_gaps(
   pulses: [Pulse],
   shift: Period,
 ) -> (List<Slot>, List<Pulse>) {
+  proved require can_book(timeline, pulses)
+  claim never panics
   claim timeline.limits == old timeline.limits
   claim identical(timeline.booked, old timeline.booked + result.0)
   claim fills_gaps(timeline.limits, old timeline.booked, shift, result.0)
@@ -102,6 +118,7 @@ fn book_into_gaps(
   var booked = List<Slot>(), left_out = List<Pulse>()
   for at, pulse in pulses {
     invariant every left in left_out { fits_nowhere(timeline.limits, timeline.booked, shift, left) }
+    invariant booked.size <= at
     invariant is_permutation(booked.map(slot => slot.pulse) + left_out, pulses[..at])
 
     slot = timeline.first_slot(pulse, shift.start)

@@ -1,7 +1,7 @@
 // The pulses that have been given a time so far, as each of the day's limits sees them.
 import ./day { Day, Pulse }
 import ./gauge { Gauge }
-import ./rules { all_allow, allows, is_first, keeps }
+import ./rules { all_allow, allows, can_ever_allow, horizon, is_first, is_in_range, keeps }
 import ./slots { Limit, Slot, Time }
 
 pub type Timeline {
@@ -29,15 +29,22 @@ pub fn Timeline.new(limits: [Limit]) -> Timeline {
 
 // Returns the first slot, from `from` on, that every limit allows.
 pub fn Timeline.first_slot(self, pulse: Pulse, from: Time) -> Slot {
+  proved require every limit in @limits { can_ever_allow(limit, pulse) }
+  proved require is_in_range(@booked, from)
+  claim never panics
+  claim is_in_range(@booked, result.start)
   claim identical(result.pulse, pulse) and is_first(@limits, @booked, from, result)
 
   var start = from, held_by: Limit? = none
   loop {
+    decreases horizon(@booked.size) - start
+    invariant is_in_range(@booked, start)
     invariant rules.is_held(@limits, @booked, pulse, from, start, held_by)
 
     // Waiting for one limit can run into another, so ask them all again until none objects.
     proposed = start
     for at, gauge in @gauges {
+      invariant is_in_range(@booked, start)
       invariant start >= proposed and rules.is_held(@limits, @booked, pulse, from, start, held_by)
       invariant start > proposed or every i in 0..at { allows(@limits[i], @booked, pulse, start) }
 
@@ -54,6 +61,9 @@ pub fn Timeline.first_slot(self, pulse: Pulse, from: Time) -> Slot {
 
 pub fn Timeline.book(edit self, slot: Slot) {
   proved require all_allow(@limits, @booked, slot.pulse, slot.start)
+  proved require every limit in @limits { can_ever_allow(limit, slot.pulse) }
+  proved require is_in_range(@booked, slot.start)
+  claim never panics
   claim @limits == old @limits and identical(@booked, old @booked + [slot])
 
   prove every limit in @limits { keeps(limit, @booked + [slot]) }
