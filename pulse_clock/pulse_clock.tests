@@ -1,4 +1,4 @@
-// Compares `plan` with a model that tries each second in turn, and shares no code with it.
+// Compares `plan` with a model that tries one start after another, and shares no code with it.
 import random { Rng }
 
 data Shot { pulse: Pulse, start: Int, end: Int }
@@ -21,7 +21,7 @@ fn obeys(shots: [Shot], limit: Limit) -> Bool {
       opens = 2 * first.end - 1
       closes = opens + 2 * rule.window
       touching = shots.filter(shot => 2 * shot.start < closes and opens < 2 * shot.end)
-      touching.sum(shot => shot.load(system)) <= rule.max_load
+      touching.sum(shot => i128(shot.load(system))) <= rule.max_load
     })
     :hall(visit, clearance) => shots.all(shot => {
       max(shot.start, visit.period.start) >= min(shot.end, visit.period.end + clearance)
@@ -48,9 +48,32 @@ fn broken_limits(given: Day, shots: [Shot]) -> List<Limit> {
   all.filter(limit => not obeys(shots, limit))
 }
 
-fn first_shot(given: Day, booked: List<Shot>, pulse: Pulse, from: Int) -> Shot {
+// Which starts the model tries. On a long day, it can't try them all.
+type Search = every_second | releases
+
+// Returns the first second after `start` at which a pulse, a wait, a window or a clearance might
+// end. A pulse that's forbidden at `start` stays forbidden until then.
+fn next_release(given: Day, booked: [Shot], start: Int) -> Int {
+  var delays: List<Int> = [0]
+  for system in given.systems {
+    delays.append(system.recovery.map(row => Int(row.wait)))
+    delays.append(system.limits.map(rule => Int(rule.window)))
+  }
+
+  releases = booked.flat_map(shot => delays.map(delay => shot.end + delay))
+    + given.visits.map(visit => visit.period.end + given.clearance)
+  releases.filter(second => second > start).min() else panic("the pulse can never be fired")
+}
+
+fn first_shot(given: Day, booked: List<Shot>, pulse: Pulse, from: Int, search: Search) -> Shot {
   var start = from
-  while not broken_limits(given, booked + [shot_at(pulse, start)]).is_empty() { start += 1 }
+  while not broken_limits(given, booked + [shot_at(pulse, start)]).is_empty() {
+    start = match search {
+      :every_second => start + 1
+      :releases => next_release(given, booked, start)
+    }
+  }
+
   shot_at(pulse, start)
 }
 
@@ -110,37 +133,127 @@ fn random_day(edit rng: Rng) -> Day {
   made
 }
 
+// Returns a number of any magnitude up to `most`. It's often within 1 of a whole number of eighths
+// of `most`, so that sums of large numbers still tie or just miss.
+fn any_size(edit rng: Rng, least: Int, most: Int) -> Int {
+  number = match rng.below(6) {
+    0 => rng.below(3)
+    1 => most - rng.below(3)
+    2 => rng.below(max(most, 1)) >> rng.below(24)
+    else => most / 8 * (1 + rng.below(4)) + rng.below(3) - 1
+  }
+
+  number.clamp(least, most)
+}
+
+fn large_period(edit rng: Rng, longest: Int) -> Period {
+  start = any_size(edit rng, 0, longest - 1)
+  Period { start, end: min(start + any_size(edit rng, 1, longest), longest) }
+}
+
+fn large_system(edit rng: Rng, name: Str, longest: Int, heaviest: Int) -> System {
+  var system = System { name }
+  var loads =
+    List.filled_by(rng.below(2) * rng.below(6), _ => any_size(edit rng, 0, heaviest)).sorted()
+  loads.dedup()
+  for up_to in loads {
+    system.recovery.push(RecoveryRow {
+      up_to,
+      wait: any_size(edit rng, 0, longest) >> rng.below(6),
+    })
+  }
+
+  for _ in 0..rng.below(3) {
+    window = max(any_size(edit rng, 1, longest) >> rng.below(4), 1)
+    system.limits.push(RollingLimit { window, max_load: any_size(edit rng, 0, heaviest) })
+  }
+
+  system
+}
+
+fn large_pulse(edit rng: Rng, name: Str, systems: [System], longest: Int) -> Pulse {
+  length = max(any_size(edit rng, 1, longest) >> rng.below(12), 1)
+  var pulse = Pulse { name, length, loads: Map() }
+  for system in systems {
+    var most = system.recovery.last()?.up_to else Int.max_value()
+    for rule in system.limits { most = min(most, rule.max_load) }
+    if rng.below(3) > 0 { pulse.loads[system.name] = any_size(edit rng, 0, most) }
+  }
+
+  pulse
+}
+
+// Its times run from a second to `longest`, and the loads in its tables and limits to `heaviest`.
+fn large_day(edit rng: Rng, longest: Int, heaviest: Int) -> Day {
+  var made = Day {
+    shift: if rng.below(3) > 0 {
+      Period { start: 0, end: longest }
+    } else {
+      large_period(edit rng, longest)
+    },
+    clearance: any_size(edit rng, 0, longest) >> rng.below(8),
+  }
+
+  for i in 0..rng.below(5) {
+    made.systems.push(large_system(edit rng, "system {i}", longest, heaviest))
+  }
+
+  for i in 0..rng.below(4) {
+    made.visits.push(Visit { name: "visit {i}", period: large_period(edit rng, longest) })
+  }
+
+  for i in 0..rng.below(12) {
+    made.pulses.push(large_pulse(edit rng, "main {i}", made.systems, longest))
+  }
+
+  for i in 0..rng.below(6) {
+    made.standby.push(large_pulse(edit rng, "spare {i}", made.systems, longest))
+  }
+
+  made
+}
+
+fn compare_with_model(given: Day, search: Search) {
+  planned = plan(given)
+  listed = planned.main + planned.overrun
+  expect listed.size == given.pulses.size
+
+  var booked = List<Shot>()
+  for i, pulse in given.pulses {
+    from = booked.last()?.end else given.shift.start
+    shot = first_shot(given, booked, pulse, from, search)
+    expect agrees(given, booked, from, shot, listed[i])
+    expect (i < planned.main.size) == (shot.end <= given.shift.end)
+    booked.push(shot)
+  }
+
+  var fitted = 0, left_out = List<Pulse>()
+  for pulse in given.standby {
+    shot = first_shot(given, booked, pulse, given.shift.start, search)
+    if shot.end > given.shift.end {
+      left_out.push(pulse)
+      continue
+    }
+
+    expect agrees(given, booked, given.shift.start, shot, planned.standby[fitted])
+    fitted += 1
+    booked.push(shot)
+  }
+
+  expect planned.standby.size == fitted and planned.left_out == left_out
+}
+
 test "a schedule is the one that trying every second gives" (seed: Int) {
+  set_time_limit(120s)
   var rng = random.new(seed)
-  for _ in 0..10 {
-    given = random_day(edit rng)
-    planned = plan(given)
-    listed = planned.main + planned.overrun
-    expect listed.size == given.pulses.size
+  for _ in 0..10 { compare_with_model(random_day(edit rng), :every_second) }
+}
 
-    var booked = List<Shot>()
-    for i, pulse in given.pulses {
-      from = booked.last()?.end else given.shift.start
-      shot = first_shot(given, booked, pulse, from)
-      expect agrees(given, booked, from, shot, listed[i])
-      expect (i < planned.main.size) == (shot.end <= given.shift.end)
-      booked.push(shot)
-    }
-
-    var fitted = 0, left_out = List<Pulse>()
-    for pulse in given.standby {
-      shot = first_shot(given, booked, pulse, given.shift.start)
-      if shot.end > given.shift.end {
-        left_out.push(pulse)
-        continue
-      }
-
-      expect agrees(given, booked, given.shift.start, shot, planned.standby[fitted])
-      fitted += 1
-      booked.push(shot)
-    }
-
-    expect planned.standby.size == fitted and planned.left_out == left_out
+test "a schedule is the model's with real times and loads, and with the largest" (seed: Int) {
+  set_time_limit(120s)
+  var rng = random.new(seed)
+  for (longest, heaviest) in [(86_400, 1000), (1_000_000_000, Int.max_value())] {
+    compare_with_model(large_day(edit rng, longest, heaviest), :releases)
   }
 }
 

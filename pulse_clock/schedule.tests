@@ -77,6 +77,22 @@ test "the largest loads don't overflow" {
   expect starts(plan(day).main) == [1000, 1105, 1110, 1210]
 }
 
+test "the longest pulses, waits and clearance don't overflow" {
+  most = 1_000_000_000
+  day = Day {
+    shift: Period { start: most - 1, end: most },
+    clearance: most,
+    systems: [cooling("coil", [(1, most)]), limited("beam", [(most, 1)])],
+    visits: [visit(0, most)],
+    pulses: List.filled(3, pulse("p", most, [(each("coil", "beam"), 1)])),
+    standby: [pulse("spare", 1)],
+  }
+
+  schedule = plan(day)
+  expect starts(schedule.overrun) == [2 * most, 4 * most, 6 * most]
+  expect schedule.left_out == day.standby
+}
+
 // The start of a 10-second pulse, with these visits and 30 seconds of clearance after each.
 fn start_among(visits: [(Int, Int)]) -> Int {
   day = Day {
