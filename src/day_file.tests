@@ -1,3 +1,6 @@
+import random
+import ./sample_days { file_text, random_day }
+
 const sample = """
   \{
     "shift": \{"start": "22:00", "end": "26:00"},
@@ -28,6 +31,12 @@ test "each part of a file is read" {
     pulses: [Pulse { name: "a", length: 8, loads: Map.of_pairs([("coil", 40)]) }],
     standby: [Pulse { name: "b", length: 2, loads: Map() }],
   }
+}
+
+test "a day that's written out reads back" (seed: Int) {
+  var rng = random.new(seed)
+  day = random_day(edit rng)
+  expect read(file_text(day)) == day
 }
 
 // Returns where the sample is refused after an edit.

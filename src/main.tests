@@ -1,5 +1,8 @@
 // These tests run the real main on a simulated machine.
+import pulse_clock { Day, Slot }
+import random
 import server/scenarios { CommandResult, run_command }
+import ./sample_days { file_text, on_the_clock, random_day }
 
 const example: Str = embed "../examples/day.json"
 const example_report: Str = embed "../examples/day.txt"
@@ -45,5 +48,69 @@ test "a name can't add a line to the report" with scenarios {
   input = example.replace("calibration", `a\nb`).replace("leak check", `c\nd`)
   with_tool(() => {
     expect run_command("", input: input).stdout.lines().size == example_report.lines().size
+  })
+}
+
+fn expected_span(seconds: Int) -> Text {
+  parts = [(seconds / 3600, "h"), (seconds % 3600 / 60, "m"), (seconds % 60, "s")]
+  shown = parts.filter(((count, _)) => count > 0).map(((count, unit)) => "{count}{unit}")
+  if shown.is_empty() { "0s" } else { shown.join("") }
+}
+
+fn expected_row(day: Day, slot: Slot, list: Str) -> Text {
+  reason = match slot.held_by {
+    none => "-"
+    some(:machine) => "another pulse"
+    some(:recovery(cooling)) => "{cooling.name}: recovery"
+    some(:rolling(name, rule)) => "{name}: limit of {rule.max_load} in {expected_span(rule.window)}"
+    some(:hall(visit, _)) => "{visit.name}: hall access until {on_the_clock(visit.period.end)}"
+      + ", then {expected_span(day.clearance)} clearance"
+  }
+
+  end = slot.start + slot.pulse.length
+  "{on_the_clock(slot.start)}|{on_the_clock(end)}|{list}|{slot.pulse.name}|{reason}"
+}
+
+// Returns the report's lines, with a | between columns. Only the times and their reasons come from
+// the library. The sections and the counts are worked out again from the day.
+fn expected_lines(day: Day) -> List<Text> {
+  schedule = pulse_clock.plan(day)
+  timed = (schedule.main + schedule.overrun).map(slot => (slot, "main"))
+    + schedule.standby.map(slot => (slot, "standby"))
+
+  var in_shift = List<Text>(), overtime = List<Text>()
+  for (slot, list) in timed.sorted_by(((slot, _)) => slot.start) {
+    edit section = if slot.start + slot.pulse.length <= day.shift.end { in_shift } else { overtime }
+    section.push(expected_row(day, slot, list))
+  }
+
+  main_count = in_shift.count(row => row.contains("|main|"))
+  var lines: List<Text> = [
+    "Shift ends:|{on_the_clock(day.shift.end)}",
+    "Main pulses:|{main_count} of {day.pulses.size} fit",
+    "Standby pulses:|{in_shift.size - main_count} of {day.standby.size} fit",
+  ]
+
+  headings = "Start|End|List|Pulse|Held back by"
+  no_room = schedule.left_out.map(pulse => pulse.name)
+  if not in_shift.is_empty() { lines += ["", "In the shift", headings] + in_shift }
+  if not overtime.is_empty() { lines += ["", "Only with overtime", headings] + overtime }
+  if not no_room.is_empty() { lines += ["", "Standby pulses with no room"] + no_room }
+  lines
+}
+
+fn with_bars(line: Str) -> Text {
+  line.split_text("  ").map(cell => cell.trim()).filter(cell => not cell.is_empty()).join("|")
+}
+
+test "every count, section, time and reason that's printed is right" (seed: Int) with scenarios {
+  with_tool(() => {
+    var rng = random.new(seed)
+    for _ in 0..5 {
+      day = random_day(edit rng)
+      printed = run_command("", input: file_text(day))
+      expect printed.exit_code == 0 and printed.stderr == ""
+      expect printed.stdout.lines().map(with_bars) == expected_lines(day)
+    }
   })
 }

@@ -1,0 +1,99 @@
+// Draws days for the command's tests, and writes them as files without the command's own code.
+import pulse_clock { Day, Period, Pulse, RecoveryRow, RollingLimit, System, Visit }
+import random { Rng }
+
+// A day's times are all multiples of one step, so that a pulse often ends just as the shift does.
+pub fn random_day(edit rng: Rng) -> Day {
+  step = [1, 7, 60, 601, 3600, 9_999_991][rng.below(6)]
+  unit = [1, 100, Int.max_value() / 9][rng.below(3)]
+  var day = Day { shift: random_period(edit rng, step, 10, 60), clearance: step * rng.below(4) }
+  for i in 0..rng.below(4) {
+    day.systems.push(random_system(edit rng, "system {i}", step, unit))
+  }
+
+  for i in 0..rng.below(4) {
+    day.visits.push(Visit { name: "visit {i}", period: random_period(edit rng, step, 50, 6) })
+  }
+
+  day.pulses = List.filled_by(rng.below(9), _ => random_pulse(edit rng, day.systems, step, unit))
+  day.standby = List.filled_by(rng.below(6), _ => random_pulse(edit rng, day.systems, step, unit))
+  day
+}
+
+fn random_period(edit rng: Rng, step: Int, latest_start: Int, longest: Int) -> Period {
+  start = step * rng.below(latest_start + 1)
+  Period { start, end: start + step * (1 + rng.below(longest)) }
+}
+
+fn random_system(edit rng: Rng, name: Str, step: Int, unit: Int) -> System {
+  var system = System { name }
+  if rng.below(2) > 0 {
+    for up_to in [1, 3, 4] {
+      system.recovery.push(RecoveryRow { up_to: unit * up_to, wait: step * rng.below(10) })
+    }
+  }
+
+  for _ in 0..rng.below(3) {
+    window = step * (1 + rng.below(20))
+    system.limits.push(RollingLimit { window, max_load: unit * (4 + rng.below(3)) })
+  }
+
+  system
+}
+
+// Pulses often share a name, as repeats do.
+fn random_pulse(edit rng: Rng, systems: [System], step: Int, unit: Int) -> Pulse {
+  var pulse = Pulse {
+    name: "shot {rng.below(12)}",
+    length: step * (1 + rng.below(4)),
+    loads: Map(),
+  }
+
+  for system in systems {
+    if rng.below(3) > 0 { pulse.loads[system.name] = unit * rng.below(5) }
+  }
+
+  pulse
+}
+
+pub fn file_text(day: Day) -> Text {
+  visits = day.visits.map(visit => "\{\"name\": \"{visit.name}\", {period_fields(visit.period)}}")
+  """
+    \{
+      "shift": \{{period_fields(day.shift)}},
+      "clearance": "{day.clearance}s",
+      "systems": [{day.systems.map(system_text).join(", ")}],
+      "visits": [{visits.join(", ")}],
+      "pulses": [{day.pulses.map(pulse_text).join(", ")}],
+      "standby": [{day.standby.map(pulse_text).join(", ")}]
+    }
+    """
+}
+
+pub fn on_the_clock(seconds: Int) -> Text {
+  [seconds / 3600, seconds % 3600 / 60, seconds % 60]
+    .map(part => "{part}".pad_start(2, '0'))
+    .join(":")
+}
+
+fn period_fields(period: Period) -> Text {
+  """
+    "start": "{on_the_clock(period.start)}", "end": "{on_the_clock(period.end)}"
+    """
+}
+
+fn system_text(system: System) -> Text {
+  rows = system.recovery.map(row => "\{\"up_to\": {row.up_to}, \"wait\": \"{row.wait}s\"}")
+  limits =
+    system.limits.map(rule => "\{\"window\": \"{rule.window}s\", \"max_load\": {rule.max_load}}")
+  """
+    \{"name": "{system.name}", "recovery": [{rows.join(", ")}], "limits": [{limits.join(", ")}]}
+    """
+}
+
+fn pulse_text(pulse: Pulse) -> Text {
+  loads = pulse.loads.map((system, load) => "\"{system}\": {load}")
+  """
+    \{"name": "{pulse.name}", "length": "{pulse.length}s", "loads": \{{loads.join(", ")}}}
+    """
+}
