@@ -4,10 +4,9 @@
 // read, and with 3 if output was lost. Pulses that don't fit aren't a failure.
 import cli
 import io
-import pulse_clock
 import system
 import ./day_file
-import ./report
+import ./report { Report }
 
 // Times a day of pulses, and shows what fits before the shift ends.
 data Options {
@@ -26,8 +25,8 @@ fn main() -> u8 {
   options = cli.read<Options>("pulse-clock") catch e { return cli.report(e) }
   contents = read_input(options.file) catch e { return stop(2, "{e}") }
   day = day_file.read(contents) catch e { return stop(1, "{e}") }
-  schedule = pulse_clock.plan(day) catch problem { return stop(1, "{problem}") }
-  io.with_stdout(add => add(report.text(schedule, day.shift.end))) catch e {
+  report = Report.for_day(day) catch problem { return stop(1, "{problem}") }
+  io.with_stdout(add => add(report.text())) catch e {
     return stop(3, "the output is incomplete: {e}")
   }
 

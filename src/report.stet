@@ -1,24 +1,125 @@
-// Lays a schedule out for the control room.
-import pulse_clock { Limit, Schedule, Slot, Time }
+// Decides what the control room is told about a day, and lays it out.
+import pulse_clock { Day, Limit, Problem, Schedule, Slot, Time }
 import unicode
 import ./times { clock_text, span_text }
 
-data Row { start: Time, cells: List<Text> }
+pub type Report {
+  shift_end: Time,
+  main: Tally,
+  standby: Tally,
+  in_shift: List<Row>,
+  overtime: List<Row>,
+  no_room: List<Text>,  // the names of the standby pulses that were left out
+}
 
-pub fn text(schedule: Schedule, shift_end: Time) -> Text {
-  listed = schedule.main.size + schedule.overrun.size
-  offered = schedule.standby.size + schedule.left_out.size
-  var lines: List<Text> = [
-    "Shift ends:      {clock_text(shift_end)}",
-    "Main pulses:     {schedule.main.size} of {listed} fit",
-    "Standby pulses:  {schedule.standby.size} of {offered} fit",
+data Tally { fitting: Int, total: Int }
+type PulseList = main | standby
+data Row { list: PulseList, slot: Slot }
+
+pub fn Report.for_day(day: Day) -> Report fails Problem {
+  claim never panics
+  claim terminates
+  claim if pulse_clock.plan(day) returns schedule {
+    succeeds and shows(result, schedule)
+  } else {
+    fails
+  }
+
+  claim if succeeds { result.shift_end == day.shift.end }
+
+  // A pulse is in the section that its times call for.
+  claim if succeeds {
+    every row in result.in_shift {
+      day.shift.start <= row.slot.start and end_of(row) <= day.shift.end
+    }
+  }
+
+  claim if succeeds {
+    every row in result.overtime { row.list == :main and end_of(row) > day.shift.end }
+  }
+
+  // The counts agree with the sections, and account for every pulse that was asked for.
+  claim if succeeds {
+    result.main.total == day.pulses.size
+      and result.main.fitting == result.in_shift.count(row => row.list == :main)
+      and result.main.fitting + result.overtime.size == result.main.total
+  }
+
+  claim if succeeds {
+    result.standby.total == day.standby.size
+      and result.standby.fitting == result.in_shift.count(row => row.list == :standby)
+      and result.standby.fitting + result.no_room.size == result.standby.total
+  }
+
+  arrange(pulse_clock.plan(day), day.shift.end)
+}
+
+// Whether each of a schedule's pulses appears once, with its own list, times and reason.
+spec fn shows(report: Report, schedule: Schedule) -> Bool {
+  is_permutation(
+    report.in_shift,
+    as_rows(schedule.main, :main) + as_rows(schedule.standby, :standby),
+  )
+    and is_permutation(report.overtime, as_rows(schedule.overrun, :main))
+    and is_by_start(report.in_shift)
+    and is_by_start(report.overtime)
+    and report.no_room == schedule.left_out.map(pulse => pulse.name)
+}
+
+spec fn as_rows(slots: [Slot], list: PulseList) -> [Row] { slots.map(slot => Row { list, slot }) }
+
+spec fn is_by_start(section: [Row]) -> Bool {
+  every i in 1..section.size { section[i - 1].slot.start <= section[i].slot.start }
+}
+
+spec fn end_of(row: Row) -> Int { row.slot.start + row.slot.pulse.length }
+
+fn arrange(take schedule: Schedule, shift_end: Time) -> Report {
+  claim shows(result, old schedule) and result.shift_end == shift_end
+  claim result.main.fitting == result.in_shift.count(row => row.list == :main)
+  claim result.standby.fitting == result.in_shift.count(row => row.list == :standby)
+  claim result.main.fitting == (old schedule).main.size
+    and result.standby.fitting == (old schedule).standby.size
+  claim result.main.total == result.main.fitting + result.overtime.size
+  claim result.standby.total == result.standby.fitting + result.no_room.size
+
+  Schedule { main, overrun, standby, left_out } = take schedule
+  Report {
+    shift_end,
+    main: Tally { fitting: main.size, total: main.size + overrun.size },
+    standby: Tally { fitting: standby.size, total: standby.size + left_out.size },
+    in_shift: by_start(rows(main, :main) + rows(standby, :standby)),
+    overtime: by_start(rows(overrun, :main)),
+    no_room: left_out.map(pulse => pulse.name),
+  }
+}
+
+fn rows(take slots: List<Slot>, list: PulseList) -> List<Row> {
+  claim identical(result, as_rows(old slots, list))
+
+  var section = List<Row>()
+  for slot in take slots { section.push(Row { list, slot }) }
+  section
+}
+
+fn by_start(take section: List<Row>) -> List<Row> {
+  claim is_permutation(result, old section) and is_by_start(result)
+
+  section.sort_by(row => row.slot.start)
+  section
+}
+
+pub fn Report.text(self) -> Text {
+  lines: List<Text> = [
+    "Shift ends:      {clock_text(@shift_end)}",
+    "Main pulses:     {@main.fitting} of {@main.total} fit",
+    "Standby pulses:  {@standby.fitting} of {@standby.total} fit",
   ]
 
-  fitting = rows(schedule.main, "main") + rows(schedule.standby, "standby")
   sections = [
-    ("In the shift", timetable(fitting)),
-    ("Only with overtime", timetable(rows(schedule.overrun, "main"))),
-    ("Standby pulses with no room", columns(schedule.left_out.map(pulse => [pulse.name]))),
+    ("In the shift", timetable(@in_shift)),
+    ("Only with overtime", timetable(@overtime)),
+    ("Standby pulses with no room", columns(@no_room.map(name => [name]))),
   ]
 
   var report = lines.join("\n") + "\n"
@@ -29,28 +130,39 @@ pub fn text(schedule: Schedule, shift_end: Time) -> Text {
   report
 }
 
-fn rows(slots: [Slot], list: Str) -> List<Row> {
-  slots.map(slot => {
-    reason = if slot.held_by is some(limit) { describe(limit) } else { "-" }
-    Row {
-      start: slot.start,
-      cells: [clock_text(slot.start), clock_text(slot.end()), list, slot.pulse.name, reason],
-    }
-  })
-}
-
-fn timetable(take entries: List<Row>) -> Text {
-  if entries.is_empty() { return "" }
-  entries.sort_by(row => row.start)
+fn timetable(section: [Row]) -> Text {
+  if section.is_empty() { return "" }
   var cells: List<List<Text>> = [["Start", "End", "List", "Pulse", "Held back by"]]
-  for row in take entries { cells.push(row.cells) }
+  for row in section {
+    slot = row.slot
+    cells.push([
+      clock_text(slot.start),
+      clock_text(slot.end()),
+      row.list.name,
+      slot.pulse.name,
+      describe(slot.held_by),
+    ])
+  }
+
   columns(cells)
 }
 
 // This also keeps a name's control characters from reaching the terminal.
 fn columns(cells: [List<Text>]) -> Text { unicode.format_table(cells, []) }
 
-fn describe(limit: Limit) -> Text {
+fn describe(held_by: Limit?) -> Text {
+  // A wait is never shown as none, nor blamed on the wrong system or visit.
+  claim (result == "-") == (held_by is none)
+  claim (result == "another pulse") == (held_by is some(:machine))
+  claim match held_by {
+    some(:recovery(system)) => result == "{system.name}: recovery"
+    some(:rolling(system, rule)) =>
+      "{system}: limit of {rule.max_load} in ".bytes.is_prefix_of(result.bytes)
+    some(:hall(visit, _)) => "{visit.name}: hall access until ".bytes.is_prefix_of(result.bytes)
+    some(:machine) | none => true
+  }
+
+  limit = held_by else return "-"
   match limit {
     :machine => "another pulse"
     :recovery(system) => "{system.name}: recovery"
