@@ -23,7 +23,24 @@ fn read_input(file: cli.File?) -> List<u8> { io.reader_or_stdin(file?.path()).re
 
 fn main() -> u8 {
   options = cli.read<Options>("pulse-clock") catch e { return cli.report(e) }
-  contents = read_input(options.file) catch e { return stop(2, "{e}") }
+  print_report(options.file)
+}
+
+// Returns the exit code.
+fn print_report(file: cli.File?) -> u8 {
+  // Success means that the output is the whole report on the day that was read, and nothing else.
+  claim if result == 0 {
+    any day_file.read(_) returned asked {
+      any Report.for_day(timed) returned made {
+        identical(timed, asked) and io.printed() == made.text().bytes
+      }
+    }
+  }
+
+  // A day that's refused prints nothing that could pass for a timetable.
+  claim if result == 1 or result == 2 { io.printed() == [] }
+
+  contents = read_input(file) catch e { return stop(2, "{e}") }
   day = day_file.read(contents) catch e { return stop(1, "{e}") }
   report = Report.for_day(day) catch problem { return stop(1, "{problem}") }
   io.with_stdout(add => add(report.text())) catch e {

@@ -44,10 +44,39 @@ test "a mistake is reported, and no schedule is printed" with scenarios {
   })
 }
 
+test "each of the other refusals says what to mend" with scenarios {
+  with_tool(() => {
+    expect run_command("", input: example.replace(`: "neutral beam"`, `: "toroidal field"`))
+      == failure(1, "two systems are named toroidal field")
+    expect run_command("", input: example.replace(": 600", ": 200"))
+      == failure(1, "the recovery table of toroidal field must be in order of rising load")
+    expect run_command("", input: example.replace(`"neutral beam": 20`, `"beam": 20`))
+      == failure(1, "pulse beam conditioning loads beam, which isn't a system")
+    expect run_command("--fast day.json") == failure(2, "unknown option --fast (see --help)")
+  })
+}
+
 test "a name can't add a line to the report" with scenarios {
   input = example.replace("calibration", `a\nb`).replace("leak check", `c\nd`)
   with_tool(() => {
     expect run_command("", input: input).stdout.lines().size == example_report.lines().size
+  })
+}
+
+test "no name can send a control character to the terminal" with scenarios {
+  name = each(
+    "scan 1",
+    "repeat",
+    "coil check",
+    "stress test",
+    "toroidal field",
+    "neutral beam",
+    "leak check",
+  )
+  with_tool(() => {
+    printed = run_command("", input: example.replace(name, `a\n\r\u001bb`)).stdout
+    expected = example_report.replace(name, "a\u{FFFD}\u{FFFD}\u{FFFD}b")
+    expect printed.lines().map(with_bars) == expected.lines().map(with_bars)
   })
 }
 
