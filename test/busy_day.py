@@ -1,11 +1,12 @@
 #!/usr/bin/env python3
-"""Runs the built program on a day far busier than a real one, and checks the printed times."""
+"""Runs the built program on a day far busier than a real one, and checks what it prints."""
 import json
 import os
 import random
+import re
 import subprocess
 
-PULSES, STANDBY, SYSTEMS, VISITS, CLEARANCE = 2000, 1000, 12, 40, 120
+PULSES, STANDBY, SYSTEMS, VISITS, CLEARANCE = 2000, 1050, 12, 40, 120
 WAITS = [(3, 5), (6, 20), (9, 60)]
 LIMITS = [(600, 25), (3600, 120)]
 
@@ -26,6 +27,8 @@ loads = {
     for i in range(PULSES + STANDBY)
 }
 pulses = [{"name": name, "length": f"{rng.randint(1, 9)}s", "loads": loads[name]} for name in loads]
+for pulse in pulses[-50:]:
+    pulse["length"] = "1h"  # too long for any gap
 visits = [(start, start + 300) for start in rng.sample(range(86400), VISITS)]
 day = {
     "shift": {"start": "00:00", "end": "24:00"},
@@ -44,18 +47,25 @@ day = {
 }
 
 
-def timetable(day):
-    """Returns each printed row's start, end, list and pulse, in order of time."""
-    report = subprocess.check_output(os.environ["PROGRAM"], input=json.dumps(day), text=True)
-    rows = [line.split() for line in report.splitlines() if line[:1].isdigit()]
-    return sorted((seconds(row[0]), seconds(row[1]), row[2], row[3]) for row in rows)
+def report(day):
+    """Returns the lines under each block's first, by that line's title, and split into cells."""
+    text = subprocess.check_output(os.environ["PROGRAM"], input=json.dumps(day), text=True)
+    blocks = [[re.split("  +", line) for line in block.splitlines()] for block in text.split("\n\n")]
+    return {block[0][0]: block[1:] for block in blocks}
 
 
-rows = timetable(day)
+def timetable(printed):
+    """Returns each printed row's start, end, list and pulse."""
+    rows = printed["In the shift"][1:] + printed["Only with overtime"][1:]
+    return [(seconds(row[0]), seconds(row[1]), row[2], row[3]) for row in rows]
+
+
+printed = report(day)
+rows = timetable(printed)
 main = [row for row in rows if row[2] == "main"]
 assert [row[3] for row in main] == list(loads)[:PULSES], "the main list isn't whole and in order"
 assert len(rows) > len(main), "no standby pulse was placed"
-assert main == timetable({**day, "standby": []}), "a standby pulse moved a main one"
+assert main == timetable(report({**day, "standby": []})), "a standby pulse moved a main one"
 assert all(a[1] <= b[0] for a, b in zip(rows, rows[1:])), "two pulses overlap"
 for start, end, _, name in rows:
     assert all(end <= a or start >= b + CLEARANCE for a, b in visits), f"{name} meets a visit"
@@ -67,3 +77,13 @@ for system in systems:
     for window, most in LIMITS:
         for now, _, _ in uses:
             assert sum(load for start, end, load in uses if start <= now < end + window) <= most
+
+in_shift = rows[: len(printed["In the shift"]) - 1]
+assert in_shift == [row for row in rows if row[1] <= 86400], "a pulse is in the wrong section"
+placed = [row[3] for row in in_shift if row[2] == "standby"]
+left_out = [name for [name] in printed["Standby pulses with no room"]]
+assert sorted(placed + left_out) == sorted(list(loads)[PULSES:]), "a standby pulse is lost or repeated"
+assert printed["Shift ends:"] == [
+    ["Main pulses:", f"{len(in_shift) - len(placed)} of {PULSES} fit"],
+    ["Standby pulses:", f"{len(placed)} of {STANDBY} fit"],
+], "the counts don't match the sections"
