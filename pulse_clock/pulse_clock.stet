@@ -70,6 +70,17 @@ pub fn plan(given: Day) -> Schedule fails Problem {
     is_permutation(result.standby.map(slot => slot.pulse) + result.left_out, given.standby)
   }
 
+  // The most wanted standby pulse has the first choice.
+  claim if succeeds {
+    rules.takes_turns(
+      limits_of(given),
+      main_list(result),
+      given.shift,
+      given.standby,
+      result.standby,
+    )
+  }
+
   planned = schedule.plan(given)
   prove every slot in main_list(planned) { problems.can_fire(slot.pulse, given.systems) }
   prove every pulse in planned.standby.map(slot => slot.pulse) + planned.left_out {

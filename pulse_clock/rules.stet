@@ -167,6 +167,24 @@ pub spec fn fits_nowhere(limits: [Limit], booked: [Slot], shift: Period, pulse: 
   }
 }
 
+// Whether the pulses took their turns as listed, so that none lost its room to one listed later.
+pub spec fn takes_turns(
+  limits: [Limit],
+  booked: [Slot],
+  shift: Period,
+  pulses: [Pulse],
+  slots: [Slot],
+) -> Bool {
+  pulse = pulses.last() else return slots.size == 0
+  earlier = pulses[..pulses.size - 1]
+  was_placed = slots.size > 0
+    and identical(slots[slots.size - 1].pulse, pulse)
+    and takes_turns(limits, booked, shift, earlier, slots[..slots.size - 1])
+  had_no_room = fits_nowhere(limits, booked + slots, shift, pulse)
+    and takes_turns(limits, booked, shift, earlier, slots)
+  was_placed or had_no_room
+}
+
 pub proof fn booking_makes_no_room(
   limits: [Limit],
   booked: [Slot],

@@ -3,6 +3,7 @@ import ./day { Day, Period, Pulse, max_pulses, max_seconds }
 import ./problems { Problem }
 import ./rules {
   can_ever_allow, end_of, fills_gaps, fits_nowhere, is_timed_in_order, is_within, keeps,
+  takes_turns,
 }
 import ./slots { Limit, Slot, Time }
 import ./timeline { Timeline, limits_of }
@@ -56,6 +57,16 @@ pub fn plan(day: Day) -> Schedule fails Problem {
 
   claim if succeeds {
     is_permutation(result.standby.map(slot => slot.pulse) + result.left_out, day.standby)
+  }
+
+  claim if succeeds {
+    takes_turns(
+      limits_of(day),
+      result.main + result.overrun,
+      day.shift,
+      day.standby,
+      result.standby,
+    )
   }
 
   problems.check(day)
@@ -114,11 +125,13 @@ fn book_into_gaps(
   claim fills_gaps(timeline.limits, old timeline.booked, shift, result.0)
   claim every pulse in result.1 { fits_nowhere(timeline.limits, timeline.booked, shift, pulse) }
   claim is_permutation(result.0.map(slot => slot.pulse) + result.1, pulses)
+  claim takes_turns(timeline.limits, old timeline.booked, shift, pulses, result.0)
 
   var booked = List<Slot>(), left_out = List<Pulse>()
   for at, pulse in pulses {
     invariant every left in left_out { fits_nowhere(timeline.limits, timeline.booked, shift, left) }
     invariant booked.size <= at
+    invariant takes_turns(timeline.limits, old timeline.booked, shift, pulses[..at], booked)
     invariant is_permutation(booked.map(slot => slot.pulse) + left_out, pulses[..at])
 
     slot = timeline.first_slot(pulse, shift.start)
