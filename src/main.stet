@@ -37,7 +37,9 @@ fn print_report(file: cli.File?) -> u8 {
     }
   }
 
-  // A day that's refused prints nothing that could pass for a timetable.
+  // It only refuses for a reason, and then prints nothing that could pass for a timetable.
+  claim (result == 2) == (read_input failed _)
+  claim (result == 1) == (day_file.read failed _ or Report.for_day failed _)
   claim if result == 1 or result == 2 { io.printed() == [] }
 
   contents = read_input(file) catch e { return stop(2, "{e}") }
