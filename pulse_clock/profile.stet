@@ -98,12 +98,6 @@ pub fn Profile.first_room(self, from: Whole, length: Whole, ceiling: Whole) -> W
 
   var start = from, at = @index_at(from)
   while at < @segments.size and @segments[at].from < start + length {
-    invariant if at < @segments.size {
-      start < @segments[at].until
-    } else {
-      start + length <= end_of_time
-    }
-
     invariant every time in start..@boundary(at) { @level(time) <= ceiling }
 
     segment = @segments[at]

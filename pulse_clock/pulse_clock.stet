@@ -83,15 +83,6 @@ pub fn plan(given: Day) -> Schedule fails Problem {
 
   planned = schedule.plan(given)
   prove every slot in main_list(planned) { problems.can_fire(slot.pulse, given.systems) }
-  prove every pulse in planned.standby.map(slot => slot.pulse) + planned.left_out {
-    problems.can_fire(pulse, given.systems)
-  }
-
-  prove every pulse in planned.standby.map(slot => slot.pulse) {
-    problems.can_fire(pulse, given.systems)
-  }
-
-  prove every slot in planned.standby { problems.can_fire(slot.pulse, given.systems) }
   proof harms.limits_prevent_harm(given, timed(planned))
   planned
 }

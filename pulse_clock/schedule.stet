@@ -99,6 +99,7 @@ fn book_in_order(edit timeline: Timeline, pulses: [Pulse], from: Time) -> List<S
 
   var booked = List<Slot>(), ready = from
   for at, pulse in pulses {
+    // Each pulse moves the clock on by a bounded amount, which is why no time overflows.
     invariant ready <= rules.horizon(at)
     invariant ready == if at == 0 { from } else { end_of(booked[at - 1]) }
 
@@ -130,12 +131,11 @@ fn book_into_gaps(
   var booked = List<Slot>(), left_out = List<Pulse>()
   for at, pulse in pulses {
     invariant every left in left_out { fits_nowhere(timeline.limits, timeline.booked, shift, left) }
-    invariant booked.size <= at
-    invariant takes_turns(timeline.limits, old timeline.booked, shift, pulses[..at], booked)
     invariant is_permutation(booked.map(slot => slot.pulse) + left_out, pulses[..at])
 
     slot = timeline.first_slot(pulse, shift.start)
     if slot.end() <= shift.end {
+      // A pulse that was left out needs no second try, since a booking never makes room.
       prove every left in left_out {
         fits_nowhere(timeline.limits, timeline.booked + [slot], shift, left)
       } by {

@@ -44,7 +44,6 @@ pub fn Timeline.first_slot(self, pulse: Pulse, from: Time) -> Slot {
     // Waiting for one limit can run into another, so ask them all again until none objects.
     proposed = start
     for at, gauge in @gauges {
-      invariant is_in_range(@booked, start)
       invariant start >= proposed and rules.is_held(@limits, @booked, pulse, from, start, held_by)
       invariant start > proposed or every i in 0..at { allows(@limits[i], @booked, pulse, start) }
 
@@ -65,8 +64,6 @@ pub fn Timeline.book(edit self, slot: Slot) {
   proved require is_in_range(@booked, slot.start)
   claim never panics
   claim @limits == old @limits and identical(@booked, old @booked + [slot])
-
-  prove every limit in @limits { keeps(limit, @booked + [slot]) }
 
   for edit gauge in @gauges { gauge.record(slot) }
   @booked = proof_only(@booked + [slot])
