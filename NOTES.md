@@ -16,6 +16,7 @@
 6. The limit that is named for a wait really did forbid an earlier start.
 7. A pulse that is shown as fitting lies wholly inside the shift.
 8. Every day gets an answer, which is a timetable or a refusal that names a real mistake.
+9. The report shows every pulse once, in the section that its times call for, and its counts agree with its sections.
 
 ## Other rules
 - If several limits release a pulse in the same second, only one is named.
@@ -24,4 +25,5 @@
 - A pulse that could never be fired gets the whole day refused, even if it's only on standby.
 - A load of 0 is the same as no load, and needs no recovery.
 - Pulses may share a name, as repeats do.
+- A length in the file is read to the microsecond before it's tested for whole seconds, so `1.0000001s` counts as `1s`.
 - Times are plain clock readings, with no date or time zone, so a clock change during the shift isn't allowed for.

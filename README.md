@@ -76,7 +76,7 @@ fn main() {
 A Schedule has four lists: the `main` pulses that fit in the shift, those that `overrun` it, the `standby` pulses that fit, and those that are `left_out`.
 
 ## What's proved
-`plan` always finishes, with a schedule or a refusal, and never panics or overflows. These hold for every schedule that it returns. The claims are on the public `plan`, in pulse_clock/pulse_clock.stet, and their terms in pulse_clock/rules.stet.
+`plan` always finishes, with a schedule or a refusal, and never panics or overflows. These hold for every schedule that it returns. The claims are on the public `plan`, in pulse_clock/pulse_clock.stet, and their terms are in pulse_clock/rules.stet. The first three are also proved as pulse_clock/harms.stet words them, which shares no function with the rules or the code.
 - No rolling window holds more load than its system allows, counting in full each pulse that touches it.
 - No part of a pulse falls during a hall visit or the clearance after it.
 - No two pulses overlap, and none loads a system before the wait in its recovery table is over.
@@ -84,9 +84,20 @@ A Schedule has four lists: the `main` pulses that fit in the shift, those that `
 - Every main pulse gets a time, in order, and it's the first second after the pulse before it (or from the shift's start) that every limit allows.
 - A pulse that had to wait names one of the day's limits, and that limit forbade starting a second sooner.
 - The pulses that are said to fit lie wholly inside the shift, and those that overrun end after it.
-- Each standby pulse is either given the first time in the shift that has room for it, or left out because there's room nowhere.
+- Each standby pulse is either given the first time in the shift that has room for it, or left out because there's room nowhere. They choose in the order listed, so none loses its room to one that's less wanted.
 
 It's also proved that a day is refused just when it has over two billion pulses, two systems share a name, a recovery table is out of order, or a pulse loads an unknown system, goes past the end of a recovery table, or exceeds a rolling limit by itself. The refusal names a problem that the day really has, with the right pulse, system and numbers.
 
+These are proved of the command, in src/report.stet and src/main.stet. The first three are about the report's contents, and stop short of laying them out as text.
+- Each pulse of the schedule appears once, with its own list, start and limit, and each timetable is in order of time. Those in the shift lie wholly inside it, and those on overtime are main pulses that end after it.
+- The counts of pulses that fit agree with the sections, and the totals with the day's two lists.
+- The words for a reason are `-` just when the pulse didn't wait, and `another pulse` just when one was in its way. Otherwise they begin with the name of the system or visit that held it, and say which kind of limit that was.
+- A run that's given a day and exits with 0 has printed the whole report on the day that was read, and nothing else. It exits with 1 or 2 just when the day couldn't be read or was refused, and then prints no report.
+
 ## What's only tested
-- The command: reading the file, times as text, and the printed report. One script runs it on a day of 3,000 pulses, and checks the printed times against the limits.
+- Reading the file. Drawn days are written out and read back.
+- Laying the report out: its headings, which cell goes in which column, times and lengths as text, and keeping control characters out. Drawn days go through the whole command, and every printed line is compared. One script runs a day of over 3,000 pulses, and checks the printed times against the limits, and the sections and counts against the times.
+- The wording of refusals, and the exit codes for a wrong option and for lost output. The refusal of over two billion pulses is proved, but too large to try.
+- That reading and laying out never panic. Overflow there is checked at run time.
+
+`plan` is also compared with a separate model, which tries every second of small days, and each second at which something ends on days with real or extreme times and loads. Nothing is proved about how much time or memory `plan` takes.
