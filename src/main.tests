@@ -56,6 +56,33 @@ test "each of the other refusals says what to mend" with scenarios {
   })
 }
 
+test "a night shift's visit isn't lost because it was written as the clock shows it"
+    with scenarios {
+  input = """
+    \{
+      "shift": \{"start": "22:00", "end": "30:00"},
+      "clearance": "15m",
+      "systems": [\{"name": "coil", "recovery": [\{"up_to": 1, "wait": "3h"}]}],
+      "visits": [\{"name": "leak check", "start": "01:00", "end": "02:00"}],
+      "pulses": [
+        \{"name": "a", "length": "8s", "loads": \{"coil": 1}},
+        \{"name": "b", "length": "8s", "loads": \{"coil": 1}}
+      ]
+    }
+    """
+
+  with_tool(() => {
+    expect run_command("", input: input) == failure(
+      1,
+      "visit leak check at 01:00:00 is over before the shift begins"
+        + " (write 25:00:00 if it's the next day, or else leave it out)",
+    )
+
+    mended = input.replace("01:00", "25:00").replace("02:00", "26:00")
+    expect run_command("", input: mended).stdout.contains("26:15:00  26:15:08  main  b")
+  })
+}
+
 test "a name can't add a line to the report" with scenarios {
   input = example.replace("calibration", `a\nb`).replace("leak check", `c\nd`)
   with_tool(() => {
