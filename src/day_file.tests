@@ -56,3 +56,33 @@ test refused_at {
   "40", "40.5"                          => "pulses[0].loads.coil"
   `"coil": 40`, `"coil": 40, "coil": 1` => "pulses[0].loads.coil"
 }
+
+const hour = 3600
+
+// The shift may start at any hour. Its visits begin during it, or in the 4 hours before it.
+fn day_with_visits(edit rng: random.Rng) -> Day {
+  step = [1, 900, hour][rng.below(3)]
+  start = step * rng.below(24 * hour / step)
+  shift = Period { start, end: start + step * (1 + rng.below(16 * hour / step)) }
+  earliest = max(shift.start - 4 * hour, 0)
+  visits = List.filled_by(1 + rng.below(3), i => {
+    enters = earliest + step * rng.below((shift.end - earliest) / step)
+    leaves = enters + step * (1 + rng.below(2 * hour / step))
+    Visit { name: "visit {i}", period: Period { start: enters, end: leaves } }
+  })
+
+  Day { shift, clearance: rng.below(hour), visits }
+}
+
+test "a file is read as it was meant or refused, whichever way its visits are written" (seed: Int) {
+  var rng = random.new(seed)
+  meant = day_with_visits(edit rng)
+  expect read(file_text(meant)) == meant
+
+  // One visit is written as the clock on the wall shows it, which starts again at midnight.
+  var written = copy meant
+  edit visit = written.visits[rng.below(meant.visits.size)]
+  midnight = visit.period.start / (24 * hour) * 24 * hour
+  visit.period = Period { start: visit.period.start - midnight, end: visit.period.end - midnight }
+  if written != meant { expect read(file_text(written)) fails }
+}
