@@ -21,6 +21,7 @@
 ## Other rules
 - If several limits release a pulse in the same second, only one is named.
 - A hall visit that began before the shift, or comes after it, still counts.
+- The command refuses a visit that's over and cleared before the shift begins, if 24 hours later it would begin before the shift ends. The library takes its seconds as they're given.
 - Each standby pulse is fired at most once. It may take any gap in the shift, however short, including those before the first main pulse and after the last. They're placed in the order listed, so one may take the room that two later ones could have shared.
 - A pulse that could never be fired gets the whole day refused, even if it's only on standby.
 - A load of 0 is the same as no load, and needs no recovery.

@@ -48,6 +48,8 @@ A day is a JSON object, as in [examples/day.json](examples/day.json). A field th
 
 Times are written `09:00` or `09:00:30`, and go on past midnight, so 2 a.m. the next day is `26:00`. Lengths are whole seconds, written `8s`, `20m` or `1h30m`. Neither may pass a billion seconds. Loads are whole numbers, in any unit that you choose for each system.
 
+Write visits that way too. On a shift from `22:00` to `30:00`, a visit at `01:00` is refused, since it most likely means `25:00`. Other visits that are over and cleared before the shift begins are accepted and hold nothing back, so write 2 p.m. as `14:00`, never `2:00`.
+
 ## The library
 `pulse_clock.plan` takes a `Day`, with times in seconds from midnight, and returns a `Schedule` or fails with a `Problem`. It only computes, and reaches no file, clock or network. This is examples/demo.stet:
 

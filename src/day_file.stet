@@ -1,7 +1,7 @@
 // Reads a day from JSON. README.md describes the file.
 import json { Json }
 import pulse_clock { Day, Period, Pulse, RecoveryRow, RollingLimit, System, Units, Visit }
-import ./times { ClockTime, Span }
+import ./times { ClockTime, Span, clock_text }
 
 // The clearance has no default, so that it can't be forgotten.
 data DayFile {
@@ -28,10 +28,23 @@ data RowEntry { up_to: Units, wait: Span }
 data LimitEntry { window: LongSpan, max_load: Units }
 data PulseEntry { name: Text, length: LongSpan, loads: Map<Text, Units> }
 
+const seconds_per_day = 24 * 3600
+
+// A visit that may have been meant for the next day, such as one at 01:00 on a night shift.
+pub data AmbiguousVisit { visit: Visit }
+
+pub AmbiguousVisit is Shown {
+  fn text(self) -> Text {
+    start = @visit.period.start
+    "visit {@visit.name} at {clock_text(start)} is over before the shift begins"
+      + " (write {clock_text(start + seconds_per_day)} if it's the next day, or else leave it out)"
+  }
+}
+
 pub fn read(contents: [u8]) -> Day {
   // A strict reader refuses a misspelled field, which would otherwise drop a limit unnoticed.
   file = json.decode_strict<DayFile>(contents)
-  Day {
+  day = Day {
     shift: period(file.shift.start, file.shift.end),
     clearance: file.clearance.seconds,
     systems: file.systems.map(to_system),
@@ -42,6 +55,19 @@ pub fn read(contents: [u8]) -> Day {
     pulses: file.pulses.map(to_pulse),
     standby: file.standby.map(to_pulse),
   }
+
+  for visit in day.visits {
+    if is_ambiguous(visit, day) { fail AmbiguousVisit { visit } }
+  }
+
+  day
+}
+
+// Whether a visit would hold nothing back as it's written, though the shift runs past the same time
+// on the next day. Guessing wrong would fire a pulse with people in the hall.
+fn is_ambiguous(visit: Visit, day: Day) -> Bool {
+  visit.period.end + day.clearance <= day.shift.start
+    and visit.period.start + seconds_per_day < day.shift.end
 }
 
 fn period(start: ClockTime, end: ClockTime) -> Period {

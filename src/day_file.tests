@@ -1,5 +1,5 @@
 import random
-import ./sample_days { file_text, random_day }
+import ./sample_days { file_text, random_day, without_ambiguous_visits }
 
 const sample = """
   \{
@@ -35,13 +35,15 @@ test "each part of a file is read" {
 
 test "a day that's written out reads back" (seed: Int) {
   var rng = random.new(seed)
-  day = random_day(edit rng)
+  drawn = random_day(edit rng)
+  day = without_ambiguous_visits(drawn)
   expect read(file_text(day)) == day
+  if drawn != day { expect read(file_text(drawn)) fails AmbiguousVisit { .. } }
 }
 
 // Returns where the sample is refused after an edit.
 fn refused_at(from: Str, to: Str) -> Text {
-  _ = read(sample.replace(from, to)) catch e { return e.path }
+  _ = read(sample.replace(from, to)) catch json.Error(e) { return e.path }
   "nowhere"
 }
 
@@ -55,6 +57,22 @@ test refused_at {
   "40", "-40"                           => "pulses[0].loads.coil"
   "40", "40.5"                          => "pulses[0].loads.coil"
   `"coil": 40`, `"coil": 40, "coil": 1` => "pulses[0].loads.coil"
+}
+
+// The sample's shift is from 22:00 to 26:00, and its clearance is 15m.
+fn accepts_visit(start: Str, end: Str) -> Bool {
+  text = sample.replace(`"23:00", "end": "23:30"`, "\"{start}\", \"end\": \"{end}\"")
+  _ = read(text) catch AmbiguousVisit(_) { return false }
+  true
+}
+
+test accepts_visit {
+  "00:00", "00:30"    => false
+  "01:59:59", "03:00" => false
+  "02:00", "03:00"    => true
+  "01:00", "21:45"    => false
+  "01:00", "21:45:01" => true
+  "25:00", "25:30"    => true
 }
 
 const hour = 3600
@@ -84,5 +102,5 @@ test "a file is read as it was meant or refused, whichever way its visits are wr
   edit visit = written.visits[rng.below(meant.visits.size)]
   midnight = visit.period.start / (24 * hour) * 24 * hour
   visit.period = Period { start: visit.period.start - midnight, end: visit.period.end - midnight }
-  if written != meant { expect read(file_text(written)) fails }
+  if written != meant { expect read(file_text(written)) fails AmbiguousVisit { .. } }
 }

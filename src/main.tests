@@ -2,7 +2,7 @@
 import pulse_clock { Day, Slot }
 import random
 import server/scenarios { CommandResult, run_command }
-import ./sample_days { file_text, on_the_clock, random_day }
+import ./sample_days { file_text, on_the_clock, random_day, without_ambiguous_visits }
 
 const example: Str = embed "../examples/day.json"
 const example_report: Str = embed "../examples/day.txt"
@@ -164,7 +164,9 @@ test "every count, section, time and reason that's printed is right" (seed: Int)
     var rng = random.new(seed)
     for _ in 0..5 {
       day = random_day(edit rng)
-      printed = run_command("", input: file_text(day))
+
+      // Leaving out a visit that would be refused mustn't change the report.
+      printed = run_command("", input: file_text(without_ambiguous_visits(day)))
       expect printed.exit_code == 0 and printed.stderr == ""
       expect printed.stdout.lines().map(with_bars) == expected_lines(day)
     }

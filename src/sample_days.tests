@@ -20,6 +20,16 @@ pub fn random_day(edit rng: Rng) -> Day {
   day
 }
 
+// Leaves out the visits that the command refuses, since they might be meant for the next day.
+pub fn without_ambiguous_visits(day: Day) -> Day {
+  visits = day.visits.filter(visit => {
+    visit.period.end > day.shift.start - day.clearance
+      or visit.period.start >= day.shift.end - 86_400
+  })
+
+  Day { ..day, visits }
+}
+
 fn random_period(edit rng: Rng, step: Int, latest_start: Int, longest: Int) -> Period {
   start = step * rng.below(latest_start + 1)
   Period { start, end: start + step * (1 + rng.below(longest)) }
