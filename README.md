@@ -94,12 +94,12 @@ These are proved of the command, in src/report.stet and src/main.stet. The first
 - Each pulse of the schedule appears once, with its own list, start and limit, and each timetable is in order of time. Those in the shift lie wholly inside it, and those on overtime are main pulses that end after it.
 - The counts of pulses that fit agree with the sections, and the totals with the day's two lists.
 - The words for a reason are `-` just when the pulse didn't wait, and `another pulse` just when one was in its way. Otherwise they begin with the name of the system or visit that held it, and say which kind of limit that was.
-- Once it's past its options, a run that exits with 0 has printed the whole report on the day that was read, and nothing else. It exits with 1 or 2 just when the day couldn't be read or was refused, and then prints no report.
+- Once it's past its options, a run that exits with 0 has printed the whole report on the day that was read, and nothing else. It exits with 1 or 2 just when the day couldn't be read or was refused, and then prints no report. It exits with 3 just when writing the report failed, and returns no other code.
 
 ## What's only tested
 - Reading the options and the file. Drawn days are written out and read back.
 - Laying the report out: its headings, which cell goes in which column, times and lengths as text, and keeping control characters out. Drawn days go through the whole command, and every printed line is compared. One script runs a day of over 3,000 pulses, and checks the printed times against the limits, and the sections and counts against the times.
-- The wording of refusals, and the exit codes for a wrong option and for lost output. The refusal of over two billion pulses is proved, but too large to try.
+- The wording of refusals, the exit code for a wrong option, and that a full disk is noticed. The refusal of over two billion pulses is proved, but too large to try.
 - That reading and laying out never panic. Overflow there is checked at run time.
 
 `plan` is also compared with a separate model, which tries every second of small days, and each second at which something ends on days with real or extreme times and loads. Nothing is proved about how much time or memory `plan` takes.

@@ -30,9 +30,14 @@ fn main() -> u8 {
 fn print_report(file: cli.File?) -> u8 {
   // Success means that the output is the whole report on the day that was read, and nothing else.
   claim if result == 0 {
-    any day_file.read(_) returned asked {
-      any Report.for_day(timed) returned made {
-        identical(timed, asked) and io.printed() == made.text().bytes
+    any read_input(opened) returned input {
+      any day_file.read(parsed) returned asked {
+        any Report.for_day(timed) returned made {
+          identical(opened, file)
+            and parsed == input
+            and identical(timed, asked)
+            and io.printed() == made.text().bytes
+        }
       }
     }
   }
@@ -41,6 +46,10 @@ fn print_report(file: cli.File?) -> u8 {
   claim (result == 2) == (read_input failed _)
   claim (result == 1) == (day_file.read failed _ or Report.for_day failed _)
   claim if result == 1 or result == 2 { io.printed() == [] }
+
+  // The only other way not to succeed is to lose output.
+  claim (result == 3) == (io.with_stdout failed _)
+  claim result <= 3
 
   contents = read_input(file) catch e { return stop(2, "{e}") }
   day = day_file.read(contents) catch e { return stop(1, "{e}") }
