@@ -33,7 +33,7 @@ Standby pulses with no room
 stress test
 ```
 
-With no file, it reads standard input. It exits with 0 if the day was timed, even if not all of it fits, with 1 for a mistake in the day, 2 for a wrong option or a file that can't be read, and 3 if output was lost.
+With no file, it reads standard input. It exits with 0 if the day was timed, even if not all of it fits, with 1 for a mistake in the day, 2 for a wrong option or a file that can't be read, and 3 if the report couldn't be written. A closed pipe ends it with 141, and `--help` with 101 if that can't be written.
 
 A day is a JSON object, as in [examples/day.json](examples/day.json). A field that isn't listed here is refused.
 
@@ -86,9 +86,9 @@ A Schedule has four lists: the `main` pulses that fit in the shift, those that `
 - Every main pulse gets a time, in order, and it's the first second after the pulse before it (or from the shift's start) that every limit allows.
 - A pulse that had to wait names one of the day's limits, and that limit forbade starting a second sooner.
 - The pulses that are said to fit lie wholly inside the shift, and those that overrun end after it.
-- Each standby pulse is either given the first time in the shift that has room for it, or left out because there's room nowhere. They choose in the order listed, so none loses its room to one that's less wanted.
+- Each standby pulse is either given the first time in the shift that has room for it, or left out because there's room nowhere. The main pulses on overtime take up room too. Standby pulses choose in the order listed, so none loses its room to one that's less wanted.
 
-It's also proved that a day is refused just when it has over two billion pulses, two systems share a name, a recovery table is out of order, or a pulse loads an unknown system, goes past the end of a recovery table, or exceeds a rolling limit by itself. The refusal names a problem that the day really has, with the right pulse, system and numbers.
+It's also proved that `plan` refuses a day just when it has over two billion pulses, two systems share a name, a recovery table is out of order, or a pulse loads an unknown system, goes past the end of a recovery table, or exceeds a rolling limit by itself. The refusal names a problem that the day really has, with the right pulse, system and numbers.
 
 These are proved of the command, in src/report.stet and src/main.stet. The first three are about the report's contents, and stop short of laying them out as text.
 - Each pulse of the schedule appears once, with its own list, start and limit, and each timetable is in order of time. Those in the shift lie wholly inside it, and those on overtime are main pulses that end after it.
@@ -97,7 +97,7 @@ These are proved of the command, in src/report.stet and src/main.stet. The first
 - Once it's past its options, a run that exits with 0 has printed the whole report on the day that was read, and nothing else. It exits with 1 or 2 just when the day couldn't be read or was refused, and then prints no report. It exits with 3 just when writing the report failed, and returns no other code.
 
 ## What's only tested
-- Reading the options and the file. Drawn days are written out and read back.
+- Reading the options and the file, including the refusal of a visit that may be meant for the next day. Drawn days are written out and read back.
 - Laying the report out: its headings, which cell goes in which column, times and lengths as text, and keeping control characters out. Drawn days go through the whole command, and every printed line is compared. One script runs a day of over 3,000 pulses, and checks the printed times against the limits, and the sections and counts against the times.
 - The wording of refusals, the exit code for a wrong option, and that a full disk is noticed. The refusal of over two billion pulses is proved, but too large to try.
 - That reading and laying out never panic. Overflow there is checked at run time.
