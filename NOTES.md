@@ -1,11 +1,6 @@
 # Notes
 
 ## Open questions about the spec
-1. **How does a pulse count in a rolling window that covers only part of it?** The spec says "whole units of load". We count all of its load in every window that it touches, so it counts from its start until one window after its end. That is the cautious reading. Counting it only at its start would let some pulses go one pulse length sooner.
-2. **Does a recovering system stop every pulse, or only those that load it?** Only those that load it. Otherwise no standby pulse could go in a cooling wait. To stop every pulse, give each a load of at least 1 on that system.
-3. **What if a load falls between two rows of a recovery table, or past its end?** Between rows, the row for the higher load applies, with no interpolation. Past the end, the day is refused, since any wait would be a guess.
-4. **May a short pulse overtake one that no longer fits in the shift?** No, the list's order is kept. The pulses that overrun still get the times that they would have on overtime, and no standby pulse may delay those times either.
-5. **Is there load left from before the shift?** We assume not: every system starts the shift recovered, with empty windows. So a day can't be planned again halfway through by moving the shift's start.
 6. **Should every visit that lies outside the shift be refused, or listed in the report?** Today it's taken as written, since visits before and after a shift are normal, apart from the night shift's case under "Other rules". So a visit with the wrong hours can get a pulse timed while people are in the hall, with no warning. Examples are `2:00` for 2 p.m., `00:15` for a visit during the overtime of a shift that ends at `24:00`, and `23:30` to `24:30` for the night before a shift that starts at `00:00`.
 7. **May a recovery table give a heavier load a shorter wait?** Today it may, and the table is followed as written. So `2m` typed for `20m` in a later row cuts the cooling short, with no warning. Refusing such a table would catch that.
 
@@ -21,6 +16,12 @@
 9. The report shows every pulse once, in the section that its times call for, and its counts agree with its sections.
 
 ## Other rules
+- All of a pulse's load counts in every rolling window that it touches, so it counts from its start until one window after its end.
+- A recovering system only stops the pulses that load it. To stop every pulse, give each a load of at least 1 on that system.
+- A load between two rows of a recovery table gets the wait of the higher row, with no interpolation. A load past the table's end gets the day refused.
+- A short pulse never overtakes one that no longer fits in the shift. The pulses that overrun get the times that they would have on overtime, and no standby pulse may delay those times either.
+- A day starts with every system recovered and its windows empty. So it can't be planned again halfway through by moving the shift's start.
+- A day with over two billion pulses is refused.
 - If several limits release a pulse in the same second, only one is named.
 - A hall visit that began before the shift, or comes after it, still counts.
 - The command refuses a visit that's over and cleared before the shift begins, if 24 hours later it would begin before the shift ends. The library takes its seconds as they're given.
