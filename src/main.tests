@@ -172,3 +172,122 @@ test "every count, section, time and reason that's printed is right" (seed: Int)
     }
   })
 }
+
+// Two shots on an afternoon shift.
+const afternoon = """
+  \{
+    "shift": \{"start": "13:50", "end": "17:00"},
+    "clearance": "15m",
+    "systems": [\{"name": "coil", "recovery": [\{"up_to": 600, "wait": "20m"}]}],
+    "visits": [],
+    "pulses": [
+      \{"name": "shot 1", "length": "8s", "loads": \{"coil": 400}},
+      \{"name": "shot 2", "length": "8s", "loads": \{"coil": 400}}
+    ]
+  }
+  """
+
+// Each visit is a name, a start and an end.
+fn with_visits(input: Str, visits: [(Str, Str, Str)]) -> Text {
+  entries = visits.map(((name, start, end)) => {
+    "\{\"name\": \"{name}\", \"start\": \"{start}\", \"end\": \"{end}\"}"
+  })
+
+  input.replace(`"visits": []`, "\"visits\": [{entries.join(", ")}]")
+}
+
+// Returns the report from the end of its counts, with a | between columns.
+fn sections(input: Str) -> List<Text> {
+  printed = run_command("", input: input)
+  expect printed.exit_code == 0 and printed.stderr == ""
+  printed.stdout.lines()[3..].map(with_bars).filter(line => not line.is_empty())
+}
+
+test "a visit at 2 p.m. that was typed as 2:00 is shown before the timetable" with scenarios {
+  input = with_visits(afternoon, [("leak check", "2:00", "2:30")])
+  stdout = """
+    Shift ends:      17:00:00
+    Main pulses:     2 of 2 fit
+    Standby pulses:  0 of 0 fit
+
+    Visits outside the shift (check their hours)
+    Start     End       Visit
+    02:00:00  02:30:00  leak check
+
+    In the shift
+    Start     End       List  Pulse   Held back by
+    13:50:00  13:50:08  main  shot 1  -
+    14:10:08  14:10:16  main  shot 2  coil: recovery
+
+    """
+
+  with_tool(() => {
+    expect run_command("", input: input) == CommandResult { stdout }
+  })
+}
+
+test "a visit that takes even a second of the shift isn't listed, and ties keep their order"
+    with scenarios {
+  input = with_visits(afternoon, [
+    ("e", "17:00", "17:30"),
+    ("d", "16:59:59", "17:30"),
+    ("c", "13:00", "13:35"),
+    ("b", "13:00", "13:35:01"),
+    ("a", "13:00", "13:10"),
+  ])
+
+  with_tool(() => {
+    expect sections(input) == [
+      "Visits outside the shift (check their hours)",
+      "Start|End|Visit",
+      "13:00:00|13:35:00|c",
+      "13:00:00|13:10:00|a",
+      "17:00:00|17:30:00|e",
+      "In the shift",
+      "Start|End|List|Pulse|Held back by",
+      "13:50:01|13:50:09|main|shot 1|b: hall access until 13:35:01, then 15m clearance",
+      "14:10:09|14:10:17|main|shot 2|coil: recovery",
+    ]
+  })
+}
+
+test "a listed visit holds back a pulse on overtime, if its hours say so" with scenarios {
+  (start, end, overtime) = each(
+    ("00:05", "00:30", "24:10:08|24:10:16|main|shot 2|coil: recovery"),
+    (
+      "24:05",
+      "24:30",
+      "24:45:00|24:45:08|main|shot 2|tour: hall access until 24:30:00, then 15m clearance",
+    ),
+  )
+
+  late = afternoon.replace("13:50", "23:50").replace("17:00", "24:00")
+  with_tool(() => {
+    expect sections(with_visits(late, [("tour", start, end)])) == [
+      "Visits outside the shift (check their hours)",
+      "Start|End|Visit",
+      "{start}:00|{end}:00|tour",
+      "In the shift",
+      "Start|End|List|Pulse|Held back by",
+      "23:50:00|23:50:08|main|shot 1|-",
+      "Only with overtime",
+      "Start|End|List|Pulse|Held back by",
+      overtime,
+    ]
+  })
+}
+
+test "a night shift's visit after midnight is refused or inside it, and never listed"
+    with scenarios {
+  night = afternoon.replace("13:50", "22:00").replace("17:00", "30:00")
+  with_tool(() => {
+    expect run_command("", input: with_visits(night, [("tour", "01:00", "02:00")])) == failure(
+      1,
+      "visit tour at 01:00:00 is over before the shift begins"
+        + " (write 25:00:00 if it's the next day, or else leave it out)",
+    )
+
+    expect sections(with_visits(night, [("tour", "25:00", "26:00")])) == sections(night)
+    expect sections(night)[0] == "In the shift"
+  })
+}
