@@ -1,5 +1,5 @@
 // These tests run the real main on a simulated machine.
-import pulse_clock { Day, Slot }
+import pulse_clock { Day, Period, Pulse, Slot, Visit }
 import random
 import server/scenarios { CommandResult, run_command }
 import ./sample_days { file_text, on_the_clock, random_day, without_ambiguous_visits }
@@ -127,6 +127,26 @@ fn expected_row(day: Day, slot: Slot, list: Str) -> Text {
   "{on_the_clock(slot.start)}|{on_the_clock(end)}|{list}|{slot.pulse.name}|{reason}"
 }
 
+// Whether the day would have room for a pulse as long as its shift, if this were its only visit.
+fn leaves_shift_free(day: Day, visit: Visit) -> Bool {
+  pulse = Pulse { name: "all shift", length: day.shift.end - day.shift.start, loads: Map() }
+  alone = Day { shift: day.shift, clearance: day.clearance, visits: [visit], pulses: [pulse] }
+  pulse_clock.plan(alone).overrun.is_empty()
+}
+
+// A visit must either take time from the shift or be listed. The command refuses the ambiguous
+// ones.
+fn expected_visits(day: Day) -> List<Text> {
+  visits = without_ambiguous_visits(day).visits
+  var listed = List<(Int, Int, Text)>()
+  for position, visit in visits {
+    row = "{on_the_clock(visit.period.start)}|{on_the_clock(visit.period.end)}|{visit.name}"
+    if leaves_shift_free(day, visit) { listed.push((visit.period.start, position, row)) }
+  }
+
+  listed.sorted().map(((_, _, row)) => row)
+}
+
 // Returns the report's lines, with a | between columns. Only the times and their reasons come from
 // the library. The sections and the counts are worked out again from the day.
 fn expected_lines(day: Day) -> List<Text> {
@@ -147,6 +167,11 @@ fn expected_lines(day: Day) -> List<Text> {
     "Standby pulses:|{in_shift.size - main_count} of {day.standby.size} fit",
   ]
 
+  visits = expected_visits(day)
+  if not visits.is_empty() {
+    lines += ["", "Visits outside the shift (check their hours)", "Start|End|Visit"] + visits
+  }
+
   headings = "Start|End|List|Pulse|Held back by"
   no_room = schedule.left_out.map(pulse => pulse.name)
   if not in_shift.is_empty() { lines += ["", "In the shift", headings] + in_shift }
@@ -165,11 +190,30 @@ test "every count, section, time and reason that's printed is right" (seed: Int)
     for _ in 0..5 {
       day = random_day(edit rng)
 
-      // Leaving out a visit that would be refused mustn't change the report.
+      // Leaving out a visit that would be refused mustn't change the timetable.
       printed = run_command("", input: file_text(without_ambiguous_visits(day)))
       expect printed.exit_code == 0 and printed.stderr == ""
       expect printed.stdout.lines().map(with_bars) == expected_lines(day)
     }
+  })
+}
+
+test "each visit either takes time from the shift or is listed once" (seed: Int) with scenarios {
+  with_tool(() => {
+    // With so few times and names, visits often tie, repeat, or just miss the shift.
+    var rng = random.new(seed)
+    visits = List.filled_by(rng.below(60), _ => {
+      start = rng.below(16)
+      Visit {
+        name: "visit {rng.below(4)}",
+        period: Period { start, end: start + 1 + rng.below(3) },
+      }
+    })
+
+    day = Day { shift: Period { start: 7, end: 8 + rng.below(4) }, clearance: rng.below(4), visits }
+    printed = run_command("", input: file_text(day))
+    expect printed.exit_code == 0 and printed.stderr == ""
+    expect printed.stdout.lines().map(with_bars) == expected_lines(day)
   })
 }
 
