@@ -1,7 +1,6 @@
 # Notes
 
 ## Open questions about the spec
-6. **Should every visit that lies outside the shift be refused, or listed in the report?** Today it's taken as written, since visits before and after a shift are normal, apart from the night shift's case under "Other rules". So a visit with the wrong hours can get a pulse timed while people are in the hall, with no warning. Examples are `2:00` for 2 p.m., `00:15` for a visit during the overtime of a shift that ends at `24:00`, and `23:30` to `24:30` for the night before a shift that starts at `00:00`.
 7. **May a recovery table give a heavier load a shorter wait?** Today it may, and the table is followed as written. So `2m` typed for `20m` in a later row cuts the cooling short, with no warning. Refusing such a table would catch that.
 
 ## Rules that must always hold
@@ -14,6 +13,7 @@
 7. A pulse that is shown as fitting lies wholly inside the shift.
 8. Every day gets an answer, which is a timetable or a refusal that names a real mistake.
 9. The report shows every pulse once, in the section that its times call for, and its counts agree with its sections.
+10. Every visit outside the shift is shown once in the report, unless the day is refused.
 
 ## Other rules
 - All of a pulse's load counts in every rolling window that it touches, so it counts from its start until one window after its end.

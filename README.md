@@ -48,7 +48,9 @@ A day is a JSON object, as in [examples/day.json](examples/day.json). A field th
 
 Times are written `09:00` or `09:00:30`, and go on past midnight, so 2 a.m. the next day is `26:00`. Lengths are whole seconds, written `8s`, `20m` or `1h30m`. Neither may pass a billion seconds. Loads are whole numbers, in any unit that you choose for each system.
 
-Write visits that way too. On a shift from `22:00` to `30:00`, a visit at `01:00` is refused, since it most likely means `25:00`. Other visits that are over and cleared before the shift begins are accepted and hold nothing back, so write 2 p.m. as `14:00`, never `2:00`.
+Write visits that way too. On a shift from `22:00` to `30:00`, a visit at `01:00` is refused, since it most likely means `25:00`.
+
+A visit is outside the shift if it's over and cleared by the shift's start, or begins at or after the shift's end. The report lists every such visit straight after the counts, under `Visits outside the shift (check their hours)`, so that you can spot `2:00` typed for 2 p.m. They go by start, with ties in the file's order, and each shows its own end, without the clearance. A listed visit still counts as it's written, so it can hold back a pulse on overtime. Wrong hours that land inside the shift can't be noticed.
 
 ## The library
 `pulse_clock.plan` takes a `Day`, with times in seconds from midnight, and returns a `Schedule` or fails with a `Problem`. It only computes, and reaches no file, clock or network. This is examples/demo.stet:
@@ -90,15 +92,16 @@ A Schedule has four lists: the `main` pulses that fit in the shift, those that `
 
 It's also proved that `plan` refuses a day just when it has over two billion pulses, two systems share a name, a recovery table is out of order, or a pulse loads an unknown system, goes past the end of a recovery table, or exceeds a rolling limit by itself. The refusal names a problem that the day really has, with the right pulse, system and numbers.
 
-These are proved of the command, in src/report.stet and src/main.stet. The first three are about the report's contents, and stop short of laying them out as text.
+These are proved of the command, in src/report.stet and src/main.stet. The first four are about the report's contents, and stop short of laying them out as text.
 - Each pulse of the schedule appears once, with its own list, start and limit, and each timetable is in order of time. Those in the shift lie wholly inside it, and those on overtime are main pulses that end after it.
 - The counts of pulses that fit agree with the sections, and the totals with the day's two lists.
+- Each visit outside the shift is listed once, in order of start, and no other visit is.
 - The words for a reason are `-` just when the pulse didn't wait, and `another pulse` just when one was in its way. Otherwise they begin with the name of the system or visit that held it, and say which kind of limit that was.
 - Once it's past its options, a run that exits with 0 has printed the whole report on the day that was read, and nothing else. It exits with 1 or 2 just when the day couldn't be read or was refused, and then prints no report. It exits with 3 just when writing the report failed, and returns no other code.
 
 ## What's only tested
 - Reading the options and the file, including the refusal of a visit that may be meant for the next day. Drawn days are written out and read back.
-- Laying the report out: its headings, which cell goes in which column, times and lengths as text, and keeping control characters out. Drawn days go through the whole command, and every printed line is compared. One script runs a day of over 3,000 pulses, and checks the printed times against the limits, and the sections and counts against the times.
+- Laying the report out: its headings, which cell goes in which column, the order of visits that start together, times and lengths as text, and keeping control characters out. Drawn days go through the whole command, and every printed line is compared. One script runs a day of over 3,000 pulses, and checks the printed times against the limits, and the sections and counts against the times.
 - The wording of refusals, the exit code for a wrong option, and that a full disk is noticed. The refusal of over two billion pulses is proved, but too large to try.
 - That reading and laying out never panic. Overflow there is checked at run time.
 

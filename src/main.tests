@@ -134,8 +134,7 @@ fn leaves_shift_free(day: Day, visit: Visit) -> Bool {
   pulse_clock.plan(alone).overrun.is_empty()
 }
 
-// A visit must either take time from the shift or be listed. The command refuses the ambiguous
-// ones.
+// A visit that isn't refused must either take time from the shift or be listed.
 fn expected_visits(day: Day) -> List<Text> {
   visits = without_ambiguous_visits(day).visits
   var listed = List<(Int, Int, Text)>()
@@ -333,5 +332,12 @@ test "a night shift's visit after midnight is refused or inside it, and never li
 
     expect sections(with_visits(night, [("tour", "25:00", "26:00")])) == sections(night)
     expect sections(night)[0] == "In the shift"
+  })
+}
+
+test "a listed visit's name can't send a control character to the terminal" with scenarios {
+  input = with_visits(afternoon, [(`a\n\r\u001bb`, "2:00", "2:30")])
+  with_tool(() => {
+    expect sections(input)[2] == "02:00:00|02:30:00|a\u{FFFD}\u{FFFD}\u{FFFD}b"
   })
 }

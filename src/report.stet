@@ -1,5 +1,5 @@
 // Decides what the control room is told about a day, and lays it out.
-import pulse_clock { Day, Limit, Problem, Schedule, Slot, Time }
+import pulse_clock { Day, Limit, Problem, Schedule, Slot, Time, Visit }
 import unicode
 import ./times { clock_text, span_text }
 
@@ -7,6 +7,7 @@ pub type Report {
   shift_end: Time,
   main: Tally,
   standby: Tally,
+  outside_visits: List<Visit>,
   in_shift: List<Row>,
   overtime: List<Row>,
   no_room: List<Text>,  // the names of the standby pulses that were left out
@@ -51,7 +52,18 @@ pub fn Report.for_day(day: Day) -> Report fails Problem {
       and result.standby.fitting + result.no_room.size == result.standby.total
   }
 
-  arrange(pulse_clock.plan(day), day.shift.end)
+  // Each visit that takes no time from the shift is listed once, by start, and no other visit is.
+  claim if succeeds {
+    is_permutation(result.outside_visits, day.visits.filter(visit => misses_shift(visit, day)))
+      and result.outside_visits.map(visit => visit.period.start).is_sorted()
+  }
+
+  arrange(pulse_clock.plan(day), day.shift.end, visits_outside(day))
+}
+
+// Whether a visit and its clearance have no second in common with the shift.
+spec fn misses_shift(visit: Visit, day: Day) -> Bool {
+  max(visit.period.start, day.shift.start) >= min(visit.period.end + day.clearance, day.shift.end)
 }
 
 // Whether each of a schedule's pulses appears once, with its own list, times and reason.
@@ -74,8 +86,18 @@ spec fn is_by_start(section: [Row]) -> Bool {
 
 spec fn end_of(row: Row) -> Int { row.slot.start + row.slot.pulse.length }
 
-fn arrange(take schedule: Schedule, shift_end: Time) -> Report {
+// Only a person can tell a real visit outside the shift from one with mistyped hours.
+fn visits_outside(day: Day) -> List<Visit> {
+  day.visits.filter(visit => is_outside(visit, day)).sorted_by(visit => visit.period.start)
+}
+
+fn is_outside(visit: Visit, day: Day) -> Bool {
+  visit.period.end + day.clearance <= day.shift.start or visit.period.start >= day.shift.end
+}
+
+fn arrange(take schedule: Schedule, shift_end: Time, take outside_visits: List<Visit>) -> Report {
   claim shows(result, old schedule) and result.shift_end == shift_end
+  claim result.outside_visits == old outside_visits
   claim result.main.fitting == result.in_shift.count(row => row.list == :main)
   claim result.standby.fitting == result.in_shift.count(row => row.list == :standby)
   claim result.main.fitting == (old schedule).main.size
@@ -88,6 +110,7 @@ fn arrange(take schedule: Schedule, shift_end: Time) -> Report {
     shift_end,
     main: Tally { fitting: main.size, total: main.size + overrun.size },
     standby: Tally { fitting: standby.size, total: standby.size + left_out.size },
+    outside_visits,
     in_shift: by_start(rows(main, :main) + rows(standby, :standby)),
     overtime: by_start(rows(overrun, :main)),
     no_room: left_out.map(pulse => pulse.name),
@@ -117,6 +140,7 @@ pub fn Report.text(self) -> Text {
   ]
 
   sections = [
+    ("Visits outside the shift (check their hours)", visit_table(@outside_visits)),
     ("In the shift", timetable(@in_shift)),
     ("Only with overtime", timetable(@overtime)),
     ("Standby pulses with no room", columns(@no_room.map(name => [name]))),
@@ -128,6 +152,16 @@ pub fn Report.text(self) -> Text {
   }
 
   report
+}
+
+fn visit_table(visits: [Visit]) -> Text {
+  if visits.is_empty() { return "" }
+  var cells: List<List<Text>> = [["Start", "End", "Visit"]]
+  for visit in visits {
+    cells.push([clock_text(visit.period.start), clock_text(visit.period.end), visit.name])
+  }
+
+  columns(cells)
 }
 
 fn timetable(section: [Row]) -> Text {

@@ -30,6 +30,8 @@ pulses = [{"name": name, "length": f"{rng.randint(1, 9)}s", "loads": loads[name]
 for pulse in pulses[-50:]:
     pulse["length"] = "1h"  # too long for any gap
 visits = [(start, start + 300) for start in rng.sample(range(86400), VISITS)]
+late_visits = [(start, start + 300) for start in rng.sample(range(86400, 2 * 86400), VISITS)]
+visits += late_visits
 day = {
     "shift": {"start": "00:00", "end": "24:00"},
     "clearance": f"{CLEARANCE}s",
@@ -83,6 +85,8 @@ assert in_shift == [row for row in rows if row[1] <= 86400], "a pulse is in the 
 placed = [row[3] for row in in_shift if row[2] == "standby"]
 left_out = [name for [name] in printed["Standby pulses with no room"]]
 assert sorted(placed + left_out) == sorted(list(loads)[PULSES:]), "a standby pulse is lost or repeated"
+listed = [(seconds(a), seconds(b)) for a, b, _ in printed["Visits outside the shift (check their hours)"][1:]]
+assert listed == sorted(late_visits), "the wrong visits are listed"
 assert printed["Shift ends:"] == [
     ["Main pulses:", f"{len(in_shift) - len(placed)} of {PULSES} fit"],
     ["Standby pulses:", f"{len(placed)} of {STANDBY} fit"],
