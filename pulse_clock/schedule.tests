@@ -12,6 +12,12 @@ test "a day with a problem isn't timed" {
   expect plan(day) fails :unknown_system("a", "coil")
 }
 
+test "a table that gives a heavier load a shorter wait is refused, even if nothing loads it" {
+  coil = cooling("coil", [(100, 300), (600, 120), (900, 1800)])
+  pulses = List.filled(each(2, 0), pulse("shot", 8, [("coil", 400)]))
+  expect plan(Day { ..empty_day(), systems: [coil], pulses }) fails _
+}
+
 test "with nothing to wait for, pulses follow each other from the start of the shift" {
   schedule = plan(Day { ..empty_day(), pulses: [pulse("a", 5), pulse("b", 7), pulse("c", 1)] })
   expect starts(schedule.main) == [1000, 1005, 1012]

@@ -341,3 +341,27 @@ test "a listed visit's name can't send a control character to the terminal" with
     expect sections(input)[2] == "02:00:00|02:30:00|a\u{FFFD}\u{FFFD}\u{FFFD}b"
   })
 }
+
+// The afternoon, with these rows in the coil's recovery table.
+fn with_table(rows: [(Int, Str)]) -> Text {
+  entries = rows.map(((up_to, wait)) => "\{\"up_to\": {up_to}, \"wait\": \"{wait}\"}")
+  afternoon.replace(`{"up_to": 600, "wait": "20m"}`, entries.join(", "))
+}
+
+test "a wait of 2m that was typed for 20m is refused, even with no pulses" with scenarios {
+  mistyped = with_table([(100, "5m"), (600, "2m"), (900, "30m")])
+  input = each(mistyped, mistyped.cut_text(`"pulses"`).0 + `"pulses": []}`)
+  with_tool(() => {
+    expect run_command("", input: input) == failure(
+      1,
+      "the recovery table of coil has a shorter wait up to 600 than in the row before",
+    )
+  })
+}
+
+test "two rows may have the same wait" with scenarios {
+  with_tool(() => {
+    expect sections(with_table([(100, "5m"), (600, "5m")])).last()
+      == "13:55:08|13:55:16|main|shot 2|coil: recovery"
+  })
+}
