@@ -76,3 +76,12 @@ spec fn is_wait_enough(rows: [RecoveryRow], amount: Int, wait: Int) -> Bool {
       and every other in rows { other.up_to < amount or other.up_to >= row.up_to }
   }
 }
+
+// Whether some row of a recovery table waits less than any row before it, however far apart.
+pub spec fn has_a_falling_wait(day: Day) -> Bool {
+  any system in day.systems {
+    any j, later in system.recovery {
+      any i in 0..j { later.wait < system.recovery[i].wait }
+    }
+  }
+}

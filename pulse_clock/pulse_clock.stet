@@ -41,6 +41,9 @@ pub fn plan(given: Day) -> Schedule fails Problem {
   claim if succeeds { not harms.fires_two_at_once(timed(result)) }
   claim if succeeds { not harms.cuts_a_recovery_short(given, timed(result)) }
 
+  // No timetable comes from a table in which a later row waits less than an earlier one.
+  claim if succeeds { not harms.has_a_falling_wait(given) }
+
   // With the standby pulses in it, the day keeps to every one of its limits.
   claim if succeeds { keeps_all(given, timed(result)) }
 
