@@ -1,7 +1,7 @@
 # Notes
 
 ## Open questions about the spec
-7. **May a recovery table give a heavier load a shorter wait?** Today it may, and the table is followed as written. So `2m` typed for `20m` in a later row cuts the cooling short, with no warning. Refusing such a table would catch that.
+None.
 
 ## Rules that must always hold
 1. No rolling window holds more whole units of load than its system allows.
@@ -14,6 +14,7 @@
 8. Every day gets an answer, which is a timetable or a refusal that names a real mistake.
 9. The report shows every pulse once, in the section that its times call for, and its counts agree with its sections.
 10. Every visit outside the shift is shown once in the report, unless the day is refused.
+11. No timetable comes from a recovery table in which a later row waits less than an earlier one.
 
 ## Other rules
 - All of a pulse's load counts in every rolling window that it touches, so it counts from its start until one window after its end.

@@ -52,6 +52,8 @@ Write visits that way too. On a shift from `22:00` to `30:00`, a visit at `01:00
 
 A visit is outside the shift if it's over and cleared by the shift's start, or begins at or after the shift's end. The report lists every such visit straight after the counts, under `Visits outside the shift (check their hours)`, so that you can spot `2:00` typed for 2 p.m. They go by start, with ties in the file's order, and each shows its own end, without the clearance. A listed visit still counts as it's written, so it can hold back a pulse on overtime. Wrong hours that land inside the shift can't be noticed.
 
+A day is refused if a recovery row has a shorter wait than the row before it, even if no pulse loads that system. Equal waits are fine. A wrong wait that keeps the table in order can't be noticed.
+
 ## The library
 `pulse_clock.plan` takes a `Day`, with times in seconds from midnight, and returns a `Schedule` or fails with a `Problem`. It only computes, and reaches no file, clock or network. This is examples/demo.stet:
 
@@ -90,7 +92,7 @@ A Schedule has four lists: the `main` pulses that fit in the shift, those that `
 - The pulses that are said to fit lie wholly inside the shift, and those that overrun end after it.
 - Each standby pulse is either given the first time in the shift that has room for it, or left out because there's room nowhere. The main pulses on overtime take up room too. Standby pulses choose in the order listed, so none loses its room to one that's less wanted.
 
-It's also proved that `plan` refuses a day just when it has over two billion pulses, two systems share a name, a recovery table is out of order, or a pulse loads an unknown system, goes past the end of a recovery table, or exceeds a rolling limit by itself. The refusal names a problem that the day really has, with the right pulse, system and numbers.
+It's also proved that `plan` refuses a day just when it has over two billion pulses, two systems share a name, a recovery table's loads are out of order, a later row of one waits less than an earlier row, or a pulse loads an unknown system, goes past the end of a recovery table, or exceeds a rolling limit by itself. The refusal names a problem that the day really has, with the right pulse, system, row and numbers.
 
 These are proved of the command, in src/report.stet and src/main.stet. The first four are about the report's contents, and stop short of laying them out as text.
 - Each pulse of the schedule appears once, with its own list, start and limit, and each timetable is in order of time. Those in the shift lie wholly inside it, and those on overtime are main pulses that end after it.

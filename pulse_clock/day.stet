@@ -16,7 +16,8 @@ pub type Units = Int where it >= 0
 // It includes `start`, and stops just before `end`.
 pub data Period { start: Seconds, end: Seconds } where start < end
 
-// After a load of at most `up_to`, the system needs `wait` before it's loaded again.
+// After a load of at most `up_to`, the system needs `wait` before it's loaded again. No row of a
+// table may wait less than the row before it.
 pub data RecoveryRow { up_to: Units, wait: Seconds }
 
 // The pulses that touch any stretch of time as long as `window` may add up to `max_load`.

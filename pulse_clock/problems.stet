@@ -4,6 +4,7 @@ import ./day { Day, Pulse, RecoveryRow, System, Units, max_pulses }
 pub type Problem =
   | repeated_system(system: Text)
   | table_out_of_order(system: Text)
+  | wait_too_short(system: Text, up_to: Units)
   | unknown_system(pulse: Text, system: Text)
   | off_the_table(pulse: Text, system: Text, load: Units)
   | over_the_limit(pulse: Text, system: Text, load: Units, max_load: Units)
@@ -15,6 +16,8 @@ pub Problem is Shown {
       :repeated_system(system) => "two systems are named {system}"
       :table_out_of_order(system) =>
         "the recovery table of {system} must be in order of rising load"
+      :wait_too_short(system, up_to) =>
+        "the recovery table of {system} has a shorter wait up to {up_to} than in the row before"
       :unknown_system(pulse, system) => "pulse {pulse} loads {system}, which isn't a system"
       :off_the_table(pulse, system, load) =>
         "pulse {pulse} puts {load} on {system}, whose recovery table doesn't go that high"
@@ -28,7 +31,9 @@ pub Problem is Shown {
 // Whether a day has none of those problems.
 pub spec fn is_sound(day: Day) -> Bool {
   every j, system in day.systems {
-    rises(system.recovery) and every i in 0..j { day.systems[i].name != system.name }
+    rises(system.recovery)
+      and waits_never_fall(system.recovery)
+      and every i in 0..j { day.systems[i].name != system.name }
   }
     and every pulse in day.pulses { can_fire(pulse, day.systems) }
     and every pulse in day.standby { can_fire(pulse, day.systems) }
@@ -37,6 +42,10 @@ pub spec fn is_sound(day: Day) -> Bool {
 
 pub spec fn rises(rows: [RecoveryRow]) -> Bool {
   every i in 1..rows.size { rows[i - 1].up_to < rows[i].up_to }
+}
+
+spec fn waits_never_fall(rows: [RecoveryRow]) -> Bool {
+  every i in 1..rows.size { rows[i - 1].wait <= rows[i].wait }
 }
 
 pub spec fn can_fire(pulse: Pulse, systems: [System]) -> Bool {
@@ -56,14 +65,24 @@ pub spec fn has_problem(day: Day, problem: Problem) -> Bool {
     :repeated_system(name) => any j, system in day.systems {
       system.name == name and any i in 0..j { day.systems[i].name == name }
     }
-    :table_out_of_order(name) => any system in day.systems {
-      system.name == name and not rises(system.recovery)
+    :table_out_of_order(_) | :wait_too_short(_, _) => any system in day.systems {
+      is_fault_of_table(system, problem)
     }
     :unknown_system(_, _)
       | :off_the_table(_, _, _)
       | :over_the_limit(_, _, _, _) => any pulse in day.pulses {
         is_fault_of(pulse, day.systems, problem)
       } or any pulse in day.standby { is_fault_of(pulse, day.systems, problem) }
+  }
+}
+
+spec fn is_fault_of_table(system: System, problem: Problem) -> Bool {
+  rows = system.recovery
+  match problem {
+    :table_out_of_order(name) => system.name == name and not rises(rows)
+    :wait_too_short(name, up_to) => system.name == name
+      and any i in 1..rows.size { rows[i].up_to == up_to and rows[i].wait < rows[i - 1].wait }
+    else => false
   }
 }
 
@@ -102,14 +121,19 @@ pub fn check(day: Day) fails Problem {
 
 fn has_system(systems: [System], name: Str) -> Bool { systems.any(system => system.name == name) }
 
-// A row that's out of place is most likely a typing error, and could hide a longer wait.
+// A load or a wait that's out of order is most likely a typing error, and could cut a rest short.
 fn check_table(system: System) fails Problem {
-  claim succeeds == rises(system.recovery)
-  claim if fails Problem(problem) { problem == :table_out_of_order(system.name) }
+  claim succeeds == (rises(system.recovery) and waits_never_fall(system.recovery))
+  claim if fails Problem(problem) { is_fault_of_table(system, problem) }
 
   rows = system.recovery
   for i in 1..rows.size {
     if rows[i].up_to <= rows[i - 1].up_to { fail :table_out_of_order(system.name) }
+  }
+
+  // Waits are only compared once the loads are in order, since a misplaced row's wait may be right.
+  for i in 1..rows.size {
+    if rows[i].wait < rows[i - 1].wait { fail :wait_too_short(system.name, rows[i].up_to) }
   }
 }
 

@@ -30,3 +30,20 @@ test "a recovery table's loads have to rise" {
   day = Day { ..empty_day(), systems: [cooling("coil", [(10, 60), (each(9, 10), 900)])] }
   expect check(day) fails :table_out_of_order("coil")
 }
+
+test "a table that's upside down is refused for its loads, and not its waits" {
+  day = Day { ..empty_day(), systems: [cooling("coil", [(50, 900), (10, 60)])] }
+  expect check(day) fails :table_out_of_order("coil")
+}
+
+test "waits may stay level but not fall, and the first row that falls is named" {
+  waits = [each(0..4), each(0..4), each(0..4), each(0..4)]
+  coil = cooling("coil", List.filled_by(waits.size, i => (100 * i, waits[i])))
+  day = Day { ..empty_day(), systems: [cooling("beam", [(1, 60)]), coil] }
+  if waits.is_sorted() {
+    expect check(day) succeeds
+  } else {
+    row = if waits[1] < waits[0] { 100 } else if waits[2] < waits[1] { 200 } else { 300 }
+    expect check(day) fails Problem(problem) and problem == :wait_too_short("coil", row)
+  }
+}

@@ -93,9 +93,8 @@ fn random_period(edit rng: Rng, latest_start: Int, longest: Int) -> Period {
 fn random_system(edit rng: Rng, name: Str) -> System {
   var system = System { name }
   if rng.below(3) > 0 {
-    for up_to in [1, 3, 4] {
-      system.recovery.push(RecoveryRow { up_to, wait: rng.below(12) })
-    }
+    waits = List.filled_by(3, _ => rng.below(12)).sorted()
+    for i, up_to in [1, 3, 4] { system.recovery.push(RecoveryRow { up_to, wait: waits[i] }) }
   }
 
   for _ in 0..rng.below(3) {
@@ -156,12 +155,8 @@ fn large_system(edit rng: Rng, name: Str, longest: Int, heaviest: Int) -> System
   var loads =
     List.filled_by(rng.below(2) * rng.below(6), _ => any_size(edit rng, 0, heaviest)).sorted()
   loads.dedup()
-  for up_to in loads {
-    system.recovery.push(RecoveryRow {
-      up_to,
-      wait: any_size(edit rng, 0, longest) >> rng.below(6),
-    })
-  }
+  waits = loads.map(_ => any_size(edit rng, 0, longest) >> rng.below(6)).sorted()
+  for i, up_to in loads { system.recovery.push(RecoveryRow { up_to, wait: waits[i] }) }
 
   for _ in 0..rng.below(3) {
     window = max(any_size(edit rng, 1, longest) >> rng.below(4), 1)

@@ -15,7 +15,7 @@ test "a day with a problem isn't timed" {
 test "a table that gives a heavier load a shorter wait is refused, even if nothing loads it" {
   coil = cooling("coil", [(100, 300), (600, 120), (900, 1800)])
   pulses = List.filled(each(2, 0), pulse("shot", 8, [("coil", 400)]))
-  expect plan(Day { ..empty_day(), systems: [coil], pulses }) fails _
+  expect plan(Day { ..empty_day(), systems: [coil], pulses }) fails :wait_too_short("coil", 600)
 }
 
 test "with nothing to wait for, pulses follow each other from the start of the shift" {

@@ -38,8 +38,9 @@ fn random_period(edit rng: Rng, step: Int, latest_start: Int, longest: Int) -> P
 fn random_system(edit rng: Rng, name: Str, step: Int, unit: Int) -> System {
   var system = System { name }
   if rng.below(2) > 0 {
-    for up_to in [1, 3, 4] {
-      system.recovery.push(RecoveryRow { up_to: unit * up_to, wait: step * rng.below(10) })
+    waits = List.filled_by(3, _ => step * rng.below(10)).sorted()
+    for i, up_to in [1, 3, 4] {
+      system.recovery.push(RecoveryRow { up_to: unit * up_to, wait: waits[i] })
     }
   }
 
