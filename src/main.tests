@@ -365,3 +365,31 @@ test "two rows may have the same wait" with scenarios {
       == "13:55:08|13:55:16|main|shot 2|coil: recovery"
   })
 }
+
+test "a span that's a hair off a whole second is refused, as 1.5s is" with scenarios {
+  span = each("1.5s", "1.0000001s", "1s1ns", "999ns", "1.0000000001s")
+  (from, field) = each(
+    (`"8s"`, "pulses[0].length"),
+    (`"35m"`, "systems[0].recovery[2].wait"),
+    (`"1h"`, "systems[1].limits[0].window"),
+    (`"15m"`, "clearance"),
+    (`"3s"`, "standby[0].length"),
+  )
+
+  with_tool(() => {
+    expect run_command("", input: example.replace(from, "\"{span}\"")) == failure(
+      1,
+      "\"{field}\": must be a whole number of seconds, written like 45s, 20m or 1h30m",
+    )
+  })
+}
+
+test "a length that comes to whole seconds may be written in any unit" with scenarios {
+  input = afternoon
+    .replace(`1", "length": "8s"`, `1", "length": "1.5m"`)
+    .replace(`2", "length": "8s"`, `2", "length": "2000ms"`)
+  with_tool(() => {
+    expect sections(input)[2..]
+      == ["13:50:00|13:51:30|main|shot 1|-", "14:11:30|14:11:32|main|shot 2|coil: recovery"]
+  })
+}
