@@ -30,5 +30,4 @@ None.
 - A pulse that could never be fired gets the whole day refused, even if it's only on standby.
 - A load of 0 is the same as no load, and needs no recovery.
 - Pulses may share a name, as repeats do.
-- A length in the file is read to the microsecond before it's tested for whole seconds, so `1.0000001s` counts as `1s`.
 - Times are plain clock readings, with no date or time zone, so a clock change during the shift isn't allowed for.

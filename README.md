@@ -46,7 +46,7 @@ A day is a JSON object, as in [examples/day.json](examples/day.json). A field th
 | `pulses` | The main list, in firing order. Each has a `name`, a `length`, and `loads` by system name |
 | `standby` (optional) | More pulses, with the most wanted first |
 
-Times are written `09:00` or `09:00:30`, and go on past midnight, so 2 a.m. the next day is `26:00`. Lengths are whole seconds, written `8s`, `20m` or `1h30m`. Neither may pass a billion seconds. Loads are whole numbers, in any unit that you choose for each system.
+Times are written `09:00` or `09:00:30`, and go on past midnight, so 2 a.m. the next day is `26:00`. Lengths, waits, windows and the clearance are written `8s`, `20m` or `1h30m`, and must come to exactly a whole number of seconds, so `1.5m` and `2000ms` are accepted, but `1.5s` and `1s1ns` are refused. None of these may pass a billion seconds. Loads are whole numbers, in any unit that you choose for each system.
 
 Write visits that way too. On a shift from `22:00` to `30:00`, a visit at `01:00` is refused, since it most likely means `25:00`.
 
@@ -102,7 +102,7 @@ These are proved of the command, in src/report.stet and src/main.stet. The first
 - Once it's past its options, a run that exits with 0 has printed the whole report on the day that was read, and nothing else. It exits with 1 or 2 just when the day couldn't be read or was refused, and then prints no report. It exits with 3 just when writing the report failed, and returns no other code.
 
 ## What's only tested
-- Reading the options and the file, including the refusal of a visit that may be meant for the next day. Drawn days are written out and read back.
+- Reading the options and the file, including the refusal of a visit that may be meant for the next day, and of a length that isn't whole seconds. Drawn days are written out and read back, and drawn lengths are compared with exact arithmetic.
 - Laying the report out: its headings, which cell goes in which column, the order of visits that start together, times and lengths as text, and keeping control characters out. Drawn days go through the whole command, and every printed line is compared. One script runs a day of over 3,000 pulses, and checks the printed times against the limits, and the sections and counts against the times.
 - The wording of refusals, the exit code for a wrong option, and that a full disk is noticed. The refusal of over two billion pulses is proved, but too large to try.
 - That reading and laying out never panic. Overflow there is checked at run time.

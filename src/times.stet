@@ -37,10 +37,47 @@ pub Span is Shown, FromText {
   fn text(self) -> Text { span_text(@seconds) }
 
   fn read(text: Str) -> Span? {
+    // The parser rounds down, so its answer only stands if the text comes to exactly that much.
     duration = try time.parse_duration(text)
-    if duration.micros() % 1_000_000 != 0 { return none }
-    Span { seconds: try Seconds.of(duration.seconds()) }
+    seconds = try Seconds.of(duration.seconds())
+    if exact_nanoseconds(text) != seconds * 1_000_000_000 { return none }
+    Span { seconds }
   }
+}
+
+const numerals = ascii_set("0123456789.")
+
+// Adds up the parts of a span that has been parsed and is in range. Returns none if one of them has
+// a fraction of a nanosecond, which even `time.NanoDuration` would drop.
+fn exact_nanoseconds(text: Str) -> Int? {
+  runs = text.bytes.chunks_by(byte => numerals.has(byte))
+  var total = 0
+  for i in 1..runs.size {
+    (number, unit) = (runs[i - 1], runs[i])
+    if numerals.has(number[0]) { total += try exact_product(number, nanoseconds_in(unit)) }
+  }
+
+  total
+}
+
+// The unit is all that follows a number, such as "ms", " hours " or the "DT" of P1DT2H.
+fn nanoseconds_in(unit: [u8]) -> Int {
+  name = unit.utf8_lossy().trim().trim_suffix("T").lower_ascii()
+  thousand = time.parse_duration("1000{name}") else panic("the parser has accepted this unit")
+  thousand.micros()
+}
+
+// Multiplies a decimal of any length, such as 1.5 or .25. Returns none if the product isn't whole.
+fn exact_product(decimal: [u8], factor: Int) -> Int? {
+  (whole, fraction) = decimal.cut('.')
+  var carry = 0
+  for digit in reverse (fraction else []) {
+    column = Int(digit - '0') * factor + carry
+    if column % 10 != 0 { return none }
+    carry = column / 10
+  }
+
+  if whole.is_empty() { carry } else { (try whole.parse_digits(10)) * factor + carry }
 }
 
 pub fn span_text(seconds: Seconds) -> Text {

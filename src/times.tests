@@ -28,6 +28,15 @@ test read_span {
   "40y"   => none
 }
 
+test "a span may leave out a unit or digits that it doesn't need, or have any number of zeros" {
+  zeros = "0".repeat(100)
+  expect read_span("0") == 0
+  expect read_span(".5m1.s") == 31
+  expect read_span("{zeros}1.5{zeros}m") == 90
+  expect read_span("1.5{zeros}1m") is none
+  expect read_span("-0.1ns") is none
+}
+
 test "what's written reads back" (seconds: Seconds) {
   expect read_clock(clock_text(seconds)) == seconds
   expect read_span(span_text(seconds)) == seconds
