@@ -2,7 +2,7 @@
 
 Times a day of experimental pulses around cooling waits, rolling duty limits and hall access, and shows what still fits before the shift ends. Each pulse gets its earliest permitted time and the name of the limit that held it back, and standby pulses are fitted into the waits. It's a library, in pulse_clock/, with a small command in src/.
 
-NOTES.md says how the spec was read where it leaves a choice. Check those readings against your machine before you rely on a timetable.
+NOTES.md gives the rules that apply where the spec leaves a choice. Check them against your machine before you rely on a timetable.
 
 ## The command
     stet build -o tmp/pulse-clock
@@ -48,7 +48,7 @@ A day is a JSON object, as in [examples/day.json](examples/day.json). A field th
 
 Times are written `09:00` or `09:00:30`, and go on past midnight, so 2 a.m. the next day is `26:00`. Lengths, waits, windows and the clearance are written `8s`, `20m` or `1h30m`, and must come to exactly a whole number of seconds, so `1.5m` and `2000ms` are accepted, but `1.5s` and `1s1ns` are refused. None of these may pass a billion seconds. Loads are whole numbers, in any unit that you choose for each system.
 
-Write visits that way too. On a shift from `22:00` to `30:00`, a visit at `01:00` is refused, since it most likely means `25:00`.
+A visit's hours go on past midnight too. On a shift from `22:00` to `30:00`, a visit at `01:00` is refused, since it most likely means `25:00`.
 
 A visit is outside the shift if it's over and cleared by the shift's start, or begins at or after the shift's end. The report lists every such visit straight after the counts, under `Visits outside the shift (check their hours)`, so that you can spot `2:00` typed for 2 p.m. They go by start, with ties in the file's order, and each shows its own end, without the clearance. A listed visit still counts as it's written, so it can hold back a pulse on overtime. Wrong hours that land inside the shift can't be noticed.
 

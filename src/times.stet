@@ -64,7 +64,7 @@ fn exact_nanoseconds(text: Str) -> Int? {
 fn nanoseconds_in(unit: [u8]) -> Int {
   name = unit.utf8_lossy().trim().trim_suffix("T").lower_ascii()
   thousand = time.parse_duration("1000{name}") else panic("the parser has accepted this unit")
-  thousand.micros()
+  thousand.micros()  // A thousand units have as many microseconds as one has nanoseconds.
 }
 
 // Multiplies a decimal of any length, such as 1.5 or .25. Returns none if the product isn't whole.
