@@ -44,6 +44,16 @@ pub data Day {
   visits: List<Visit> = [],   // in any order, and they may overlap
   pulses: List<Pulse> = [],   // the main list, in firing order
   standby: List<Pulse> = [],  // with the most wanted first
+  now: Seconds? = none,       // the shift's start, if it isn't given
+}
+
+pub fn Day.current_time(self) -> Seconds { @now else @shift.start }
+
+// No pulse is planned before this time, which may be past the shift's end.
+pub fn Day.plans_from(self) -> Seconds {
+  claim result == if @now is some(now) and now > @shift.start { now } else { @shift.start }
+
+  max(@current_time(), @shift.start)
 }
 
 pub fn Pulse.load_on(self, system: Str) -> Units {

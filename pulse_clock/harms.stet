@@ -41,6 +41,12 @@ pub spec fn endangers_a_visitor(day: Day, slots: [Slot]) -> Bool {
   }
 }
 
+pub spec fn starts_too_soon(day: Day, slots: [Slot]) -> Bool {
+  any slot in slots {
+    slot.start < day.shift.start or (day.now is some(now) and slot.start < now)
+  }
+}
+
 pub spec fn fires_two_at_once(slots: [Slot]) -> Bool {
   any i, one in slots {
     any j, other in slots { i != j and is_running(one, other.start) }

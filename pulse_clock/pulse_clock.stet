@@ -41,6 +41,9 @@ pub fn plan(given: Day) -> Schedule fails Problem {
   claim if succeeds { not harms.fires_two_at_once(timed(result)) }
   claim if succeeds { not harms.cuts_a_recovery_short(given, timed(result)) }
 
+  // Nothing is planned in the past, or before the shift.
+  claim if succeeds { not harms.starts_too_soon(given, timed(result)) }
+
   // No timetable comes from a table in which a later row waits less than an earlier one.
   claim if succeeds { not harms.has_a_falling_wait(given) }
 
@@ -49,7 +52,7 @@ pub fn plan(given: Day) -> Schedule fails Problem {
 
   // Each main pulse has its earliest time, and names a limit that forbade the second before.
   claim if succeeds {
-    is_timed_in_order(limits_of(given), given.pulses, given.shift.start, main_list(result))
+    is_timed_in_order(limits_of(given), given.pulses, given.plans_from(), main_list(result))
   }
 
   // The main list is split just where the shift ends.
@@ -58,14 +61,20 @@ pub fn plan(given: Day) -> Schedule fails Problem {
       and every slot in result.overrun { end_of(slot) > given.shift.end }
   }
 
-  // Each standby pulse either has the shift's first gap with room for it, or has room nowhere.
+  // Each standby pulse either has the first gap left in the shift that fits it, or has no room.
   claim if succeeds {
-    fills_gaps(limits_of(given), main_list(result), given.shift, result.standby)
+    fills_gaps(
+      limits_of(given),
+      main_list(result),
+      given.plans_from(),
+      given.shift.end,
+      result.standby,
+    )
   }
 
   claim if succeeds {
     every pulse in result.left_out {
-      fits_nowhere(limits_of(given), timed(result), given.shift, pulse)
+      fits_nowhere(limits_of(given), timed(result), given.plans_from(), given.shift.end, pulse)
     }
   }
 
@@ -78,7 +87,8 @@ pub fn plan(given: Day) -> Schedule fails Problem {
     rules.takes_turns(
       limits_of(given),
       main_list(result),
-      given.shift,
+      given.plans_from(),
+      given.shift.end,
       given.standby,
       result.standby,
     )

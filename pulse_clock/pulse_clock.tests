@@ -213,9 +213,10 @@ fn compare_with_model(given: Day, search: Search) {
   listed = planned.main + planned.overrun
   expect listed.size == given.pulses.size
 
+  earliest = max(given.shift.start, given.now else 0)
   var booked = List<Shot>()
   for i, pulse in given.pulses {
-    from = booked.last()?.end else given.shift.start
+    from = if i == 0 { earliest } else { booked[booked.size - 1].end }
     shot = first_shot(given, booked, pulse, from, search)
     expect agrees(given, booked, from, shot, listed[i])
     expect (i < planned.main.size) == (shot.end <= given.shift.end)
@@ -224,13 +225,13 @@ fn compare_with_model(given: Day, search: Search) {
 
   var fitted = 0, left_out = List<Pulse>()
   for pulse in given.standby {
-    shot = first_shot(given, booked, pulse, given.shift.start, search)
+    shot = first_shot(given, booked, pulse, earliest, search)
     if shot.end > given.shift.end {
       left_out.push(pulse)
       continue
     }
 
-    expect agrees(given, booked, given.shift.start, shot, planned.standby[fitted])
+    expect agrees(given, booked, earliest, shot, planned.standby[fitted])
     fitted += 1
     booked.push(shot)
   }
@@ -258,4 +259,16 @@ test "the main list has the same times with no standby pulses" (seed: Int) {
   with_standby = plan(given)
   without = plan(Day { ..given, standby: [] })
   expect with_standby.main == without.main and with_standby.overrun == without.overrun
+}
+
+// The same day, some way into it. Now may be on either side of the shift.
+fn under_way(edit rng: Rng, given: Day) -> Day { Day { ..given, now: rng.below(60) } }
+
+test "a day that's planned again has the schedule that trying every second gives" (seed: Int) {
+  set_time_limit(120s)
+  var rng = random.new(seed)
+  for _ in 0..10 {
+    given = random_day(edit rng)
+    compare_with_model(under_way(edit rng, given), :every_second)
+  }
 }

@@ -154,24 +154,38 @@ pub spec fn is_within(shift: Period, slot: Slot) -> Bool {
   shift.start <= slot.start and end_of(slot) <= shift.end
 }
 
-// Whether each of these slots is the shift's first with room, given those that came before it.
-pub spec fn fills_gaps(limits: [Limit], booked: [Slot], shift: Period, slots: [Slot]) -> Bool {
+// Whether each of these slots is the first with room between `from` and `until`, given those that
+// came before it.
+pub spec fn fills_gaps(
+  limits: [Limit],
+  booked: [Slot],
+  from: Int,
+  until: Int,
+  slots: [Slot],
+) -> Bool {
   every i, slot in slots {
-    is_within(shift, slot) and is_first(limits, booked + slots[..i], shift.start, slot)
+    from <= slot.start
+      and end_of(slot) <= until
+      and is_first(limits, booked + slots[..i], from, slot)
   }
 }
 
-pub spec fn fits_nowhere(limits: [Limit], booked: [Slot], shift: Period, pulse: Pulse) -> Bool {
-  every start in shift.start..=shift.end - pulse.length {
-    not all_allow(limits, booked, pulse, start)
-  }
+pub spec fn fits_nowhere(
+  limits: [Limit],
+  booked: [Slot],
+  from: Int,
+  until: Int,
+  pulse: Pulse,
+) -> Bool {
+  every start in from..=until - pulse.length { not all_allow(limits, booked, pulse, start) }
 }
 
 // Whether the pulses took their turns as listed, so that none lost its room to one listed later.
 pub spec fn takes_turns(
   limits: [Limit],
   booked: [Slot],
-  shift: Period,
+  from: Int,
+  until: Int,
   pulses: [Pulse],
   slots: [Slot],
 ) -> Bool {
@@ -179,9 +193,9 @@ pub spec fn takes_turns(
   earlier = pulses[..pulses.size - 1]
   was_placed = slots.size > 0
     and identical(slots[slots.size - 1].pulse, pulse)
-    and takes_turns(limits, booked, shift, earlier, slots[..slots.size - 1])
-  had_no_room = fits_nowhere(limits, booked + slots, shift, pulse)
-    and takes_turns(limits, booked, shift, earlier, slots)
+    and takes_turns(limits, booked, from, until, earlier, slots[..slots.size - 1])
+  had_no_room = fits_nowhere(limits, booked + slots, from, until, pulse)
+    and takes_turns(limits, booked, from, until, earlier, slots)
   was_placed or had_no_room
 }
 
@@ -189,9 +203,10 @@ pub proof fn booking_makes_no_room(
   limits: [Limit],
   booked: [Slot],
   slot: Slot,
-  shift: Period,
+  from: Int,
+  until: Int,
   pulse: Pulse,
 ) {
-  require fits_nowhere(limits, booked, shift, pulse)
-  claim fits_nowhere(limits, booked + [slot], shift, pulse)
+  require fits_nowhere(limits, booked, from, until, pulse)
+  claim fits_nowhere(limits, booked + [slot], from, until, pulse)
 }

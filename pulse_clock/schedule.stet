@@ -1,5 +1,5 @@
 // Gives each of a day's pulses its time.
-import ./day { Day, Period, Pulse, max_pulses, max_seconds }
+import ./day { Day, Pulse, Seconds, max_pulses, max_seconds }
 import ./problems { Problem }
 import ./rules {
   can_ever_allow, end_of, fills_gaps, fits_nowhere, is_timed_in_order, is_within, keeps,
@@ -33,7 +33,7 @@ pub fn plan(day: Day) -> Schedule fails Problem {
 
   // Each main pulse has its earliest time, judged as if there were no standby pulses.
   claim if succeeds {
-    is_timed_in_order(limits_of(day), day.pulses, day.shift.start, result.main + result.overrun)
+    is_timed_in_order(limits_of(day), day.pulses, day.plans_from(), result.main + result.overrun)
   }
 
   claim if succeeds {
@@ -44,14 +44,26 @@ pub fn plan(day: Day) -> Schedule fails Problem {
     every slot in result.overrun { end_of(slot) > day.shift.end }
   }
 
-  // Each standby pulse either has the shift's first gap with room for it, or has room nowhere.
+  // Each standby pulse either has the first gap left in the shift that fits it, or has no room.
   claim if succeeds {
-    fills_gaps(limits_of(day), result.main + result.overrun, day.shift, result.standby)
+    fills_gaps(
+      limits_of(day),
+      result.main + result.overrun,
+      day.plans_from(),
+      day.shift.end,
+      result.standby,
+    )
   }
 
   claim if succeeds {
     every pulse in result.left_out {
-      fits_nowhere(limits_of(day), result.main + result.overrun + result.standby, day.shift, pulse)
+      fits_nowhere(
+        limits_of(day),
+        result.main + result.overrun + result.standby,
+        day.plans_from(),
+        day.shift.end,
+        pulse,
+      )
     }
   }
 
@@ -63,7 +75,8 @@ pub fn plan(day: Day) -> Schedule fails Problem {
     takes_turns(
       limits_of(day),
       result.main + result.overrun,
-      day.shift,
+      day.plans_from(),
+      day.shift.end,
       day.standby,
       result.standby,
     )
@@ -73,8 +86,8 @@ pub fn plan(day: Day) -> Schedule fails Problem {
   var timeline = Timeline.new(limits_of(day))
 
   // All of the main list is booked before any standby pulse is looked at, so none can delay it.
-  var main = book_in_order(edit timeline, day.pulses, day.shift.start)
-  (standby, left_out) = book_into_gaps(edit timeline, day.standby, day.shift)
+  var main = book_in_order(edit timeline, day.pulses, day.plans_from())
+  (standby, left_out) = book_into_gaps(edit timeline, day.standby, day.plans_from(), day.shift.end)
   overrun = main.split_off(main.find_where(slot => slot.end() > day.shift.end) else main.size)
   Schedule { main, overrun, standby, left_out }
 }
@@ -112,34 +125,41 @@ fn book_in_order(edit timeline: Timeline, pulses: [Pulse], from: Time) -> List<S
   booked
 }
 
-// Books each pulse in the shift's first gap that has room for it. Returns those that were booked,
-// and those that weren't.
+// Books each pulse in the first gap between `from` and `until` that has room for it. Returns those
+// that were booked, and those that weren't.
 fn book_into_gaps(
   edit timeline: Timeline,
   pulses: [Pulse],
-  shift: Period,
+  from: Seconds,
+  until: Seconds,
 ) -> (List<Slot>, List<Pulse>) {
   proved require can_book(timeline, pulses)
   claim never panics
   claim timeline.limits == old timeline.limits
   claim identical(timeline.booked, old timeline.booked + result.0)
-  claim fills_gaps(timeline.limits, old timeline.booked, shift, result.0)
-  claim every pulse in result.1 { fits_nowhere(timeline.limits, timeline.booked, shift, pulse) }
+  claim fills_gaps(timeline.limits, old timeline.booked, from, until, result.0)
+  claim every pulse in result.1 {
+    fits_nowhere(timeline.limits, timeline.booked, from, until, pulse)
+  }
+
   claim is_permutation(result.0.map(slot => slot.pulse) + result.1, pulses)
-  claim takes_turns(timeline.limits, old timeline.booked, shift, pulses, result.0)
+  claim takes_turns(timeline.limits, old timeline.booked, from, until, pulses, result.0)
 
   var booked = List<Slot>(), left_out = List<Pulse>()
   for at, pulse in pulses {
-    invariant every left in left_out { fits_nowhere(timeline.limits, timeline.booked, shift, left) }
+    invariant every left in left_out {
+      fits_nowhere(timeline.limits, timeline.booked, from, until, left)
+    }
+
     invariant is_permutation(booked.map(slot => slot.pulse) + left_out, pulses[..at])
 
-    slot = timeline.first_slot(pulse, shift.start)
-    if slot.end() <= shift.end {
+    slot = timeline.first_slot(pulse, from)
+    if slot.end() <= until {
       // A pulse that was left out needs no second try, since a booking never makes room.
       prove every left in left_out {
-        fits_nowhere(timeline.limits, timeline.booked + [slot], shift, left)
+        fits_nowhere(timeline.limits, timeline.booked + [slot], from, until, left)
       } by {
-        rules.booking_makes_no_room(timeline.limits, timeline.booked, slot, shift, left)
+        rules.booking_makes_no_room(timeline.limits, timeline.booked, slot, from, until, left)
       }
 
       timeline.book(slot)

@@ -1,3 +1,4 @@
+import ./day { Period }
 import ./samples { cooling, empty_day, limited, pulse, visit }
 
 fn starts(slots: [Slot]) -> List<Int> { slots.map(slot => slot.start) }

@@ -1,6 +1,6 @@
 // Reads a day from JSON. README.md describes the file.
 import json { Json }
-import pulse_clock { Day, Period, Pulse, RecoveryRow, RollingLimit, System, Units, Visit }
+import pulse_clock { Day, Period, Pulse, RecoveryRow, RollingLimit, Seconds, System, Units, Visit }
 import ./times { ClockTime, Span, clock_text }
 
 // The clearance has no default, so that it can't be forgotten.
@@ -11,6 +11,7 @@ data DayFile {
   visits: List<VisitEntry> = [],
   pulses: List<PulseEntry>,
   standby: List<PulseEntry> = [],
+  now: ClockTime? = none,
 }
 
 DayFile is Json
@@ -41,6 +42,16 @@ pub AmbiguousVisit is Shown {
   }
 }
 
+// A `now` that may have been meant for the next day.
+pub data AmbiguousNow { now: Seconds }
+
+pub AmbiguousNow is Shown {
+  fn text(self) -> Text {
+    "now is {clock_text(@now)}, which is before the shift begins"
+      + " (write {clock_text(@now + seconds_per_day)} if it's the next day)"
+  }
+}
+
 pub fn read(contents: [u8]) -> Day {
   // A strict reader refuses a misspelled field, which would otherwise drop a limit unnoticed.
   file = json.decode_strict<DayFile>(contents)
@@ -54,12 +65,15 @@ pub fn read(contents: [u8]) -> Day {
     }),
     pulses: file.pulses.map(to_pulse),
     standby: file.standby.map(to_pulse),
+    now: file.now?.seconds,
   }
 
   for visit in day.visits {
     if is_ambiguous(visit, day) { fail AmbiguousVisit { visit } }
   }
 
+  now = day.current_time()
+  if now < day.shift.start and now + seconds_per_day < day.shift.end { fail AmbiguousNow { now } }
   day
 }
 

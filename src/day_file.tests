@@ -104,3 +104,18 @@ test "a file is read as it was meant or refused, whichever way its visits are wr
   visit.period = Period { start: visit.period.start - midnight, end: visit.period.end - midnight }
   if written != meant { expect read(file_text(written)) fails AmbiguousVisit { .. } }
 }
+
+fn accepts_now(now: Str) -> Bool {
+  text = sample.replace(`"clearance"`, "\"now\": \"{now}\", \"clearance\"")
+  _ = read(text) catch AmbiguousNow(_) { return false }
+  true
+}
+
+test accepts_now {
+  "00:00"    => false
+  "01:59:59" => false
+  "02:00"    => true
+  "21:59:59" => true
+  "25:00"    => true
+  "50:00"    => true
+}

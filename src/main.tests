@@ -393,3 +393,63 @@ test "a length that comes to whole seconds may be written in any unit" with scen
       == ["13:50:00|13:51:30|main|shot 1|-", "14:11:30|14:11:32|main|shot 2|coil: recovery"]
   })
 }
+
+// The day that the tests of planning again begin from.
+const morning = """
+  \{
+    "shift": \{"start": "09:00", "end": "11:00"},
+    "clearance": "15m",
+    "systems": [
+      \{"name": "coil", "recovery": [\{"up_to": 100, "wait": "5m"}, \{"up_to": 600, "wait": "20m"}]},
+      \{"name": "beam", "limits": [\{"window": "1h", "max_load": 250}]}
+    ],
+    "visits": [],
+    "pulses": [
+      \{"name": "ref", "length": "8s", "loads": \{"coil": 400}},
+      \{"name": "scan", "length": "10s", "loads": \{"coil": 400, "beam": 100}},
+      \{"name": "scan", "length": "12s", "loads": \{"coil": 400, "beam": 100}}
+    ],
+    "standby": [\{"name": "check", "length": "2s", "loads": \{"beam": 20}}]
+  }
+  """
+
+fn with_now(input: Str, now: Str) -> Text {
+  input.replace(`"clearance"`, "\"now\": \"{now}\", \"clearance\"")
+}
+
+test "with no log, both lists are planned from now" with scenarios {
+  stdout = """
+    Shift ends:      11:00:00
+    Now:             10:30:00
+    Main pulses:     2 of 3 fit
+    Standby pulses:  1 of 1 fit
+
+    In the shift
+    Start     End       List     Pulse  Held back by
+    10:30:00  10:30:08  main     ref    -
+    10:30:08  10:30:10  standby  check  another pulse
+    10:50:08  10:50:18  main     scan   coil: recovery
+
+    Only with overtime
+    Start     End       List  Pulse  Held back by
+    11:10:18  11:10:30  main  scan   coil: recovery
+
+    """
+
+  with_tool(() => {
+    expect run_command("", input: with_now(morning, "10:30")) == CommandResult { stdout }
+  })
+}
+
+fn at_night(input: Str) -> Text {
+  input.replace(`"09:00", "end": "11:00"`, `"22:00", "end": "30:00"`)
+}
+
+test "a night shift's now is refused if it's written as the clock shows it" with scenarios {
+  with_tool(() => {
+    expect run_command("", input: with_now(at_night(morning), "01:10")) == failure(
+      1,
+      "now is 01:10:00, which is before the shift begins (write 25:10:00 if it's the next day)",
+    )
+  })
+}

@@ -1,10 +1,11 @@
 // Decides what the control room is told about a day, and lays it out.
-import pulse_clock { Day, Limit, Problem, Schedule, Slot, Time, Visit }
+import pulse_clock { Day, Limit, Problem, Schedule, Seconds, Slot, Time, Visit }
 import unicode
 import ./times { clock_text, span_text }
 
 pub type Report {
   shift_end: Time,
+  now: Seconds?,
   main: Tally,
   standby: Tally,
   outside_visits: List<Visit>,
@@ -26,7 +27,7 @@ pub fn Report.for_day(day: Day) -> Report fails Problem {
     fails
   }
 
-  claim if succeeds { result.shift_end == day.shift.end }
+  claim if succeeds { result.shift_end == day.shift.end and result.now == day.now }
 
   // A pulse is in the section that its times call for.
   claim if succeeds {
@@ -58,7 +59,7 @@ pub fn Report.for_day(day: Day) -> Report fails Problem {
       and result.outside_visits.map(visit => visit.period.start).is_sorted()
   }
 
-  arrange(pulse_clock.plan(day), day.shift.end, visits_outside(day))
+  arrange(pulse_clock.plan(day), day.shift.end, day.now, visits_outside(day))
 }
 
 // Whether a visit and its clearance have no second in common with the shift.
@@ -95,8 +96,13 @@ fn is_outside(visit: Visit, day: Day) -> Bool {
   visit.period.end + day.clearance <= day.shift.start or visit.period.start >= day.shift.end
 }
 
-fn arrange(take schedule: Schedule, shift_end: Time, take outside_visits: List<Visit>) -> Report {
-  claim shows(result, old schedule) and result.shift_end == shift_end
+fn arrange(
+  take schedule: Schedule,
+  shift_end: Time,
+  now: Seconds?,
+  take outside_visits: List<Visit>,
+) -> Report {
+  claim shows(result, old schedule) and result.shift_end == shift_end and result.now == now
   claim result.outside_visits == old outside_visits
   claim result.main.fitting == result.in_shift.count(row => row.list == :main)
   claim result.standby.fitting == result.in_shift.count(row => row.list == :standby)
@@ -108,6 +114,7 @@ fn arrange(take schedule: Schedule, shift_end: Time, take outside_visits: List<V
   Schedule { main, overrun, standby, left_out } = take schedule
   Report {
     shift_end,
+    now,
     main: Tally { fitting: main.size, total: main.size + overrun.size },
     standby: Tally { fitting: standby.size, total: standby.size + left_out.size },
     outside_visits,
@@ -133,11 +140,10 @@ fn by_start(take section: List<Row>) -> List<Row> {
 }
 
 pub fn Report.text(self) -> Text {
-  lines: List<Text> = [
-    "Shift ends:      {clock_text(@shift_end)}",
-    "Main pulses:     {@main.fitting} of {@main.total} fit",
-    "Standby pulses:  {@standby.fitting} of {@standby.total} fit",
-  ]
+  var lines: List<Text> = ["Shift ends:      {clock_text(@shift_end)}"]
+  if @now is some(now) { lines.push("Now:             {clock_text(now)}") }
+  lines.push("Main pulses:     {@main.fitting} of {@main.total} fit")
+  lines.push("Standby pulses:  {@standby.fitting} of {@standby.total} fit")
 
   sections = [
     ("Visits outside the shift (check their hours)", visit_table(@outside_visits)),
