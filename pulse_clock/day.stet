@@ -1,4 +1,4 @@
-// What the control group supplies: the shift, the systems, the hall visits and the pulses.
+// What the control group supplies: the shift, the systems, the hall visits, the pulses and the log.
 
 // About 31 years. It's only there to keep sums of times far from overflow.
 pub const max_seconds = 1_000_000_000
@@ -37,6 +37,11 @@ pub data Pulse {
 
 pub data Visit { name: Text, period: Period }
 
+// A pulse that has really been fired, with its real length and loads.
+pub data Firing { pulse: Pulse, start: Seconds, failed: Bool = false }
+
+pub fn Firing.end(self) -> Int { @start + @pulse.length }
+
 pub data Day {
   shift: Period,
   clearance: Seconds,  // how long the search of the hall takes after each visit
@@ -45,6 +50,17 @@ pub data Day {
   pulses: List<Pulse> = [],   // the main list, in firing order
   standby: List<Pulse> = [],  // with the most wanted first
   now: Seconds? = none,       // the shift's start, if it isn't given
+  fired: List<Firing> = [],   // the log, in any order
+}
+
+// Returns the fired pulses in order of start.
+pub fn Day.log(self) -> List<Firing> {
+  claim is_permutation(result, @fired)
+  claim every j, firing in result {
+    every i in 0..j { result[i].start <= firing.start }
+  }
+
+  @fired.sorted_by(firing => firing.start)
 }
 
 pub fn Day.current_time(self) -> Seconds { @now else @shift.start }

@@ -1,5 +1,5 @@
 // Finds the mistakes that keep a day from being timed.
-import ./day { Day, Pulse, RecoveryRow, System, Units, max_pulses }
+import ./day { Day, Firing, Pulse, RecoveryRow, System, Units, max_pulses }
 
 pub type Problem =
   | repeated_system(system: Text)
@@ -9,6 +9,8 @@ pub type Problem =
   | off_the_table(pulse: Text, system: Text, load: Units)
   | over_the_limit(pulse: Text, system: Text, load: Units, max_load: Units)
   | too_many_pulses
+  | ends_after_now(pulse: Text)
+  | fired_together(pulse: Text, other: Text)
 
 pub Problem is Shown {
   fn text(self) -> Text {
@@ -24,6 +26,9 @@ pub Problem is Shown {
       :over_the_limit(pulse, system, load, max_load) =>
         "pulse {pulse} puts {load} on {system}, which allows only {max_load} in a window"
       :too_many_pulses => "a day can't have more than {max_pulses.with_commas()} pulses"
+      :ends_after_now(pulse) =>
+        "fired pulse {pulse} ends after now (which is the shift's start, unless it's given)"
+      :fired_together(pulse, other) => "fired pulse {pulse} overlaps fired pulse {other}"
     }
   }
 }
@@ -37,7 +42,21 @@ pub spec fn is_sound(day: Day) -> Bool {
   }
     and every pulse in day.pulses { can_fire(pulse, day.systems) }
     and every pulse in day.standby { can_fire(pulse, day.systems) }
-    and day.pulses.size + day.standby.size <= max_pulses
+    and is_log_sound(day)
+    and day.pulses.size + day.standby.size + day.fired.size <= max_pulses
+}
+
+// A log may have broken any limit, so long as it could have happened and its waits are known.
+pub spec fn is_log_sound(day: Day) -> Bool {
+  every j, firing in day.fired {
+    firing.end() <= day.current_time()
+      and has_known_loads(firing.pulse, day.systems)
+      and every i in 0..j { not overlap(day.fired[i], firing) }
+  }
+}
+
+spec fn overlap(one: Firing, other: Firing) -> Bool {
+  one.start < other.start + other.pulse.length and other.start < one.start + one.pulse.length
 }
 
 pub spec fn rises(rows: [RecoveryRow]) -> Bool {
@@ -49,31 +68,45 @@ spec fn waits_never_fall(rows: [RecoveryRow]) -> Bool {
 }
 
 pub spec fn can_fire(pulse: Pulse, systems: [System]) -> Bool {
+  has_known_loads(pulse, systems) and every system in systems {
+    every limit in system.limits { pulse.load_on(system.name) <= limit.max_load }
+  }
+}
+
+// Whether each load is on one of the systems, and within its recovery table.
+pub spec fn has_known_loads(pulse: Pulse, systems: [System]) -> Bool {
   every name, _ in pulse.loads {
     any system in systems { system.name == name }
-  }
-    and every system in systems {
-      system.rest_after(pulse.load_on(system.name)) is not none
-        and every limit in system.limits { pulse.load_on(system.name) <= limit.max_load }
-    }
+  } and every system in systems { system.rest_after(pulse.load_on(system.name)) is not none }
 }
 
 // Whether all that a refusal says about the day is true.
 pub spec fn has_problem(day: Day, problem: Problem) -> Bool {
   match problem {
-    :too_many_pulses => day.pulses.size + day.standby.size > max_pulses
+    :too_many_pulses => day.pulses.size + day.standby.size + day.fired.size > max_pulses
     :repeated_system(name) => any j, system in day.systems {
       system.name == name and any i in 0..j { day.systems[i].name == name }
     }
     :table_out_of_order(_) | :wait_too_short(_, _) => any system in day.systems {
       is_fault_of_table(system, problem)
     }
-    :unknown_system(_, _)
-      | :off_the_table(_, _, _)
-      | :over_the_limit(_, _, _, _) => any pulse in day.pulses {
-        is_fault_of(pulse, day.systems, problem)
-      } or any pulse in day.standby { is_fault_of(pulse, day.systems, problem) }
+    :unknown_system(_, _) | :off_the_table(_, _, _) => is_fault_of_lists(day, problem)
+      or any firing in day.fired { is_fault_of(firing.pulse, day.systems, problem) }
+    :over_the_limit(_, _, _, _) => is_fault_of_lists(day, problem)
+    :ends_after_now(name) => any firing in day.fired {
+      firing.pulse.name == name and firing.end() > day.current_time()
+    }
+    :fired_together(name, other_name) => any i, one in day.fired {
+      any j, other in day.fired {
+        i != j and one.pulse.name == name and other.pulse.name == other_name and overlap(one, other)
+      }
+    }
   }
+}
+
+spec fn is_fault_of_lists(day: Day, problem: Problem) -> Bool {
+  any pulse in day.pulses { is_fault_of(pulse, day.systems, problem) }
+    or any pulse in day.standby { is_fault_of(pulse, day.systems, problem) }
 }
 
 spec fn is_fault_of_table(system: System, problem: Problem) -> Bool {
@@ -109,12 +142,13 @@ pub fn check(day: Day) fails Problem {
   claim succeeds == is_sound(day)
   claim if fails Problem(problem) { has_problem(day, problem) }
 
-  if day.pulses.size + day.standby.size > max_pulses { fail :too_many_pulses }
+  if day.pulses.size + day.standby.size + day.fired.size > max_pulses { fail :too_many_pulses }
   for at, system in day.systems {
     if has_system(day.systems[..at], system.name) { fail :repeated_system(system.name) }
     check_table(system)
   }
 
+  check_log(day)
   for pulse in day.pulses { check_pulse(pulse, day.systems) }
   for pulse in day.standby { check_pulse(pulse, day.systems) }
 }
@@ -137,22 +171,47 @@ fn check_table(system: System) fails Problem {
   }
 }
 
+fn check_log(day: Day) fails Problem {
+  claim succeeds == is_log_sound(day)
+  claim if fails Problem(problem) { has_problem(day, problem) }
+
+  log = day.log()
+  for at, firing in log {
+    if firing.end() > day.current_time() { fail :ends_after_now(firing.pulse.name) }
+    if at > 0 and firing.start < log[at - 1].end() {
+      fail :fired_together(firing.pulse.name, log[at - 1].pulse.name)
+    }
+
+    check_names(firing.pulse, day.systems)
+    for system in day.systems { _ = load_in_table(firing.pulse, system) }
+  }
+}
+
 fn check_pulse(pulse: Pulse, systems: [System]) fails Problem {
   claim succeeds == can_fire(pulse, systems)
   claim if fails Problem(problem) { is_fault_of(pulse, systems, problem) }
 
-  // A load under a misspelled name would escape its system's limits.
-  for name, _ in pulse.loads {
-    if not has_system(systems, name) { fail :unknown_system(pulse.name, name) }
-  }
-
+  check_names(pulse, systems)
   for system in systems {
-    load = pulse.load_on(system.name)
-    if system.rest_after(load) is none { fail :off_the_table(pulse.name, system.name, load) }
+    load = load_in_table(pulse, system)
     for limit in system.limits {
       if load > limit.max_load {
         fail :over_the_limit(pulse.name, system.name, load, limit.max_load)
       }
     }
   }
+}
+
+// A load under a misspelled name would escape its system's limits.
+fn check_names(pulse: Pulse, systems: [System]) fails Problem {
+  for name, _ in pulse.loads {
+    if not has_system(systems, name) { fail :unknown_system(pulse.name, name) }
+  }
+}
+
+// Returns a pulse's load on a system, or fails if the recovery table has no wait for it.
+fn load_in_table(pulse: Pulse, system: System) -> Units fails Problem {
+  load = pulse.load_on(system.name)
+  if system.rest_after(load) is none { fail :off_the_table(pulse.name, system.name, load) }
+  load
 }

@@ -1,4 +1,4 @@
-import ./samples { cooling, empty_day, limited, pulse }
+import ./samples { cooling, empty_day, firing, limited, pulse }
 
 // A day with one pulse, either on the main list or on standby.
 fn day_with(system: Str, load: Units, is_standby: Bool) -> Day {
@@ -46,4 +46,39 @@ test "waits may stay level but not fall, and the first row that falls is named" 
     row = if waits[1] < waits[0] { 100 } else if waits[2] < waits[1] { 200 } else { 300 }
     expect check(day) fails Problem(problem) and problem == :wait_too_short("coil", row)
   }
+}
+
+test "a fired pulse has to be over by now, which is the shift's start by default" {
+  now = each(none, some(500), some(1500), some(2500))
+  deadline = now else 1000
+  expect check(Day { ..empty_day(), now, fired: [firing("a", deadline - 5)] }) succeeds
+  expect check(Day {
+    ..empty_day(),
+    now,
+    fired: [firing("a", deadline - 4)],
+  }) fails :ends_after_now("a")
+}
+
+fn day_with_log(fired: [Firing]) -> Day { Day { ..day_with("coil", 1, false), fired } }
+
+test "fired pulses may touch but not overlap, wherever they are in the log" {
+  expect check(day_with_log([firing("a", 15), firing("b", 90), firing("c", 10)])) succeeds
+  expect check(day_with_log([
+    firing("a", 14),
+    firing("b", 90),
+    firing("c", 10),
+  ])) fails :fired_together("a", "c")
+  expect check(day_with_log([firing("a", 10), firing("a", 10)])) fails :fired_together("a", "a")
+}
+
+fn day_that_fired(system: Str, load: Units, failed: Bool) -> Day {
+  day_with_log([Firing { ..firing("b", 10, [(system, load)]), failed }])
+}
+
+test "a fired pulse may exceed a rolling limit, but its systems and waits have to be known" {
+  failed = each(false, true)
+  expect check(day_that_fired("beam", Int.max_value(), failed)) succeeds
+  expect check(day_that_fired("coil", 50, failed)) succeeds
+  expect check(day_that_fired("coil", 51, failed)) fails :off_the_table("b", "coil", 51)
+  expect check(day_that_fired("coils", 1, failed)) fails :unknown_system("b", "coils")
 }

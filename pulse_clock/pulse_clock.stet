@@ -19,6 +19,7 @@ pub type RollingLimit = day.RollingLimit
 pub type System = day.System
 pub type Pulse = day.Pulse
 pub type Visit = day.Visit
+pub type Firing = day.Firing
 pub type Day = day.Day
 pub type Problem = problems.Problem
 pub type Time = slots.Time

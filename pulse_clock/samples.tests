@@ -1,6 +1,6 @@
 // Short ways to write a day in a test.
 import ./day {
-  Day, Length, Period, Pulse, RecoveryRow, RollingLimit, Seconds, System, Units, Visit,
+  Day, Firing, Length, Period, Pulse, RecoveryRow, RollingLimit, Seconds, System, Units, Visit,
 }
 
 // A shift from second 1,000 to second 2,000, with nothing in it.
@@ -10,6 +10,11 @@ pub fn empty_day() -> Day {
 
 pub fn pulse(name: Str, length: Length, loads: [(Text, Units)] = []) -> Pulse {
   Pulse { name, length, loads: Map.of(loads, pair => pair) }
+}
+
+// A pulse of 5 seconds in the log.
+pub fn firing(name: Str, start: Seconds, loads: [(Text, Units)] = []) -> Firing {
+  Firing { pulse: pulse(name, 5, loads), start }
 }
 
 // A system whose recovery table has these loads and waits.
