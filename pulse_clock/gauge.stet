@@ -9,7 +9,7 @@ part proofs/gauge
 
 import ./day { Pulse }
 import ./profile { Profile, Whole }
-import ./rules { allows, can_ever_allow, horizon, is_in_range }
+import ./rules { allows, can_ever_allow, can_measure, horizon, is_in_range }
 import ./slots { Limit, Slot, Time }
 
 pub type Gauge {
@@ -55,16 +55,13 @@ pub fn Gauge.first_start(self, pulse: Pulse, from: Time) -> Time {
   start
 }
 
+// Counts a pulse, whether or not this limit allowed it.
 pub fn Gauge.record(edit self, slot: Slot) {
-  proved require can_ever_allow(@limit, slot.pulse) and is_in_range(@booked, slot.start)
-  proved require allows(@limit, @booked, slot.pulse, slot.start)
+  proved require can_measure(@limit, slot.pulse) and is_in_range(@booked, slot.start)
   claim never panics
   claim @limit == old @limit and identical(@booked, old @booked + [slot])
 
-  if demand(@limit, slot.pulse) is some(need) {
-    proof room_is_permission(@limit, @booked, slot.pulse, slot.start)
-    @taken.add(slot.start, need.length, need.amount)
-  }
+  if demand(@limit, slot.pulse) is some(need) { @taken.add(slot.start, need.length, need.amount) }
 
   @booked = proof_only(@booked + [slot])
 }
@@ -75,7 +72,7 @@ fn capacity(limit: Limit) -> Whole {
 
 // Returns none if the pulse takes nothing.
 fn demand(limit: Limit, pulse: Pulse) -> Demand? {
-  proved require can_ever_allow(limit, pulse)
+  proved require can_measure(limit, pulse)
   claim never panics
   claim (result is none) == (amount_taken(limit, pulse) == 0)
   claim if result is some(need) {

@@ -7,6 +7,11 @@ part proofs/harms
 import ./day { Day, RecoveryRow, RollingLimit, System }
 import ./slots { Slot }
 
+// Every pulse in the log, failed or not.
+spec fn logged(day: Day) -> [Slot] {
+  day.fired.map(firing => Slot { pulse: firing.pulse, start: firing.start, held_by: none })
+}
+
 spec fn is_running(slot: Slot, second: Int) -> Bool { 0 <= second - slot.start < slot.pulse.length }
 
 spec fn load(slot: Slot, system: Str) -> Int { slot.pulse.loads.get(system) else 0 }
@@ -22,13 +27,15 @@ spec fn load_between(slots: [Slot], system: Str, opens: Int, closes: Int) -> Int
 
 pub spec fn overloads_a_system(day: Day, slots: [Slot]) -> Bool {
   any system in day.systems {
-    any limit in system.limits { overloads(system.name, limit, slots) }
+    any limit in system.limits { overloads(system.name, limit, logged(day), slots) }
   }
 }
 
-spec fn overloads(system: Str, limit: RollingLimit, slots: [Slot]) -> Bool {
+// Whether a planned pulse puts any load in a window that holds too much.
+spec fn overloads(system: Str, limit: RollingLimit, fired: [Slot], slots: [Slot]) -> Bool {
   any closes: Int {
-    load_between(slots, system, closes - limit.window, closes) > limit.max_load
+    load_between(slots, system, closes - limit.window, closes) > 0
+      and load_between(fired + slots, system, closes - limit.window, closes) > limit.max_load
   }
 }
 
@@ -47,31 +54,34 @@ pub spec fn starts_too_soon(day: Day, slots: [Slot]) -> Bool {
   }
 }
 
-pub spec fn fires_two_at_once(slots: [Slot]) -> Bool {
-  any i, one in slots {
-    any j, other in slots { i != j and is_running(one, other.start) }
+pub spec fn fires_two_at_once(day: Day, slots: [Slot]) -> Bool {
+  all = logged(day) + slots
+  any i, one in all {
+    any j, other in all { i != j and is_running(one, other.start) }
   }
 }
 
-// Whether some system is loaded again before it has had the wait that its table asks for.
+// Whether a planned pulse loads a system before it has had the wait that its table asks for.
 pub spec fn cuts_a_recovery_short(day: Day, slots: [Slot]) -> Bool {
-  any system in day.systems { hurries(system, slots) }
+  any system in day.systems { hurries(system, logged(day), slots) }
 }
 
-spec fn hurries(system: System, slots: [Slot]) -> Bool {
-  any i, earlier in slots {
-    any j, later in slots {
-      i != j
-        and earlier.start <= later.start
-        and load(earlier, system.name) > 0
-        and load(later, system.name) > 0
-        and not is_wait_enough(
-          system.recovery,
-          load(earlier, system.name),
-          later.start - earlier.start - earlier.pulse.length,
-        )
-    }
+spec fn hurries(system: System, fired: [Slot], slots: [Slot]) -> Bool {
+  any j, later in slots {
+    any earlier in fired { follows_too_soon(system, earlier, later) }
+      or any i, earlier in slots { i != j and follows_too_soon(system, earlier, later) }
   }
+}
+
+spec fn follows_too_soon(system: System, earlier: Slot, later: Slot) -> Bool {
+  earlier.start <= later.start
+    and load(earlier, system.name) > 0
+    and load(later, system.name) > 0
+    and not is_wait_enough(
+      system.recovery,
+      load(earlier, system.name),
+      later.start - earlier.start - earlier.pulse.length,
+    )
 }
 
 // The lowest row that covers the load decides. If none covers it, no wait is enough.

@@ -3,10 +3,13 @@
 // A time or an amount. Neither is ever negative.
 pub type Whole = Int where it >= 0
 
+// A sum of amounts. Fired pulses needn't have kept to any limit, so it may not fit in an Int.
+type Level = i128 where it >= 0
+
 const end_of_time = Int.max_value()
 
 // The level is the same from `from` until just before `until`.
-data Segment { from: Whole, until: Whole, level: Whole }
+data Segment { from: Whole, until: Whole, level: Level }
 
 // A call of `add`, which only proofs remember.
 data Addition { start: Whole, length: Whole, amount: Whole }
@@ -61,7 +64,8 @@ pub fn Profile.new() -> Profile {
 
 // Raises the level by `amount`, for `length` seconds from `start`.
 pub fn Profile.add(edit self, start: Whole, length: Whole, amount: Whole) {
-  proved require start + length < end_of_time and @has_room(start, length, Int.max_value() - amount)
+  proved require start + length < end_of_time
+    and @has_room(start, length, i128.max_value() - amount)
   claim never panics
   claim @idle_from() == max((old self).idle_from(), start + length)
   claim every time: Int {

@@ -5,7 +5,9 @@ pub module
 import ./day
 import ./harms
 import ./problems
-import ./rules { end_of, fills_gaps, fits_nowhere, is_timed_in_order, is_within, keeps_all }
+import ./rules {
+  end_of, fills_gaps, fired_slots, fits_nowhere, is_timed_in_order, is_within, keeps_all,
+}
 import ./schedule
 import ./slots
 import ./timeline { limits_of }
@@ -36,10 +38,11 @@ pub fn plan(given: Day) -> Schedule fails Problem {
   claim succeeds == problems.is_sound(given)
   claim if fails Problem(problem) { problems.has_problem(given, problem) }
 
-  // No pulse does harm, whether it's on the main list, on overtime or on standby.
+  // With the fired pulses counted, no planned pulse does harm, whether it's on the main list, on
+  // overtime or on standby.
   claim if succeeds { not harms.overloads_a_system(given, timed(result)) }
   claim if succeeds { not harms.endangers_a_visitor(given, timed(result)) }
-  claim if succeeds { not harms.fires_two_at_once(timed(result)) }
+  claim if succeeds { not harms.fires_two_at_once(given, timed(result)) }
   claim if succeeds { not harms.cuts_a_recovery_short(given, timed(result)) }
 
   // Nothing is planned in the past, or before the shift.
@@ -49,11 +52,17 @@ pub fn plan(given: Day) -> Schedule fails Problem {
   claim if succeeds { not harms.has_a_falling_wait(given) }
 
   // With the standby pulses in it, the day keeps to every one of its limits.
-  claim if succeeds { keeps_all(given, timed(result)) }
+  claim if succeeds { keeps_all(given, fired_slots(given), timed(result)) }
 
   // Each main pulse has its earliest time, and names a limit that forbade the second before.
   claim if succeeds {
-    is_timed_in_order(limits_of(given), given.pulses, given.plans_from(), main_list(result))
+    is_timed_in_order(
+      limits_of(given),
+      fired_slots(given),
+      given.pulses,
+      given.plans_from(),
+      main_list(result),
+    )
   }
 
   // The main list is split just where the shift ends.
@@ -66,7 +75,7 @@ pub fn plan(given: Day) -> Schedule fails Problem {
   claim if succeeds {
     fills_gaps(
       limits_of(given),
-      main_list(result),
+      fired_slots(given) + main_list(result),
       given.plans_from(),
       given.shift.end,
       result.standby,
@@ -75,7 +84,13 @@ pub fn plan(given: Day) -> Schedule fails Problem {
 
   claim if succeeds {
     every pulse in result.left_out {
-      fits_nowhere(limits_of(given), timed(result), given.plans_from(), given.shift.end, pulse)
+      fits_nowhere(
+        limits_of(given),
+        fired_slots(given) + timed(result),
+        given.plans_from(),
+        given.shift.end,
+        pulse,
+      )
     }
   }
 
@@ -87,7 +102,7 @@ pub fn plan(given: Day) -> Schedule fails Problem {
   claim if succeeds {
     rules.takes_turns(
       limits_of(given),
-      main_list(result),
+      fired_slots(given) + main_list(result),
       given.plans_from(),
       given.shift.end,
       given.standby,

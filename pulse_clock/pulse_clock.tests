@@ -7,45 +7,50 @@ fn shot_at(pulse: Pulse, start: Int) -> Shot { Shot { pulse, start, end: start +
 
 fn Shot.load(self, system: Str) -> Int { @pulse.loads.get(system) else 0 }
 
-// Whether these pulses, which may be in any order, keep to a limit.
-fn obeys(shots: [Shot], limit: Limit) -> Bool {
-  in_order = shots.sorted_by(shot => shot.start)
+// Whether a limit lets `added` join these pulses, which may be in any order and may have broken it.
+fn obeys(others: [Shot], added: Shot, limit: Limit) -> Bool {
   match limit {
-    :machine => rests_enough(in_order, _ => 0)
-    :recovery(system) => rests_enough(in_order.filter(shot => shot.load(system.name) > 0), shot => {
-      rows = system.recovery.filter(row => row.up_to >= shot.load(system.name))
-      rows.min_by(row => row.up_to)?.wait else 0
-    })
+    :machine => rests_enough(others, added, _ => 0)
+    :recovery(system) => added.load(system.name) == 0
+      or rests_enough(others.filter(shot => shot.load(system.name) > 0), added, shot => {
+        rows = system.recovery.filter(row => row.up_to >= shot.load(system.name))
+        rows.min_by(row => row.up_to)?.wait else 0
+      })
     // The fullest window opens just before some pulse ends, so this counts in half seconds.
-    :rolling(system, rule) => shots.all(first => {
-      opens = 2 * first.end - 1
-      closes = opens + 2 * rule.window
-      touching = shots.filter(shot => 2 * shot.start < closes and opens < 2 * shot.end)
-      touching.sum(shot => i128(shot.load(system))) <= rule.max_load
-    })
-    :hall(visit, clearance) => shots.all(shot => {
-      max(shot.start, visit.period.start) >= min(shot.end, visit.period.end + clearance)
-    })
+    :rolling(system, rule) => {
+      shots = others + [added]
+      added.load(system) == 0 or shots.all(first => {
+        opens = 2 * first.end - 1
+        closes = opens + 2 * rule.window
+        touching = shots.filter(shot => shot.touches(opens, closes))
+        not added.touches(opens, closes)
+          or touching.sum(shot => i128(shot.load(system))) <= rule.max_load
+      })
+    }
+    :hall(visit, clearance) =>
+      max(added.start, visit.period.start) >= min(added.end, visit.period.end + clearance)
   }
 }
 
-fn rests_enough(in_order: [Shot], rest: fn(Shot) -> Int) -> Bool {
-  for i in 1..in_order.size {
-    if in_order[i].start < in_order[i - 1].end + rest(in_order[i - 1]) { return false }
-  }
+fn Shot.touches(self, opens: Int, closes: Int) -> Bool { 2 * @start < closes and opens < 2 * @end }
 
-  true
+fn rests_enough(others: [Shot], added: Shot, rest: fn(Shot) -> Int) -> Bool {
+  others.all(other => if other.start <= added.start {
+    added.start >= other.end + rest(other)
+  } else {
+    other.start >= added.end + rest(added)
+  })
 }
 
-fn broken_limits(given: Day, shots: [Shot]) -> List<Limit> {
+fn broken_limits(given: Day, others: [Shot], added: Shot) -> List<Limit> {
   var all: List<Limit> = [:machine]
-  all.append(given.visits.map(visit => Limit.hall(visit, given.clearance)))
   for system in given.systems {
     all.push(:recovery(system))
     all.append(system.limits.map(rule => Limit.rolling(system.name, rule)))
   }
 
-  all.filter(limit => not obeys(shots, limit))
+  all.append(given.visits.map(visit => Limit.hall(visit, given.clearance)))
+  all.filter(limit => not obeys(others, added, limit))
 }
 
 // Which starts the model tries. On a long day, it can't try them all.
@@ -67,7 +72,7 @@ fn next_release(given: Day, booked: [Shot], start: Int) -> Int {
 
 fn first_shot(given: Day, booked: List<Shot>, pulse: Pulse, from: Int, search: Search) -> Shot {
   var start = from
-  while not broken_limits(given, booked + [shot_at(pulse, start)]).is_empty() {
+  while not broken_limits(given, booked, shot_at(pulse, start)).is_empty() {
     start = match search {
       :every_second => start + 1
       :releases => next_release(given, booked, start)
@@ -82,7 +87,7 @@ fn agrees(given: Day, booked: List<Shot>, from: Int, shot: Shot, slot: Slot) -> 
   if slot.pulse != shot.pulse or slot.start != shot.start { return false }
   limit = slot.held_by else return shot.start == from
   sooner = shot_at(shot.pulse, shot.start - 1)
-  shot.start > from and broken_limits(given, booked + [sooner]).has(limit)
+  shot.start > from and broken_limits(given, booked, sooner).has(limit)
 }
 
 fn random_period(edit rng: Rng, latest_start: Int, longest: Int) -> Period {
@@ -214,7 +219,7 @@ fn compare_with_model(given: Day, search: Search) {
   expect listed.size == given.pulses.size
 
   earliest = max(given.shift.start, given.now else 0)
-  var booked = List<Shot>()
+  var booked = given.fired.map(firing => shot_at(firing.pulse, firing.start))
   for i, pulse in given.pulses {
     from = if i == 0 { earliest } else { booked[booked.size - 1].end }
     shot = first_shot(given, booked, pulse, from, search)
@@ -261,8 +266,27 @@ test "the main list has the same times with no standby pulses" (seed: Int) {
   expect with_standby.main == without.main and with_standby.overrun == without.overrun
 }
 
-// The same day, some way into it. Now may be on either side of the shift.
-fn under_way(edit rng: Rng, given: Day) -> Day { Day { ..given, now: rng.below(60) } }
+// The same day, some way into it. Now may be on either side of the shift. The log is shuffled, and
+// pays no heed to the limits.
+fn under_way(edit rng: Rng, given: Day) -> Day {
+  var made = Day { ..given, now: if rng.below(6) > 0 { rng.below(60) } else { none } }
+  var start = rng.below(10)
+  for _ in 0..rng.below(9) {
+    var pulse = random_pulse(edit rng, "fired", made.systems)
+    if start + pulse.length > (made.now else made.shift.start) { break }
+    for system in made.systems {
+      if system.recovery.is_empty() and rng.below(4) == 0 {
+        pulse.loads[system.name] = rng.below(12)
+      }
+    }
+
+    made.fired.push(Firing { pulse, start, failed: rng.below(4) == 0 })
+    start += pulse.length + rng.below(8)
+  }
+
+  rng.shuffle(edit made.fired)
+  made
+}
 
 test "a day that's planned again has the schedule that trying every second gives" (seed: Int) {
   set_time_limit(120s)
@@ -270,5 +294,33 @@ test "a day that's planned again has the schedule that trying every second gives
   for _ in 0..10 {
     given = random_day(edit rng)
     compare_with_model(under_way(edit rng, given), :every_second)
+  }
+}
+
+// Gives a large day a log, whose loads may be far over the rolling limits.
+fn with_large_log(edit rng: Rng, given: Day, longest: Int, heaviest: Int) -> Day {
+  now = any_size(edit rng, 0, longest)
+  var made = Day { ..given, now }, end = now
+  for _ in 0..rng.below(8) {
+    var pulse = large_pulse(edit rng, "main {rng.below(12)}", made.systems, longest)
+    if pulse.length > end { break }
+    for system in made.systems {
+      most = system.recovery.last()?.up_to else heaviest
+      if rng.below(2) == 0 { pulse.loads[system.name] = any_size(edit rng, 0, most) }
+    }
+
+    made.fired.push(Firing { pulse, start: end - pulse.length, failed: rng.below(4) == 0 })
+    end -= pulse.length + (any_size(edit rng, 0, longest) >> rng.below(12))
+  }
+
+  made
+}
+
+test "a day that's planned again has the model's schedule, with real or extreme loads" (seed: Int) {
+  set_time_limit(120s)
+  var rng = random.new(seed)
+  for (longest, heaviest) in [(86_400, 1000), (1_000_000_000, Int.max_value())] {
+    given = large_day(edit rng, longest, heaviest)
+    compare_with_model(with_large_log(edit rng, given, longest, heaviest), :releases)
   }
 }

@@ -1,8 +1,11 @@
 // What each limit means, for claims to use. None of this is ever run.
 import ./day { Day, Period, Pulse, System, Visit, max_pulses, max_seconds }
-import ./slots { Limit, Slot }
+import ./slots { Limit, Slot, slot_of }
 
 pub spec fn end_of(slot: Slot) -> Int { slot.start + slot.pulse.length }
+
+// The day's fired pulses, failed or not, in order of start.
+pub spec fn fired_slots(day: Day) -> [Slot] { day.log().map(slot_of) }
 
 // A day is refused if any of its loads is off a table, so the 0 never applies to one that's timed.
 pub spec fn rest_for(system: System, pulse: Pulse) -> Int {
@@ -58,6 +61,11 @@ pub spec fn can_ever_allow(limit: Limit, pulse: Pulse) -> Bool {
   }
 }
 
+// Whether a limit can tell what a pulse takes from it, even if that's more than it allows.
+pub spec fn can_measure(limit: Limit, pulse: Pulse) -> Bool {
+  limit is :rolling(_, _) or can_ever_allow(limit, pulse)
+}
+
 // A time by which the visits and the first `count` pulses have stopped holding anything back. A
 // visit is cleared by twice `max_seconds`, and a pulse with its wait or window lasts no longer.
 pub spec fn horizon(count: Int) -> Int { (count + 1) * 2 * max_seconds }
@@ -97,17 +105,21 @@ pub spec fn is_first(limits: [Limit], booked: [Slot], from: Int, slot: Slot) -> 
     and is_held(limits, booked, slot.pulse, from, slot.start, slot.held_by)
 }
 
-// Whether a whole timetable, in any order, keeps to a limit.
-pub spec fn keeps(limit: Limit, slots: [Slot]) -> Bool {
+// Whether a whole timetable, in any order, keeps to a limit once the fired pulses are counted.
+// Those may have broken it among themselves.
+pub spec fn keeps(limit: Limit, fired: [Slot], slots: [Slot]) -> Bool {
   match limit {
     :machine => every j, slot in slots {
-      every i in 0..j { is_apart(slots[i], slot.pulse, slot.start) }
+      every other in fired { is_apart(other, slot.pulse, slot.start) }
+        and every i in 0..j { is_apart(slots[i], slot.pulse, slot.start) }
     }
     :recovery(system) => every j, slot in slots {
-      every i in 0..j { is_rested(system, slots[i], slot.pulse, slot.start) }
+      every other in fired { is_rested(system, other, slot.pulse, slot.start) }
+        and every i in 0..j { is_rested(system, slots[i], slot.pulse, slot.start) }
     }
     :rolling(system, rule) => every time: Int {
-      window_load(slots, system, rule.window, time) <= rule.max_load
+      window_load(slots, system, rule.window, time) == 0
+        or window_load(fired + slots, system, rule.window, time) <= rule.max_load
     }
     :hall(visit, clearance) => every slot in slots {
       is_clear(visit, clearance, slot.pulse, slot.start)
@@ -117,11 +129,14 @@ pub spec fn keeps(limit: Limit, slots: [Slot]) -> Bool {
 
 // `allows` is no looser and no stricter than `keeps`. The bound on the start is only there because
 // `keeps` looks at the times that fit in an Int.
-pub proof fn allows_what_keeps(limit: Limit, booked: [Slot], slot: Slot) {
-  require keeps(limit, booked)
-  claim if allows(limit, booked, slot.pulse, slot.start) { keeps(limit, booked + [slot]) }
-  claim if keeps(limit, booked + [slot]) and slot.start <= 1 << 62 {
-    allows(limit, booked, slot.pulse, slot.start)
+pub proof fn allows_what_keeps(limit: Limit, fired: [Slot], planned: [Slot], slot: Slot) {
+  require keeps(limit, fired, planned)
+  claim if allows(limit, fired + planned, slot.pulse, slot.start) {
+    keeps(limit, fired, planned + [slot])
+  }
+
+  claim if keeps(limit, fired, planned + [slot]) and slot.start <= 1 << 62 {
+    allows(limit, fired + planned, slot.pulse, slot.start)
   }
 }
 
@@ -136,17 +151,28 @@ pub spec fn is_limit_of(day: Day, limit: Limit) -> Bool {
   }
 }
 
-pub spec fn keeps_all(day: Day, slots: [Slot]) -> Bool {
+pub spec fn keeps_all(day: Day, fired: [Slot], slots: [Slot]) -> Bool {
   every limit: Limit {
-    if is_limit_of(day, limit) { keeps(limit, slots) }
+    if is_limit_of(day, limit) { keeps(limit, fired, slots) }
   }
 }
 
 // Whether these slots are those pulses, each as soon as it can go after the one before it.
-pub spec fn is_timed_in_order(limits: [Limit], pulses: [Pulse], from: Int, slots: [Slot]) -> Bool {
+pub spec fn is_timed_in_order(
+  limits: [Limit],
+  fired: [Slot],
+  pulses: [Pulse],
+  from: Int,
+  slots: [Slot],
+) -> Bool {
   slots.size == pulses.size and every i, slot in slots {
     identical(slot.pulse, pulses[i])
-      and is_first(limits, slots[..i], if i == 0 { from } else { end_of(slots[i - 1]) }, slot)
+      and is_first(
+        limits,
+        fired + slots[..i],
+        if i == 0 { from } else { end_of(slots[i - 1]) },
+        slot,
+      )
   }
 }
 

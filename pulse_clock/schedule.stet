@@ -1,11 +1,11 @@
 // Gives each of a day's pulses its time.
-import ./day { Day, Pulse, Seconds, max_pulses, max_seconds }
+import ./day { Day, Firing, Pulse, Seconds, max_pulses, max_seconds }
 import ./problems { Problem }
 import ./rules {
-  can_ever_allow, end_of, fills_gaps, fits_nowhere, is_timed_in_order, is_within, keeps,
-  takes_turns,
+  can_ever_allow, end_of, fills_gaps, fired_slots, fits_nowhere, is_timed_in_order, is_within,
+  keeps, takes_turns,
 }
-import ./slots { Limit, Slot, Time }
+import ./slots { Limit, Slot, Time, slot_of }
 import ./timeline { Timeline, limits_of }
 
 // `main` followed by `overrun` is the whole main list, in its order.
@@ -26,14 +26,20 @@ pub fn plan(day: Day) -> Schedule fails Problem {
   claim if succeeds {
     every limit: Limit {
       if rules.is_limit_of(day, limit) {
-        keeps(limit, result.main + result.overrun + result.standby)
+        keeps(limit, fired_slots(day), result.main + result.overrun + result.standby)
       }
     }
   }
 
   // Each main pulse has its earliest time, judged as if there were no standby pulses.
   claim if succeeds {
-    is_timed_in_order(limits_of(day), day.pulses, day.plans_from(), result.main + result.overrun)
+    is_timed_in_order(
+      limits_of(day),
+      fired_slots(day),
+      day.pulses,
+      day.plans_from(),
+      result.main + result.overrun,
+    )
   }
 
   claim if succeeds {
@@ -48,7 +54,7 @@ pub fn plan(day: Day) -> Schedule fails Problem {
   claim if succeeds {
     fills_gaps(
       limits_of(day),
-      result.main + result.overrun,
+      fired_slots(day) + result.main + result.overrun,
       day.plans_from(),
       day.shift.end,
       result.standby,
@@ -59,7 +65,7 @@ pub fn plan(day: Day) -> Schedule fails Problem {
     every pulse in result.left_out {
       fits_nowhere(
         limits_of(day),
-        result.main + result.overrun + result.standby,
+        fired_slots(day) + result.main + result.overrun + result.standby,
         day.plans_from(),
         day.shift.end,
         pulse,
@@ -74,7 +80,7 @@ pub fn plan(day: Day) -> Schedule fails Problem {
   claim if succeeds {
     takes_turns(
       limits_of(day),
-      result.main + result.overrun,
+      fired_slots(day) + result.main + result.overrun,
       day.plans_from(),
       day.shift.end,
       day.standby,
@@ -84,6 +90,7 @@ pub fn plan(day: Day) -> Schedule fails Problem {
 
   problems.check(day)
   var timeline = Timeline.new(limits_of(day))
+  replay(edit timeline, day.log())
 
   // All of the main list is booked before any standby pulse is looked at, so none can delay it.
   var main = book_in_order(edit timeline, day.pulses, day.plans_from())
@@ -92,20 +99,35 @@ pub fn plan(day: Day) -> Schedule fails Problem {
   Schedule { main, overrun, standby, left_out }
 }
 
+// Counts each pulse of the log, in order.
+fn replay(edit timeline: Timeline, log: [Firing]) {
+  proved require timeline.booked().size == 0 and log.size <= max_pulses
+  proved require every firing in log {
+    every limit in timeline.limits { rules.can_measure(limit, firing.pulse) }
+  }
+
+  claim never panics
+  claim timeline.limits == old timeline.limits and timeline.planned.size == 0
+  claim identical(timeline.fired, log.map(slot_of))
+
+  for firing in log { timeline.record_fired(slot_of(firing)) }
+}
+
 // Whether there's sure to be a time for each of these pulses.
 spec fn can_book(timeline: Timeline, pulses: [Pulse]) -> Bool {
-  timeline.booked.size + pulses.size <= max_pulses and every pulse in pulses {
+  timeline.booked().size + pulses.size <= max_pulses and every pulse in pulses {
     every limit in timeline.limits { can_ever_allow(limit, pulse) }
   }
 }
 
 // Books each pulse as soon as it can go after the one before it.
 fn book_in_order(edit timeline: Timeline, pulses: [Pulse], from: Time) -> List<Slot> {
-  proved require timeline.booked.size == 0 and from <= max_seconds
+  proved require timeline.planned.size == 0 and from <= max_seconds
   proved require can_book(timeline, pulses)
   claim never panics
-  claim timeline.limits == old timeline.limits and identical(timeline.booked, result)
-  claim is_timed_in_order(timeline.limits, pulses, from, result)
+  claim timeline.limits == old timeline.limits and identical(timeline.fired, old timeline.fired)
+  claim identical(timeline.planned, result)
+  claim is_timed_in_order(timeline.limits, timeline.fired, pulses, from, result)
   claim every j, slot in result {
     from <= slot.start and every i in 0..j { end_of(result[i]) <= slot.start }
   }
@@ -113,7 +135,7 @@ fn book_in_order(edit timeline: Timeline, pulses: [Pulse], from: Time) -> List<S
   var booked = List<Slot>(), ready = from
   for at, pulse in pulses {
     // Each pulse moves the clock on by a bounded amount, which is why no time overflows.
-    invariant ready <= rules.horizon(at)
+    invariant ready <= rules.horizon(timeline.fired.size + at)
     invariant ready == if at == 0 { from } else { end_of(booked[at - 1]) }
 
     slot = timeline.first_slot(pulse, ready)
@@ -135,20 +157,20 @@ fn book_into_gaps(
 ) -> (List<Slot>, List<Pulse>) {
   proved require can_book(timeline, pulses)
   claim never panics
-  claim timeline.limits == old timeline.limits
-  claim identical(timeline.booked, old timeline.booked + result.0)
-  claim fills_gaps(timeline.limits, old timeline.booked, from, until, result.0)
+  claim timeline.limits == old timeline.limits and identical(timeline.fired, old timeline.fired)
+  claim identical(timeline.planned, old timeline.planned + result.0)
+  claim fills_gaps(timeline.limits, (old timeline).booked(), from, until, result.0)
   claim every pulse in result.1 {
-    fits_nowhere(timeline.limits, timeline.booked, from, until, pulse)
+    fits_nowhere(timeline.limits, timeline.booked(), from, until, pulse)
   }
 
   claim is_permutation(result.0.map(slot => slot.pulse) + result.1, pulses)
-  claim takes_turns(timeline.limits, old timeline.booked, from, until, pulses, result.0)
+  claim takes_turns(timeline.limits, (old timeline).booked(), from, until, pulses, result.0)
 
   var booked = List<Slot>(), left_out = List<Pulse>()
   for at, pulse in pulses {
     invariant every left in left_out {
-      fits_nowhere(timeline.limits, timeline.booked, from, until, left)
+      fits_nowhere(timeline.limits, timeline.booked(), from, until, left)
     }
 
     invariant is_permutation(booked.map(slot => slot.pulse) + left_out, pulses[..at])
@@ -157,9 +179,9 @@ fn book_into_gaps(
     if slot.end() <= until {
       // A pulse that was left out needs no second try, since a booking never makes room.
       prove every left in left_out {
-        fits_nowhere(timeline.limits, timeline.booked + [slot], from, until, left)
+        fits_nowhere(timeline.limits, timeline.booked() + [slot], from, until, left)
       } by {
-        rules.booking_makes_no_room(timeline.limits, timeline.booked, slot, from, until, left)
+        rules.booking_makes_no_room(timeline.limits, timeline.booked(), slot, from, until, left)
       }
 
       timeline.book(slot)

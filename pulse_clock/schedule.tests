@@ -1,5 +1,5 @@
 import ./day { Period }
-import ./samples { cooling, empty_day, limited, pulse, visit }
+import ./samples { cooling, empty_day, firing, limited, pulse, visit }
 
 fn starts(slots: [Slot]) -> List<Int> { slots.map(slot => slot.start) }
 
@@ -190,4 +190,28 @@ test "a standby pulse doesn't delay even a main pulse that overruns" {
   schedule = plan(Day { ..day, shift: Period { start: 1000, end: 1500 } })
   expect starts(schedule.overrun) == [1505]
   expect schedule.standby.is_empty()
+}
+
+test "a later, lighter pulse in the log doesn't shorten an earlier one's wait" {
+  heavy = Firing { ..firing("heavy", 900, [("coil", 50)]), failed: each(false, true) }
+  day = Day {
+    ..empty_day(),
+    systems: [cooling("coil", [(10, 60), (50, 300)])],
+    pulses: [pulse("next", 5, [("coil", 1)])],
+    fired: [heavy, firing("light", 990, [("coil", 1)])],
+  }
+
+  expect starts(plan(day).main) == [1205]
+}
+
+test "a window that's overfull by the largest loads only stops the pulses that load its system" {
+  most = Int.max_value()
+  day = Day {
+    ..empty_day(),
+    systems: [limited("beam", [(100, each(1, most))])],
+    pulses: beam_pulses([0, 1]),
+    fired: List.filled_by(3, i => firing("huge", 980 + 5 * i, [("beam", most)])),
+  }
+
+  expect starts(plan(day).main) == [1000, 1095]
 }

@@ -1,5 +1,5 @@
 // When a pulse is fired, and what kept it from going sooner.
-import ./day { Pulse, RollingLimit, Seconds, System, Visit }
+import ./day { Firing, Pulse, RollingLimit, Seconds, System, Visit }
 
 // Seconds from midnight. It has no upper limit, since a list may overrun by any amount.
 pub type Time = Int where it >= 0
@@ -18,3 +18,8 @@ pub data Slot {
 }
 
 pub fn Slot.end(self) -> Int { @start + @pulse.length }
+
+// To the limits, a fired pulse is a slot like any other.
+pub fn slot_of(firing: Firing) -> Slot {
+  Slot { pulse: firing.pulse, start: firing.start, held_by: none }
+}
