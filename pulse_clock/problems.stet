@@ -1,5 +1,6 @@
 // Finds the mistakes that keep a day from being timed.
 import ./day { Day, Firing, Pulse, RecoveryRow, System, Units, max_pulses }
+import ./progress { Progress, main_left, progress_of, standby_left }
 
 pub type Problem =
   | repeated_system(system: Text)
@@ -40,8 +41,8 @@ pub spec fn is_sound(day: Day) -> Bool {
       and waits_never_fall(system.recovery)
       and every i in 0..j { day.systems[i].name != system.name }
   }
-    and every pulse in day.pulses { can_fire(pulse, day.systems) }
-    and every pulse in day.standby { can_fire(pulse, day.systems) }
+    and every pulse in main_left(day.pulses, day.log()) { can_fire(pulse, day.systems) }
+    and every pulse in standby_left(day, day.log()) { can_fire(pulse, day.systems) }
     and is_log_sound(day)
     and day.pulses.size + day.standby.size + day.fired.size <= max_pulses
 }
@@ -105,8 +106,8 @@ pub spec fn has_problem(day: Day, problem: Problem) -> Bool {
 }
 
 spec fn is_fault_of_lists(day: Day, problem: Problem) -> Bool {
-  any pulse in day.pulses { is_fault_of(pulse, day.systems, problem) }
-    or any pulse in day.standby { is_fault_of(pulse, day.systems, problem) }
+  any pulse in main_left(day.pulses, day.log()) { is_fault_of(pulse, day.systems, problem) }
+    or any pulse in standby_left(day, day.log()) { is_fault_of(pulse, day.systems, problem) }
 }
 
 spec fn is_fault_of_table(system: System, problem: Problem) -> Bool {
@@ -137,8 +138,9 @@ spec fn is_fault_of(pulse: Pulse, systems: [System], problem: Problem) -> Bool {
   }
 }
 
-// Fails with the day's first problem, if it has one.
-pub fn check(day: Day) fails Problem {
+// Fails with the day's first problem, if it has one. Otherwise returns how far the day has got,
+// which decides the pulses that are checked.
+pub fn check(day: Day) -> Progress fails Problem {
   claim succeeds == is_sound(day)
   claim if fails Problem(problem) { has_problem(day, problem) }
 
@@ -149,8 +151,10 @@ pub fn check(day: Day) fails Problem {
   }
 
   check_log(day)
-  for pulse in day.pulses { check_pulse(pulse, day.systems) }
-  for pulse in day.standby { check_pulse(pulse, day.systems) }
+  progress = progress_of(day)
+  for pulse in progress.main { check_pulse(pulse, day.systems) }
+  for pulse in progress.standby { check_pulse(pulse, day.systems) }
+  progress
 }
 
 fn has_system(systems: [System], name: Str) -> Bool { systems.any(system => system.name == name) }

@@ -82,3 +82,10 @@ test "a fired pulse may exceed a rolling limit, but its systems and waits have t
   expect check(day_that_fired("coil", 51, failed)) fails :off_the_table("b", "coil", 51)
   expect check(day_that_fired("coils", 1, failed)) fails :unknown_system("b", "coils")
 }
+
+test "a pulse that's crossed off isn't checked, but one that failed still is" {
+  (system, load) = each(("coil", 51), ("beam", 31), ("coils", 1))
+  day = day_with(system, load, each(false, true))
+  expect check(Day { ..day, fired: [firing("a", 10)] }) succeeds
+  expect check(Day { ..day, fired: [Firing { ..firing("a", 10), failed: true }] }) fails Problem(_)
+}

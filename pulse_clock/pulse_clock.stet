@@ -5,6 +5,7 @@ pub module
 import ./day
 import ./harms
 import ./problems
+import ./progress { main_left, standby_left }
 import ./rules {
   end_of, fills_gaps, fired_slots, fits_nowhere, is_timed_in_order, is_within, keeps_all,
 }
@@ -29,7 +30,8 @@ pub type Limit = slots.Limit
 pub type Slot = slots.Slot
 pub type Schedule = schedule.Schedule
 
-// Gives each pulse its earliest permitted time. Fails if the day has a mistake in it.
+// Gives each pulse that's still to fire its earliest permitted time. Fails if the day has a mistake
+// in it.
 pub fn plan(given: Day) -> Schedule fails Problem {
   claim never panics
   claim terminates
@@ -59,7 +61,7 @@ pub fn plan(given: Day) -> Schedule fails Problem {
     is_timed_in_order(
       limits_of(given),
       fired_slots(given),
-      given.pulses,
+      main_left(given.pulses, given.log()),
       given.plans_from(),
       main_list(result),
     )
@@ -95,7 +97,10 @@ pub fn plan(given: Day) -> Schedule fails Problem {
   }
 
   claim if succeeds {
-    is_permutation(result.standby.map(slot => slot.pulse) + result.left_out, given.standby)
+    is_permutation(
+      result.standby.map(slot => slot.pulse) + result.left_out,
+      standby_left(given, given.log()),
+    )
   }
 
   // The most wanted standby pulse has the first choice.
@@ -105,7 +110,7 @@ pub fn plan(given: Day) -> Schedule fails Problem {
       fired_slots(given) + main_list(result),
       given.plans_from(),
       given.shift.end,
-      given.standby,
+      standby_left(given, given.log()),
       result.standby,
     )
   }

@@ -213,14 +213,26 @@ fn large_day(edit rng: Rng, longest: Int, heaviest: Int) -> Day {
   made
 }
 
+fn cross_off(edit pulses: List<Pulse>, name: Str) -> Bool {
+  at = pulses.find_where(pulse => pulse.name == name) else return false
+  _ = pulses.remove(at)
+  true
+}
+
 fn compare_with_model(given: Day, search: Search) {
   planned = plan(given)
+  var main = copy given.pulses, standby = copy given.standby, booked = List<Shot>()
+  for firing in given.fired.sorted_by(fired => fired.start) {
+    name = firing.pulse.name
+    _ = firing.failed or cross_off(edit main, name) or cross_off(edit standby, name)
+    booked.push(shot_at(firing.pulse, firing.start))
+  }
+
   listed = planned.main + planned.overrun
-  expect listed.size == given.pulses.size
+  expect listed.size == main.size
 
   earliest = max(given.shift.start, given.now else 0)
-  var booked = given.fired.map(firing => shot_at(firing.pulse, firing.start))
-  for i, pulse in given.pulses {
+  for i, pulse in main {
     from = if i == 0 { earliest } else { booked[booked.size - 1].end }
     shot = first_shot(given, booked, pulse, from, search)
     expect agrees(given, booked, from, shot, listed[i])
@@ -229,7 +241,7 @@ fn compare_with_model(given: Day, search: Search) {
   }
 
   var fitted = 0, left_out = List<Pulse>()
-  for pulse in given.standby {
+  for pulse in standby {
     shot = first_shot(given, booked, pulse, earliest, search)
     if shot.end > given.shift.end {
       left_out.push(pulse)
@@ -267,12 +279,14 @@ test "the main list has the same times with no standby pulses" (seed: Int) {
 }
 
 // The same day, some way into it. Now may be on either side of the shift. The log is shuffled, and
-// pays no heed to the limits.
+// pays no heed to the limits. A few names are shared by the log and both lists.
 fn under_way(edit rng: Rng, given: Day) -> Day {
   var made = Day { ..given, now: if rng.below(6) > 0 { rng.below(60) } else { none } }
+  for edit pulse in made.pulses { pulse.name = "shot {rng.below(3)}" }
+  for edit pulse in made.standby { pulse.name = "shot {rng.below(4)}" }
   var start = rng.below(10)
   for _ in 0..rng.below(9) {
-    var pulse = random_pulse(edit rng, "fired", made.systems)
+    var pulse = random_pulse(edit rng, "shot {rng.below(5)}", made.systems)
     if start + pulse.length > (made.now else made.shift.start) { break }
     for system in made.systems {
       if system.recovery.is_empty() and rng.below(4) == 0 {

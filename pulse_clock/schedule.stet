@@ -1,6 +1,7 @@
 // Gives each of a day's pulses its time.
 import ./day { Day, Firing, Pulse, Seconds, max_pulses, max_seconds }
 import ./problems { Problem }
+import ./progress { main_left, standby_left }
 import ./rules {
   can_ever_allow, end_of, fills_gaps, fired_slots, fits_nowhere, is_timed_in_order, is_within,
   keeps, takes_turns,
@@ -8,7 +9,7 @@ import ./rules {
 import ./slots { Limit, Slot, Time, slot_of }
 import ./timeline { Timeline, limits_of }
 
-// `main` followed by `overrun` is the whole main list, in its order.
+// `main` followed by `overrun` is all that's left of the main list, in its order.
 pub data Schedule {
   main: List<Slot>,       // the pulses that are over by the end of the shift
   overrun: List<Slot>,    // the rest, at the times that they'd have if the shift went on
@@ -36,7 +37,7 @@ pub fn plan(day: Day) -> Schedule fails Problem {
     is_timed_in_order(
       limits_of(day),
       fired_slots(day),
-      day.pulses,
+      main_left(day.pulses, day.log()),
       day.plans_from(),
       result.main + result.overrun,
     )
@@ -74,7 +75,10 @@ pub fn plan(day: Day) -> Schedule fails Problem {
   }
 
   claim if succeeds {
-    is_permutation(result.standby.map(slot => slot.pulse) + result.left_out, day.standby)
+    is_permutation(
+      result.standby.map(slot => slot.pulse) + result.left_out,
+      standby_left(day, day.log()),
+    )
   }
 
   claim if succeeds {
@@ -83,18 +87,19 @@ pub fn plan(day: Day) -> Schedule fails Problem {
       fired_slots(day) + result.main + result.overrun,
       day.plans_from(),
       day.shift.end,
-      day.standby,
+      standby_left(day, day.log()),
       result.standby,
     )
   }
 
-  problems.check(day)
+  progress = problems.check(day)
   var timeline = Timeline.new(limits_of(day))
-  replay(edit timeline, day.log())
+  replay(edit timeline, progress.log)
 
   // All of the main list is booked before any standby pulse is looked at, so none can delay it.
-  var main = book_in_order(edit timeline, day.pulses, day.plans_from())
-  (standby, left_out) = book_into_gaps(edit timeline, day.standby, day.plans_from(), day.shift.end)
+  var main = book_in_order(edit timeline, progress.main, day.plans_from())
+  (standby, left_out) =
+    book_into_gaps(edit timeline, progress.standby, day.plans_from(), day.shift.end)
   overrun = main.split_off(main.find_where(slot => slot.end() > day.shift.end) else main.size)
   Schedule { main, overrun, standby, left_out }
 }

@@ -1,0 +1,55 @@
+// Works out from the log which pulses are still to fire.
+import ./checklist { Checklist, has_named, without_first }
+import ./day { Day, Firing, Pulse }
+
+// The list that a fired pulse crossed a pulse off, or why it crossed off none.
+pub type FiredAs = main | standby | extra | failed
+
+pub data Progress {
+  log: List<Firing>,     // in order of start
+  lists: List<FiredAs>,  // for each pulse in `log`
+  main: List<Pulse>,     // what's left of the main list
+  standby: List<Pulse>,  // and of the standby list
+}
+
+// What's left of the main list, once each pulse in this log has had its turn to cross one off.
+pub spec fn main_left(main: [Pulse], log: [Firing]) -> [Pulse] {
+  firing = log.last() else return main
+  before = main_left(main, log[..log.size - 1])
+  if firing.failed { before } else { without_first(before, firing.pulse.name) }
+}
+
+pub spec fn standby_left(day: Day, log: [Firing]) -> [Pulse] {
+  firing = log.last() else return day.standby
+  earlier = log[..log.size - 1]
+  before = standby_left(day, earlier)
+  if firing.failed or has_named(main_left(day.pulses, earlier), firing.pulse.name) { return before }
+  without_first(before, firing.pulse.name)
+}
+
+pub spec fn fired_as(day: Day, earlier: [Firing], firing: Firing) -> FiredAs {
+  if firing.failed { return :failed }
+  if has_named(main_left(day.pulses, earlier), firing.pulse.name) { return :main }
+  if has_named(standby_left(day, earlier), firing.pulse.name) { :standby } else { :extra }
+}
+
+pub fn progress_of(day: Day) -> Progress {
+  log = day.log()
+  var main = Checklist.new(day.pulses), standby = Checklist.new(day.standby)
+  var lists = List<FiredAs>()
+  for firing in log {
+    lists.push(
+      if firing.failed {
+        :failed
+      } else if main.cross_off(firing.pulse.name) {
+        :main
+      } else if standby.cross_off(firing.pulse.name) {
+        :standby
+      } else {
+        :extra
+      }
+    )
+  }
+
+  Progress { log, lists, main: main.remaining(), standby: standby.remaining() }
+}
