@@ -55,6 +55,15 @@ pub fn Gauge.first_start(self, pulse: Pulse, from: Time) -> Time {
   start
 }
 
+pub fn Gauge.forbids(self, pulse: Pulse, start: Time) -> Bool {
+  proved require can_measure(@limit, pulse) and is_in_range(@booked, start)
+  claim never panics
+  claim result != allows(@limit, @booked, pulse, start)
+
+  is_too_heavy = @limit is :rolling(system, rule) and pulse.load_on(system) > rule.max_load
+  is_too_heavy or @first_start(pulse, start) > start
+}
+
 // Counts a pulse, whether or not this limit allowed it.
 pub fn Gauge.record(edit self, slot: Slot) {
   proved require can_measure(@limit, slot.pulse) and is_in_range(@booked, slot.start)

@@ -28,6 +28,8 @@ pub type Problem = problems.Problem
 pub type Time = slots.Time
 pub type Limit = slots.Limit
 pub type Slot = slots.Slot
+pub type FiredAs = progress.FiredAs
+pub type Outcome = schedule.Outcome
 pub type Schedule = schedule.Schedule
 
 // Gives each pulse that's still to fire its earliest permitted time. Fails if the day has a mistake

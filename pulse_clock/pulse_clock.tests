@@ -222,10 +222,14 @@ fn cross_off(edit pulses: List<Pulse>, name: Str) -> Bool {
 fn compare_with_model(given: Day, search: Search) {
   planned = plan(given)
   var main = copy given.pulses, standby = copy given.standby, booked = List<Shot>()
-  for firing in given.fired.sorted_by(fired => fired.start) {
-    name = firing.pulse.name
-    _ = firing.failed or cross_off(edit main, name) or cross_off(edit standby, name)
-    booked.push(shot_at(firing.pulse, firing.start))
+  expect planned.fired.size == given.fired.size
+  for i, firing in given.fired.sorted_by(fired => fired.start) {
+    var list: FiredAs = if firing.failed { :failed } else { :extra }
+    if list == :extra and cross_off(edit main, firing.pulse.name) { list = :main }
+    if list == :extra and cross_off(edit standby, firing.pulse.name) { list = :standby }
+    shot = shot_at(firing.pulse, firing.start)
+    expect planned.fired[i] == Outcome { firing, list, broke: broken_limits(given, booked, shot) }
+    booked.push(shot)
   }
 
   listed = planned.main + planned.overrun

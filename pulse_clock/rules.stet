@@ -79,6 +79,11 @@ pub spec fn all_allow(limits: [Limit], booked: [Slot], pulse: Pulse, start: Int)
   every limit in limits { allows(limit, booked, pulse, start) }
 }
 
+// The limits that forbid a pulse's start, in their order.
+pub spec fn broken(limits: [Limit], booked: [Slot], pulse: Pulse, start: Int) -> [Limit] {
+  limits.filter(limit => not allows(limit, booked, pulse, start))
+}
+
 // Whether the pulse can't go between `from` and `start`, and `held_by` forbade the last of those
 // seconds.
 pub spec fn is_held(

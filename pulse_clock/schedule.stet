@@ -1,7 +1,7 @@
 // Gives each of a day's pulses its time.
 import ./day { Day, Firing, Pulse, Seconds, max_pulses, max_seconds }
 import ./problems { Problem }
-import ./progress { main_left, standby_left }
+import ./progress { FiredAs, main_left, standby_left }
 import ./rules {
   can_ever_allow, end_of, fills_gaps, fired_slots, fits_nowhere, is_timed_in_order, is_within,
   keeps, takes_turns,
@@ -9,12 +9,20 @@ import ./rules {
 import ./slots { Limit, Slot, Time, slot_of }
 import ./timeline { Timeline, limits_of }
 
+// What a pulse in the log did.
+pub data Outcome {
+  firing: Firing,
+  list: FiredAs,
+  broke: List<Limit>,  // each system's recovery and then its rolling limits, and then the visits
+}
+
 // `main` followed by `overrun` is all that's left of the main list, in its order.
 pub data Schedule {
-  main: List<Slot>,       // the pulses that are over by the end of the shift
-  overrun: List<Slot>,    // the rest, at the times that they'd have if the shift went on
-  standby: List<Slot>,    // the standby pulses that fit, with the most wanted first
-  left_out: List<Pulse>,  // and those that don't
+  main: List<Slot>,           // the pulses that are over by the end of the shift
+  overrun: List<Slot>,        // the rest, at the times that they'd have if the shift went on
+  standby: List<Slot>,        // the standby pulses that fit, with the most wanted first
+  left_out: List<Pulse>,      // and those that don't
+  fired: List<Outcome> = [],  // the log, in order of start
 }
 
 pub fn plan(day: Day) -> Schedule fails Problem {
@@ -94,18 +102,24 @@ pub fn plan(day: Day) -> Schedule fails Problem {
 
   progress = problems.check(day)
   var timeline = Timeline.new(limits_of(day))
-  replay(edit timeline, progress.log)
+  broken = replay(edit timeline, progress.log)
 
   // All of the main list is booked before any standby pulse is looked at, so none can delay it.
   var main = book_in_order(edit timeline, progress.main, day.plans_from())
   (standby, left_out) =
     book_into_gaps(edit timeline, progress.standby, day.plans_from(), day.shift.end)
   overrun = main.split_off(main.find_where(slot => slot.end() > day.shift.end) else main.size)
-  Schedule { main, overrun, standby, left_out }
+  fired = List.filled_by(progress.log.size, i => Outcome {
+    firing: progress.log[i],
+    list: progress.lists[i],
+    broke: broken[i],
+  })
+
+  Schedule { main, overrun, standby, left_out, fired }
 }
 
-// Counts each pulse of the log, in order.
-fn replay(edit timeline: Timeline, log: [Firing]) {
+// Counts each pulse of the log, in order. Returns the limits that each one broke.
+fn replay(edit timeline: Timeline, log: [Firing]) -> List<List<Limit>> {
   proved require timeline.booked().size == 0 and log.size <= max_pulses
   proved require every firing in log {
     every limit in timeline.limits { rules.can_measure(limit, firing.pulse) }
@@ -114,8 +128,13 @@ fn replay(edit timeline: Timeline, log: [Firing]) {
   claim never panics
   claim timeline.limits == old timeline.limits and timeline.planned.size == 0
   claim identical(timeline.fired, log.map(slot_of))
+  claim result.size == log.size and every i, firing in log {
+    result[i] == rules.broken(timeline.limits, timeline.fired[..i], firing.pulse, firing.start)
+  }
 
-  for firing in log { timeline.record_fired(slot_of(firing)) }
+  var broken = List<List<Limit>>()
+  for firing in log { broken.push(timeline.record_fired(slot_of(firing))) }
+  broken
 }
 
 // Whether there's sure to be a time for each of these pulses.

@@ -33,16 +33,23 @@ pub fn Timeline.new(limits: [Limit]) -> Timeline {
   }
 }
 
-// Counts a pulse that has been fired, whatever limits it broke.
-pub fn Timeline.record_fired(edit self, slot: Slot) {
+// Counts a pulse that has been fired, and returns the limits that it broke.
+pub fn Timeline.record_fired(edit self, slot: Slot) -> List<Limit> {
   proved require every limit in @limits { can_measure(limit, slot.pulse) }
   proved require @planned.size == 0 and is_in_range(@fired, slot.start)
   claim never panics
   claim @limits == old @limits and @planned.size == 0
   claim identical(@fired, old @fired + [slot])
+  claim result == rules.broken(@limits, old @fired, slot.pulse, slot.start)
+
+  var broke = List<Limit>()
+  for gauge in @gauges {
+    if gauge.forbids(slot.pulse, slot.start) { broke.push(gauge.limit) }
+  }
 
   for edit gauge in @gauges { gauge.record(slot) }
   @fired = proof_only(@fired + [slot])
+  broke
 }
 
 // Returns the first slot, from `from` on, that every limit allows.
@@ -88,6 +95,7 @@ pub fn Timeline.book(edit self, slot: Slot) {
   @planned = proof_only(@planned + [slot])
 }
 
+// A fired pulse's broken limits are listed in this order.
 pub fn limits_of(day: Day) -> List<Limit> {
   claim every limit: Limit { result.has(limit) == rules.is_limit_of(day, limit) }
 

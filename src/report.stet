@@ -111,7 +111,7 @@ fn arrange(
   claim result.main.total == result.main.fitting + result.overtime.size
   claim result.standby.total == result.standby.fitting + result.no_room.size
 
-  Schedule { main, overrun, standby, left_out } = take schedule
+  Schedule { main, overrun, standby, left_out, .. } = take schedule
   Report {
     shift_end,
     now,
