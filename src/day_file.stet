@@ -1,6 +1,8 @@
 // Reads a day from JSON. README.md describes the file.
 import json { Json }
-import pulse_clock { Day, Period, Pulse, RecoveryRow, RollingLimit, Seconds, System, Units, Visit }
+import pulse_clock {
+  Day, Firing, Period, Pulse, RecoveryRow, RollingLimit, Seconds, System, Units, Visit,
+}
 import ./times { ClockTime, Span, clock_text }
 
 // The clearance has no default, so that it can't be forgotten.
@@ -12,6 +14,7 @@ data DayFile {
   pulses: List<PulseEntry>,
   standby: List<PulseEntry> = [],
   now: ClockTime? = none,
+  fired: List<FiredEntry> = [],
 }
 
 DayFile is Json
@@ -28,6 +31,14 @@ data SystemEntry { name: Text, recovery: List<RowEntry> = [], limits: List<Limit
 data RowEntry { up_to: Units, wait: Span }
 data LimitEntry { window: LongSpan, max_load: Units }
 data PulseEntry { name: Text, length: LongSpan, loads: Map<Text, Units> }
+
+data FiredEntry {
+  name: Text,
+  start: ClockTime,
+  length: LongSpan,
+  loads: Map<Text, Units>,
+  failed: Bool = false,
+}
 
 const seconds_per_day = 24 * 3600
 
@@ -52,6 +63,16 @@ pub AmbiguousNow is Shown {
   }
 }
 
+// A fired pulse that may have been meant for the next day.
+pub data AmbiguousFiring { firing: Firing }
+
+pub AmbiguousFiring is Shown {
+  fn text(self) -> Text {
+    "fired pulse {@firing.pulse.name} at {clock_text(@firing.start)} is a day or more before now"
+      + " (write {clock_text(@firing.start + seconds_per_day)} if it's the next day)"
+  }
+}
+
 pub fn read(contents: [u8]) -> Day {
   // A strict reader refuses a misspelled field, which would otherwise drop a limit unnoticed.
   file = json.decode_strict<DayFile>(contents)
@@ -66,6 +87,7 @@ pub fn read(contents: [u8]) -> Day {
     pulses: file.pulses.map(to_pulse),
     standby: file.standby.map(to_pulse),
     now: file.now?.seconds,
+    fired: file.fired.map(to_firing),
   }
 
   for visit in day.visits {
@@ -74,6 +96,13 @@ pub fn read(contents: [u8]) -> Day {
 
   now = day.current_time()
   if now < day.shift.start and now + seconds_per_day < day.shift.end { fail AmbiguousNow { now } }
+  for firing in day.fired {
+    // Taken a day too early, its heat would be forgotten.
+    if firing.start < day.shift.start and firing.start + seconds_per_day <= now {
+      fail AmbiguousFiring { firing }
+    }
+  }
+
   day
 }
 
@@ -101,4 +130,12 @@ fn to_system(entry: SystemEntry) -> System {
 
 fn to_pulse(entry: PulseEntry) -> Pulse {
   Pulse { name: entry.name, length: entry.length.seconds, loads: entry.loads }
+}
+
+fn to_firing(entry: FiredEntry) -> Firing {
+  Firing {
+    pulse: Pulse { name: entry.name, length: entry.length.seconds, loads: entry.loads },
+    start: entry.start.seconds,
+    failed: entry.failed,
+  }
 }

@@ -1,5 +1,5 @@
 import random
-import ./sample_days { file_text, random_day, without_ambiguous_visits }
+import ./sample_days { file_text, random_day, under_way, without_ambiguous_visits }
 
 const sample = """
   \{
@@ -118,4 +118,44 @@ test accepts_now {
   "21:59:59" => true
   "25:00"    => true
   "50:00"    => true
+}
+
+test "a day with a log reads back" (seed: Int) {
+  var rng = random.new(seed)
+  drawn = without_ambiguous_visits(random_day(edit rng))
+  day = under_way(edit rng, drawn)
+  expect read(file_text(day)) == day
+}
+
+fn accepts_firing(shift_start: Int, now: Seconds?, start: Int) -> Bool {
+  day = Day {
+    shift: Period { start: shift_start, end: shift_start + 1 },
+    clearance: 0,
+    now,
+    fired: [Firing { pulse: Pulse { name: "a", length: 8, loads: Map() }, start }],
+  }
+
+  _ = read(file_text(day)) catch AmbiguousFiring(_) { return false }
+  true
+}
+
+test accepts_firing {
+  100, 86_499, 99     => false
+  100, 86_498, 99     => true
+  100, 200_000, 100   => true
+  86_500, none, 100   => false
+  86_500, none, 101   => true
+  86_500, 86_499, 100 => true
+}
+
+test "an entry in the log is read as strictly as a pulse" {
+  log = `"fired": [{"name": "a", "start": "21:00", "length": "4s", "loads": {}, "failed": true}],`
+  (from, to, field) = each(
+    ("failed", "fail", "fail"),
+    ("4s", "0s", "length"),
+    ("4s", "1.5s", "length"),
+    (`"loads": {},`, "", "loads"),
+  )
+
+  expect refused_at(`"pulses"`, log.replace(from, to) + `"pulses"`) == "fired[0].{field}"
 }

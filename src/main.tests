@@ -2,6 +2,7 @@
 import pulse_clock { Day, Period, Pulse, Slot, Visit }
 import random
 import server/scenarios { CommandResult, run_command }
+import ./day_file
 import ./sample_days { file_text, on_the_clock, random_day, without_ambiguous_visits }
 
 const example: Str = embed "../examples/day.json"
@@ -452,4 +453,60 @@ test "a night shift's now is refused if it's written as the clock shows it" with
       "now is 01:10:00, which is before the shift begins (write 25:10:00 if it's the next day)",
     )
   })
+}
+
+fn entry(name: Str, start: Str, length: Str, loads: Str, failed: Bool = false) -> Text {
+  """
+    \{"name": "{name}", "start": "{start}", "length": "{length}", "loads": \{{loads}},
+      "failed": {failed}}
+    """
+}
+
+fn ref_at(start: Str) -> Text { entry("ref", start, "8s", `"coil": 400`) }
+fn check_at(start: Str) -> Text { entry("check", start, "2s", `"beam": 20`) }
+
+fn morning_after(now: Str?, log: [Text]) -> Text {
+  input = morning.replace(`"clearance"`, "\"fired\": [{log.join(", ")}], \"clearance\"")
+  if now is some(time) { with_now(input, time) } else { input }
+}
+
+test "a log that can't be right is refused, by the command and the library" with scenarios {
+  too_late = "fired pulse ref ends after now (which is the shift's start, unless it's given)"
+  (input, message) = each(
+    (morning_after("09:05:07", [ref_at("09:05")]), too_late),
+    (morning_after(none, [ref_at("09:05")]), too_late),
+    (
+      morning_after("09:45", [ref_at("09:05").replace("400", "601")]),
+      "pulse ref puts 601 on coil, whose recovery table doesn't go that high",
+    ),
+    (
+      morning_after("09:45", [ref_at("09:05").replace("coil", "coils")]),
+      "pulse ref loads coils, which isn't a system",
+    ),
+    (
+      morning_after("09:45", [ref_at("09:05"), check_at("09:05:07")]),
+      "fired pulse check overlaps fired pulse ref",
+    ),
+  )
+
+  expect pulse_clock.plan(day_file.read(input)) fails pulse_clock.Problem(problem)
+    and "{problem}" == message
+  with_tool(() => { expect run_command("", input: input) == failure(1, message) })
+}
+
+test "a night shift's fired pulse is refused if it's written as the clock shows it" with scenarios {
+  with_tool(() => {
+    expect run_command("", input: at_night(morning_after("25:10", [ref_at("01:00")]))) == failure(
+      1,
+      "fired pulse ref at 01:00:00 is a day or more before now"
+        + " (write 25:00:00 if it's the next day)",
+    )
+  })
+}
+
+test "the library takes a night shift's now and log as they're given" {
+  var day = day_file.read(at_night(morning_after("25:10", [ref_at("25:00")])))
+  expect pulse_clock.plan(Day { ..day, now: 4200, fired: [] }).main[0].start == 22 * 3600
+  day.fired[0].start = 3600
+  expect pulse_clock.plan(day).main[0].start == 25 * 3600 + 600
 }

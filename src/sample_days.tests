@@ -1,5 +1,5 @@
 // Draws days for the command's tests, and writes them as files without the command's own code.
-import pulse_clock { Day, Period, Pulse, RecoveryRow, RollingLimit, System, Visit }
+import pulse_clock { Day, Firing, Period, Pulse, RecoveryRow, RollingLimit, System, Visit }
 import random { Rng }
 
 // A day's times are all multiples of one step, so that a pulse often ends just as the shift does.
@@ -18,6 +18,24 @@ pub fn random_day(edit rng: Rng) -> Day {
   day.pulses = List.filled_by(rng.below(9), _ => random_pulse(edit rng, day.systems, step, unit))
   day.standby = List.filled_by(rng.below(6), _ => random_pulse(edit rng, day.systems, step, unit))
   day
+}
+
+// Gives a day a log that pays no heed to its limits, and usually a `now`. Neither could be taken
+// for the next day's.
+pub fn under_way(edit rng: Rng, day: Day) -> Day {
+  step = max(day.shift.end / 40, 1)
+  now = day.shift.start + step * rng.below(3) * rng.below(8)
+  var made = Day { ..day, now: if now > day.shift.start { now } else { none } }
+  var start = max(min(day.shift.start, now - 86_399), 0)
+  for _ in 0..rng.below(8) {
+    pulse = (day.pulses + day.standby).get(rng.below(8)) else continue
+    if start + pulse.length > now { break }
+    made.fired.push(Firing { pulse, start, failed: rng.below(4) == 0 })
+    start += pulse.length + step * rng.below(3)
+  }
+
+  rng.shuffle(edit made.fired)
+  made
 }
 
 // Leaves out the visits that the command refuses, since they might be meant for the next day.
@@ -69,9 +87,13 @@ fn random_pulse(edit rng: Rng, systems: [System], step: Int, unit: Int) -> Pulse
 
 pub fn file_text(day: Day) -> Text {
   visits = day.visits.map(visit => "\{\"name\": \"{visit.name}\", {period_fields(visit.period)}}")
+  now = if day.now is some(time) { "\"now\": \"{on_the_clock(time)}\"," } else { "" }
+  log = day.fired.map(firing_text).join(", ")
+  fired = if log.is_empty() { "" } else { "\"fired\": [{log}]," }
   """
     \{
       "shift": \{{period_fields(day.shift)}},
+      {now} {fired}
       "clearance": "{day.clearance}s",
       "systems": [{day.systems.map(system_text).join(", ")}],
       "visits": [{visits.join(", ")}],
@@ -107,4 +129,9 @@ fn pulse_text(pulse: Pulse) -> Text {
   """
     \{"name": "{pulse.name}", "length": "{pulse.length}s", "loads": \{{loads.join(", ")}}}
     """
+}
+
+fn firing_text(firing: Firing) -> Text {
+  mark = if firing.failed { `, "failed": true` } else { "" }
+  pulse_text(firing.pulse).trim_suffix("}") + ", \"start\": \"{on_the_clock(firing.start)}\"{mark}}"
 }
