@@ -1,9 +1,9 @@
 // These tests run the real main on a simulated machine.
-import pulse_clock { Day, Period, Pulse, Slot, Visit }
+import pulse_clock { Day, Limit, Outcome, Period, Pulse, Slot, Visit }
 import random
 import server/scenarios { CommandResult, run_command }
 import ./day_file
-import ./sample_days { file_text, on_the_clock, random_day, without_ambiguous_visits }
+import ./sample_days { file_text, on_the_clock, random_day, under_way, without_ambiguous_visits }
 
 const example: Str = embed "../examples/day.json"
 const example_report: Str = embed "../examples/day.txt"
@@ -114,8 +114,8 @@ fn expected_span(seconds: Int) -> Text {
   if shown.is_empty() { "0s" } else { shown.join("") }
 }
 
-fn expected_row(day: Day, slot: Slot, list: Str) -> Text {
-  reason = match slot.held_by {
+fn expected_reason(day: Day, limit: Limit?) -> Text {
+  match limit {
     none => "-"
     some(:machine) => "another pulse"
     some(:recovery(cooling)) => "{cooling.name}: recovery"
@@ -123,7 +123,17 @@ fn expected_row(day: Day, slot: Slot, list: Str) -> Text {
     some(:hall(visit, _)) => "{visit.name}: hall access until {on_the_clock(visit.period.end)}"
       + ", then {expected_span(day.clearance)} clearance"
   }
+}
 
+fn expected_fired_row(day: Day, outcome: Outcome) -> Text {
+  (start, pulse) = (outcome.firing.start, outcome.firing.pulse)
+  reasons = outcome.broke.map(limit => expected_reason(day, limit)).join("; ")
+  "{on_the_clock(start)}|{on_the_clock(start + pulse.length)}|{outcome.list.name}|{pulse.name}|"
+    + if reasons.is_empty() { "-" } else { reasons }
+}
+
+fn expected_row(day: Day, slot: Slot, list: Str) -> Text {
+  reason = expected_reason(day, slot.held_by)
   end = slot.start + slot.pulse.length
   "{on_the_clock(slot.start)}|{on_the_clock(end)}|{list}|{slot.pulse.name}|{reason}"
 }
@@ -161,15 +171,23 @@ fn expected_lines(day: Day) -> List<Text> {
   }
 
   main_count = in_shift.count(row => row.contains("|main|"))
+  main_total = day.pulses.size - schedule.fired.count(outcome => outcome.list == :main)
+  standby_total = day.standby.size - schedule.fired.count(outcome => outcome.list == :standby)
   var lines: List<Text> = [
     "Shift ends:|{on_the_clock(day.shift.end)}",
-    "Main pulses:|{main_count} of {day.pulses.size} fit",
-    "Standby pulses:|{in_shift.size - main_count} of {day.standby.size} fit",
+    "Main pulses:|{main_count} of {main_total} fit",
+    "Standby pulses:|{in_shift.size - main_count} of {standby_total} fit",
   ]
 
+  if day.now is some(now) { lines.insert(1, "Now:|{on_the_clock(now)}") }
   visits = expected_visits(day)
   if not visits.is_empty() {
     lines += ["", "Visits outside the shift (check their hours)", "Start|End|Visit"] + visits
+  }
+
+  fired = schedule.fired.map(outcome => expected_fired_row(day, outcome))
+  if not day.fired.is_empty() {
+    lines += ["", "Already fired", "Start|End|List|Pulse|Broke"] + fired
   }
 
   headings = "Start|End|List|Pulse|Held back by"
@@ -509,4 +527,170 @@ test "the library takes a night shift's now and log as they're given" {
   expect pulse_clock.plan(Day { ..day, now: 4200, fired: [] }).main[0].start == 22 * 3600
   day.fired[0].start = 3600
   expect pulse_clock.plan(day).main[0].start == 25 * 3600 + 600
+}
+
+test "every line is right for a day that's planned again" (seed: Int) with scenarios {
+  with_tool(() => {
+    var rng = random.new(seed)
+    for _ in 0..5 {
+      drawn = without_ambiguous_visits(random_day(edit rng))
+      day = under_way(edit rng, drawn)
+      printed = run_command("", input: file_text(day))
+      expect printed.exit_code == 0 and printed.stderr == ""
+      expect printed.stdout.lines().map(with_bars) == expected_lines(day)
+    }
+  })
+}
+
+test "after a late start, a failed pulse still counts, and is planned again" with scenarios {
+  scan = entry("scan", "09:30", "4s", `"coil": 400, "beam": 100`, failed: true)
+  stdout = """
+    Shift ends:      11:00:00
+    Now:             09:45:00
+    Main pulses:     2 of 2 fit
+    Standby pulses:  1 of 1 fit
+
+    Already fired
+    Start     End       List    Pulse  Broke
+    09:05:00  09:05:08  main    ref    -
+    09:30:00  09:30:04  failed  scan   -
+
+    In the shift
+    Start     End       List     Pulse  Held back by
+    09:45:00  09:45:02  standby  check  -
+    09:50:04  09:50:14  main     scan   coil: recovery
+    10:30:04  10:30:16  main     scan   beam: limit of 250 in 1h
+
+    """
+
+  input = morning_after("09:45", [scan, ref_at("09:05")])
+  with_tool(() => {
+    expect run_command("", input: input) == CommandResult { stdout }
+  })
+}
+
+// Returns the whole report, with a | between columns, and no blank lines or column headings.
+fn digest(input: Str) -> List<Text> {
+  printed = run_command("", input: input)
+  expect printed.exit_code == 0 and printed.stderr == ""
+  lines = printed.stdout.lines().map(with_bars)
+  lines.filter(line => not line.is_empty() and not line.starts_with("Start|"))
+}
+
+test "a log needs no now, and a now before the shift only adds its line" with scenarios {
+  log = [entry("warm-up", "08:50", "8s", `"coil": 400`)]
+  with_tool(() => {
+    var lines = digest(morning_after(none, log))
+    expect lines[1..] == [
+      "Main pulses:|3 of 3 fit",
+      "Standby pulses:|1 of 1 fit",
+      "Already fired",
+      "08:50:00|08:50:08|extra|warm-up|-",
+      "In the shift",
+      "09:00:00|09:00:02|standby|check|-",
+      "09:10:08|09:10:16|main|ref|coil: recovery",
+      "09:30:16|09:30:26|main|scan|coil: recovery",
+      "09:50:26|09:50:38|main|scan|coil: recovery",
+    ]
+
+    lines.insert(1, "Now:|08:55:00")
+    expect digest(morning_after("08:55", log)) == lines
+  })
+}
+
+test "a log that broke limits says which, and still gets a plan" with scenarios {
+  log = [
+    entry("ref", "09:00", "8s", `"coil": 400`, failed: true),
+    entry("probe", "09:02", "2s", `"coil": 50, "beam": 300`),
+  ]
+
+  with_tool(() => {
+    expect digest(morning_after("09:03", log))[4..] == [
+      "Already fired",
+      "09:00:00|09:00:08|failed|ref|-",
+      "09:02:00|09:02:02|extra|probe|coil: recovery; beam: limit of 250 in 1h",
+      "In the shift",
+      "09:20:08|09:20:16|main|ref|coil: recovery",
+      "10:02:02|10:02:12|main|scan|beam: limit of 250 in 1h",
+      "10:02:12|10:02:14|standby|check|another pulse",
+      "10:22:12|10:22:24|main|scan|coil: recovery",
+    ]
+  })
+}
+
+test "fired pulses cross off the main list, then standby, and are then extras" with scenarios {
+  scan = entry("scan", "09:06", "10s", `"coil": 90, "beam": 100`)
+  input = morning_after("09:10:02", [scan, check_at("09:10"), check_at("09:08")])
+  with_tool(() => {
+    var lines = digest(input)
+    expect lines[2..] == [
+      "Main pulses:|2 of 2 fit",
+      "Standby pulses:|0 of 0 fit",
+      "Already fired",
+      "09:06:00|09:06:10|main|scan|-",
+      "09:08:00|09:08:02|standby|check|-",
+      "09:10:00|09:10:02|extra|check|-",
+      "In the shift",
+      "09:11:10|09:11:18|main|ref|coil: recovery",
+      "09:31:18|09:31:30|main|scan|coil: recovery",
+    ]
+
+    spare = `"standby": [{"name": "scan", "length": "2s", "loads": {}}, `
+    lines[3] = "Standby pulses:|1 of 1 fit"
+    lines.insert(9, "09:10:02|09:10:04|standby|scan|-")
+    expect digest(input.replace(`"standby": [`, spare)) == lines
+  })
+}
+
+fn after_the_shift(ref_start: Str) -> Text {
+  with_visits(morning_after("11:05", [ref_at(ref_start)]), [("leak check", "10:30", "10:40")])
+}
+
+test "after the shift, the rest are on overtime, and a broken clearance is shown" with scenarios {
+  with_tool(() => {
+    expect digest(after_the_shift("10:54:59"))[2..] == [
+      "Main pulses:|0 of 2 fit",
+      "Standby pulses:|0 of 1 fit",
+      "Already fired",
+      "10:54:59|10:55:07|main|ref|leak check: hall access until 10:40:00, then 15m clearance",
+      "Only with overtime",
+      "11:15:07|11:15:17|main|scan|coil: recovery",
+      "11:35:17|11:35:29|main|scan|coil: recovery",
+      "Standby pulses with no room",
+      "check",
+    ]
+
+    expect digest(after_the_shift("10:55"))[5] == "10:55:00|10:55:08|main|ref|-"
+  })
+}
+
+test "a pulse may be logged just as another ends" with scenarios {
+  with_tool(() => {
+    expect digest(morning_after("09:45", [ref_at("09:05"), check_at("09:05:08")]))[6..] == [
+      "09:05:08|09:05:10|standby|check|-",
+      "In the shift",
+      "09:45:00|09:45:10|main|scan|-",
+      "10:05:10|10:05:22|main|scan|coil: recovery",
+    ]
+  })
+}
+
+test "a night shift is planned again after midnight" with scenarios {
+  with_tool(() => {
+    expect digest(at_night(morning_after("25:10", [ref_at("25:00")])))[6..] == [
+      "In the shift",
+      "25:10:00|25:10:02|standby|check|-",
+      "25:20:08|25:20:18|main|scan|coil: recovery",
+      "25:40:18|25:40:30|main|scan|coil: recovery",
+    ]
+  })
+}
+
+test "a fired pulse's row can't send a control character to the terminal" with scenarios {
+  input = after_the_shift("10:35").replace("ref", `a\n\u001b`).replace("leak check", `b\r`)
+  with_tool(() => {
+    expect digest(input)[5]
+      == "10:35:00|10:35:08|main|a\u{FFFD}\u{FFFD}|"
+        + "b\u{FFFD}: hall access until 10:40:00, then 15m clearance"
+  })
 }

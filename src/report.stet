@@ -1,5 +1,5 @@
 // Decides what the control room is told about a day, and lays it out.
-import pulse_clock { Day, Limit, Problem, Schedule, Seconds, Slot, Time, Visit }
+import pulse_clock { Day, Limit, Outcome, Problem, Schedule, Seconds, Slot, Time, Visit }
 import unicode
 import ./times { clock_text, span_text }
 
@@ -9,6 +9,7 @@ pub type Report {
   main: Tally,
   standby: Tally,
   outside_visits: List<Visit>,
+  fired: List<Outcome>,
   in_shift: List<Row>,
   overtime: List<Row>,
   no_room: List<Text>,  // the names of the standby pulses that were left out
@@ -40,15 +41,15 @@ pub fn Report.for_day(day: Day) -> Report fails Problem {
     every row in result.overtime { row.list == :main and end_of(row) > day.shift.end }
   }
 
-  // The counts agree with the sections, and account for every pulse that was asked for.
+  // The counts agree with the sections, and account for every pulse that isn't shown as fired.
   claim if succeeds {
-    result.main.total == day.pulses.size
+    result.main.total + result.fired.count(row => row.list == :main) == day.pulses.size
       and result.main.fitting == result.in_shift.count(row => row.list == :main)
       and result.main.fitting + result.overtime.size == result.main.total
   }
 
   claim if succeeds {
-    result.standby.total == day.standby.size
+    result.standby.total + result.fired.count(row => row.list == :standby) == day.standby.size
       and result.standby.fitting == result.in_shift.count(row => row.list == :standby)
       and result.standby.fitting + result.no_room.size == result.standby.total
   }
@@ -77,6 +78,7 @@ spec fn shows(report: Report, schedule: Schedule) -> Bool {
     and is_by_start(report.in_shift)
     and is_by_start(report.overtime)
     and report.no_room == schedule.left_out.map(pulse => pulse.name)
+    and identical(report.fired, schedule.fired)
 }
 
 spec fn as_rows(slots: [Slot], list: PulseList) -> [Row] { slots.map(slot => Row { list, slot }) }
@@ -111,13 +113,14 @@ fn arrange(
   claim result.main.total == result.main.fitting + result.overtime.size
   claim result.standby.total == result.standby.fitting + result.no_room.size
 
-  Schedule { main, overrun, standby, left_out, .. } = take schedule
+  Schedule { main, overrun, standby, left_out, fired } = take schedule
   Report {
     shift_end,
     now,
     main: Tally { fitting: main.size, total: main.size + overrun.size },
     standby: Tally { fitting: standby.size, total: standby.size + left_out.size },
     outside_visits,
+    fired,
     in_shift: by_start(rows(main, :main) + rows(standby, :standby)),
     overtime: by_start(rows(overrun, :main)),
     no_room: left_out.map(pulse => pulse.name),
@@ -147,6 +150,7 @@ pub fn Report.text(self) -> Text {
 
   sections = [
     ("Visits outside the shift (check their hours)", visit_table(@outside_visits)),
+    ("Already fired", fired_table(@fired)),
     ("In the shift", timetable(@in_shift)),
     ("Only with overtime", timetable(@overtime)),
     ("Standby pulses with no room", columns(@no_room.map(name => [name]))),
@@ -165,6 +169,23 @@ fn visit_table(visits: [Visit]) -> Text {
   var cells: List<List<Text>> = [["Start", "End", "Visit"]]
   for visit in visits {
     cells.push([clock_text(visit.period.start), clock_text(visit.period.end), visit.name])
+  }
+
+  columns(cells)
+}
+
+fn fired_table(fired: [Outcome]) -> Text {
+  if fired.is_empty() { return "" }
+  var cells: List<List<Text>> = [["Start", "End", "List", "Pulse", "Broke"]]
+  for row in fired {
+    firing = row.firing
+    cells.push([
+      clock_text(firing.start),
+      clock_text(firing.end()),
+      row.list.name,
+      firing.pulse.name,
+      if row.broke.is_empty() { "-" } else { row.broke.map(limit => describe(limit)).join("; ") },
+    ])
   }
 
   columns(cells)
