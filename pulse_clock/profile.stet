@@ -3,13 +3,14 @@
 // A time or an amount. Neither is ever negative.
 pub type Whole = Int where it >= 0
 
-// A sum of amounts. Fired pulses needn't have kept to any limit, so it may not fit in an Int.
-type Level = i128 where it >= 0
-
 const end_of_time = Int.max_value()
 
+// Fired pulses needn't have kept to any limit, so a total may not fit in an Int. Every ceiling is
+// below this, so storing it for a larger total changes no answer. An i128 would be twice as slow.
+const full = Int.max_value()
+
 // The level is the same from `from` until just before `until`.
-data Segment { from: Whole, until: Whole, level: Level }
+data Segment { from: Whole, until: Whole, level: Whole }
 
 // A call of `add`, which only proofs remember.
 data Addition { start: Whole, length: Whole, amount: Whole }
@@ -25,9 +26,11 @@ pub type Profile { segments: List<Segment>, additions: ProofOnly<List<Addition>>
     every i in 0..j { @segments[i].until <= @segments[j].from }
   }
 
-  // Each level is the total of what has been added at that time.
+  // Each level is the total of what has been added at that time, up to `full`.
   claim every segment in @segments {
-    every time in segment.from..segment.until { total_at(@additions, time) == segment.level }
+    every time in segment.from..segment.until {
+      min(total_at(@additions, time), full) == segment.level
+    }
   }
 
 spec fn total_at(additions: [Addition], time: Int) -> Int {
@@ -65,7 +68,6 @@ pub fn Profile.new() -> Profile {
 // Raises the level by `amount`, for `length` seconds from `start`.
 pub fn Profile.add(edit self, start: Whole, length: Whole, amount: Whole) {
   proved require start + length < end_of_time
-    and @has_room(start, length, i128.max_value() - amount)
   claim never panics
   claim @idle_from() == max((old self).idle_from(), start + length)
   claim every time: Int {
@@ -80,10 +82,10 @@ pub fn Profile.add(edit self, start: Whole, length: Whole, amount: Whole) {
     invariant every i, segment in @segments {
       segment.from == before[i].from
         and segment.until == before[i].until
-        and segment.level == before[i].level + if first <= i < at { amount } else { 0 }
+        and segment.level == min(before[i].level + if first <= i < at { amount } else { 0 }, full)
     }
 
-    @segments[at].level += amount
+    @segments[at].level = min(@segments[at].level, full - amount) + amount
   }
 
   @additions = proof_only(@additions + [Addition { start, length, amount }])
@@ -93,6 +95,7 @@ pub fn Profile.add(edit self, start: Whole, length: Whole, amount: Whole) {
 // exceeds `ceiling`.
 pub fn Profile.first_room(self, from: Whole, length: Whole, ceiling: Whole) -> Whole {
   require length > 0
+  proved require ceiling < full
   proved require max(from, @idle_from()) + length <= end_of_time
   claim never panics
   claim result <= max(from, @idle_from())

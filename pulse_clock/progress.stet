@@ -34,6 +34,11 @@ pub spec fn fired_as(day: Day, earlier: [Firing], firing: Firing) -> FiredAs {
 }
 
 pub fn progress_of(day: Day) -> Progress {
+  // This saves counting the names.
+  if day.fired.is_empty() {
+    return Progress { log: [], lists: [], main: day.pulses, standby: day.standby }
+  }
+
   log = day.log()
   var main = Checklist.new(day.pulses), standby = Checklist.new(day.standby)
   var lists = List<FiredAs>()
