@@ -40,7 +40,11 @@ pub data Visit { name: Text, period: Period }
 // A pulse that has really been fired, with its real length and loads.
 pub data Firing { pulse: Pulse, start: Seconds, failed: Bool = false }
 
-pub fn Firing.end(self) -> Int { @start + @pulse.length }
+pub fn Firing.end(self) -> Int {
+  claim result - @start == @pulse.length
+
+  @start + @pulse.length
+}
 
 pub data Day {
   shift: Period,
@@ -63,7 +67,11 @@ pub fn Day.log(self) -> List<Firing> {
   @fired.sorted_by(firing => firing.start)
 }
 
-pub fn Day.current_time(self) -> Seconds { @now else @shift.start }
+pub fn Day.current_time(self) -> Seconds {
+  claim result == if @now is some(now) { now } else { @shift.start }
+
+  @now else @shift.start
+}
 
 // No pulse is planned before this time, which may be past the shift's end.
 pub fn Day.plans_from(self) -> Seconds {

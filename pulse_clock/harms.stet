@@ -5,7 +5,7 @@
 part proofs/harms
 
 import ./day { Day, RecoveryRow, RollingLimit, System }
-import ./slots { Slot }
+import ./slots { Limit, Slot }
 
 // Every pulse in the log, failed or not.
 spec fn logged(day: Day) -> [Slot] {

@@ -1,6 +1,6 @@
 // Finds the mistakes that keep a day from being timed.
 import ./day { Day, Firing, Pulse, RecoveryRow, System, Units, max_pulses }
-import ./progress { Progress, main_left, progress_of, standby_left }
+import ./progress { Progress, is_progress_of, main_left, progress_of, standby_left }
 
 pub type Problem =
   | repeated_system(system: Text)
@@ -49,10 +49,14 @@ pub spec fn is_sound(day: Day) -> Bool {
 
 // A log may have broken any limit, so long as it could have happened and its waits are known.
 pub spec fn is_log_sound(day: Day) -> Bool {
-  every j, firing in day.fired {
-    firing.end() <= day.current_time()
-      and has_known_loads(firing.pulse, day.systems)
-      and every i in 0..j { not overlap(day.fired[i], firing) }
+  are_apart(day.fired) and every firing in day.fired {
+    firing.end() <= day.current_time() and has_known_loads(firing.pulse, day.systems)
+  }
+}
+
+spec fn are_apart(fired: [Firing]) -> Bool {
+  every j, firing in fired {
+    every i in 0..j { not overlap(fired[i], firing) }
   }
 }
 
@@ -142,6 +146,7 @@ spec fn is_fault_of(pulse: Pulse, systems: [System], problem: Problem) -> Bool {
 // which decides the pulses that are checked.
 pub fn check(day: Day) -> Progress fails Problem {
   claim succeeds == is_sound(day)
+  claim if succeeds { is_progress_of(day, result) }
   claim if fails Problem(problem) { has_problem(day, problem) }
 
   if day.pulses.size + day.standby.size + day.fired.size > max_pulses { fail :too_many_pulses }
@@ -179,15 +184,34 @@ fn check_log(day: Day) fails Problem {
   claim succeeds == is_log_sound(day)
   claim if fails Problem(problem) { has_problem(day, problem) }
 
-  log = day.log()
-  for at, firing in log {
+  for firing in day.fired {
     if firing.end() > day.current_time() { fail :ends_after_now(firing.pulse.name) }
-    if at > 0 and firing.start < log[at - 1].end() {
-      fail :fired_together(firing.pulse.name, log[at - 1].pulse.name)
-    }
+    check_fired_loads(firing.pulse, day.systems)
+  }
 
-    check_names(firing.pulse, day.systems)
-    for system in day.systems { _ = load_in_table(firing.pulse, system) }
+  check_overlaps(day)
+}
+
+fn check_fired_loads(pulse: Pulse, systems: [System]) fails Problem {
+  claim succeeds == has_known_loads(pulse, systems)
+  claim if fails Problem(problem) {
+    is_fault_of(pulse, systems, problem) and problem is not :over_the_limit(_, _, _, _)
+  }
+
+  check_names(pulse, systems)
+  for system in systems { _ = load_in_table(pulse, system) }
+}
+
+fn check_overlaps(day: Day) fails Problem {
+  claim succeeds == are_apart(day.fired)
+  claim if fails Problem(problem) { has_problem(day, problem) }
+
+  log = day.log()
+  proof permutation_all_pairs(day.fired, log, (one, other) => not overlap(one, other))
+  for i in 1..log.size {
+    if log[i].start < log[i - 1].end() {
+      fail :fired_together(log[i].pulse.name, log[i - 1].pulse.name)
+    }
   }
 }
 

@@ -52,6 +52,28 @@ pub fn plan(given: Day) -> Schedule fails Problem {
   // Nothing is planned in the past, or before the shift.
   claim if succeeds { not harms.starts_too_soon(given, timed(result)) }
 
+  // Every fired pulse is shown once, by start, with its list and just the limits that it broke.
+  claim if succeeds {
+    is_permutation(result.fired.map(outcome => outcome.firing), given.fired)
+  }
+
+  claim if succeeds {
+    schedule.accounts_for_log(given, limits_of(given), result.fired)
+  }
+
+  // No listed pulse is lost, or both crossed off and planned.
+  claim if succeeds {
+    main_list(result).size + result.fired.count(outcome => outcome.list == :main)
+      == given.pulses.size
+  }
+
+  claim if succeeds {
+    result.standby.size
+        + result.left_out.size
+        + result.fired.count(outcome => outcome.list == :standby)
+      == given.standby.size
+  }
+
   // No timetable comes from a table in which a later row waits less than an earlier one.
   claim if succeeds { not harms.has_a_falling_wait(given) }
 
@@ -119,6 +141,7 @@ pub fn plan(given: Day) -> Schedule fails Problem {
 
   planned = schedule.plan(given)
   prove every slot in main_list(planned) { problems.can_fire(slot.pulse, given.systems) }
+  proof schedule.lists_add_up(given, given.log(), planned.fired)
   proof harms.limits_prevent_harm(given, timed(planned))
   planned
 }

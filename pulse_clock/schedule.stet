@@ -1,7 +1,9 @@
 // Gives each of a day's pulses its time.
+part proofs/schedule
+
 import ./day { Day, Firing, Pulse, Seconds, max_pulses, max_seconds }
 import ./problems { Problem }
-import ./progress { FiredAs, main_left, standby_left }
+import ./progress { FiredAs, fired_as, main_left, standby_left }
 import ./rules {
   can_ever_allow, end_of, fills_gaps, fired_slots, fits_nowhere, is_timed_in_order, is_within,
   keeps, takes_turns,
@@ -25,11 +27,23 @@ pub data Schedule {
   fired: List<Outcome> = [],  // the log, in order of start
 }
 
+// Whether these are the day's fired pulses by start, each with the list that it crossed a pulse
+// off, and the limits that forbade it after the pulses before it.
+pub spec fn accounts_for_log(day: Day, limits: [Limit], fired: [Outcome]) -> Bool {
+  log = day.log()
+  fired.size == log.size and every i, outcome in fired {
+    identical(outcome.firing, log[i])
+      and outcome.list == fired_as(day, log[..i], log[i])
+      and outcome.broke == rules.broken(limits, fired_slots(day)[..i], log[i].pulse, log[i].start)
+  }
+}
+
 pub fn plan(day: Day) -> Schedule fails Problem {
   claim never panics
   claim terminates
   claim succeeds == problems.is_sound(day)
   claim if fails Problem(problem) { problems.has_problem(day, problem) }
+  claim if succeeds { accounts_for_log(day, limits_of(day), result.fired) }
 
   // With the standby pulses in it, the day keeps to every one of its limits.
   claim if succeeds {
@@ -152,6 +166,7 @@ fn book_in_order(edit timeline: Timeline, pulses: [Pulse], from: Time) -> List<S
   claim timeline.limits == old timeline.limits and identical(timeline.fired, old timeline.fired)
   claim identical(timeline.planned, result)
   claim is_timed_in_order(timeline.limits, timeline.fired, pulses, from, result)
+  claim every slot in result { end_of(slot) <= rules.horizon(max_pulses) }
   claim every j, slot in result {
     from <= slot.start and every i in 0..j { end_of(result[i]) <= slot.start }
   }

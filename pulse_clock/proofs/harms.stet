@@ -11,6 +11,14 @@ pub proof fn limits_prevent_harm(day: Day, slots: [Slot]) {
   claim not fires_two_at_once(day, slots) and not cuts_a_recovery_short(day, slots)
 
   spec fired = logged(day)
+  prove is_permutation(fired_slots(day), fired) by { same_log(day) }
+  prove every limit: Limit {
+    if keeps(limit, fired_slots(day), slots) { keeps(limit, fired, slots) }
+  } by {
+    any_order_keeps(limit, fired_slots(day), fired, slots)
+  }
+
+  prove every slot in fired + slots { problems.has_known_loads(slot.pulse, day.systems) }
   prove keeps(:machine, fired, slots)
   prove every visit in day.visits { keeps(:hall(visit, day.clearance), fired, slots) }
   prove every system in day.systems {
@@ -22,6 +30,21 @@ pub proof fn limits_prevent_harm(day: Day, slots: [Slot]) {
   prove every system in day.systems { not hurries(system, fired, slots) } by {
     waits_hold(system, fired, slots)
   }
+}
+
+proof fn same_log(day: Day) {
+  claim is_permutation(fired_slots(day), logged(day))
+
+  permutation_map(day.log(), day.fired, firing => Slot {
+    pulse: firing.pulse,
+    start: firing.start,
+    held_by: none,
+  })
+}
+
+proof fn any_order_keeps(limit: Limit, one: [Slot], other: [Slot], slots: [Slot]) {
+  require is_permutation(one, other) and keeps(limit, one, slots)
+  claim keeps(limit, other, slots)
 }
 
 proof fn windows_hold(system: Text, limit: RollingLimit, fired: [Slot], slots: [Slot]) {

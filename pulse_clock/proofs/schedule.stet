@@ -1,0 +1,15 @@
+// Shows that crossing off takes one pulse from a list for each fired pulse that's shown on it.
+part of schedule
+
+pub proof fn lists_add_up(day: Day, log: [Firing], fired: [Outcome]) {
+  require fired.size == log.size
+  require every i, outcome in fired { outcome.list == fired_as(day, log[..i], log[i]) }
+  claim main_left(day.pulses, log).size + fired.count(outcome => outcome.list == :main)
+    == day.pulses.size
+  claim standby_left(day, log).size + fired.count(outcome => outcome.list == :standby)
+    == day.standby.size
+
+  if log.size > 0 {
+    lists_add_up(day, log[..log.size - 1], fired[..log.size - 1])
+  }
+}
