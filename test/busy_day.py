@@ -91,3 +91,42 @@ assert printed["Shift ends:"] == [
     ["Main pulses:", f"{len(in_shift) - len(placed)} of {PULSES} fit"],
     ["Standby pulses:", f"{len(placed)} of {STANDBY} fit"],
 ], "the counts don't match the sections"
+
+
+def plan_again(log):
+    """Returns the report just after these rows were fired, and what each of them broke."""
+    fired = [
+        {"name": name, "start": clock(start), "length": f"{end - start}s", "loads": loads[name]}
+        for start, end, _, name in log
+    ]
+    again = report({**day, "now": clock(log[-1][1]), "fired": rng.sample(fired, len(fired))})
+    shown = again["Already fired"][1:]
+    assert [(seconds(a), seconds(b), on, name) for a, b, on, name, _ in shown] == log, "the log is wrong"
+    return again, [row[4] for row in shown]
+
+
+morning = [row for row in rows if row[1] <= 43200]
+again, broke = plan_again(morning)
+assert set(broke) == {"-"}, "a pulse that was fired on time broke a limit"
+assert [row for row in morning + timetable(again) if row[2] == "main"] == main, "keeping to the plan changed it"
+
+# The same pulses are fired ten seconds apart, whatever the limits say.
+rushed = [(10 * i, 10 * i + end - start, on, name) for i, (start, end, on, name) in enumerate(morning)]
+again, broke = plan_again(rushed)
+planned = timetable(again)
+assert planned[0][0] >= rushed[-1][1], "a pulse is planned before now"
+earlier = {system: [] for system in systems}
+for (start, end, _, name), shown in zip(rushed + planned, broke + ["-"] * len(planned)):
+    broken = []
+    for system in [system for system in systems if system in loads[name]]:
+        load = loads[name][system]
+        if any(start < ended + wait for ended, wait, _ in earlier[system]):
+            broken.append(f"{system}: recovery")
+        for (window, most), text in zip(LIMITS, ["10m", "1h"]):
+            if load + sum(other for ended, _, other in earlier[system] if start < ended + window) > most:
+                broken.append(f"{system}: limit of {most} in {text}")
+        earlier[system].append((end, next(wait for up_to, wait in WAITS if load <= up_to), load))
+    for a, b in visits:
+        if a < end and start < b + CLEARANCE:
+            broken.append(f"visit: hall access until {clock(b):0>8}, then 2m clearance")
+    assert shown == ("; ".join(broken) or "-"), f"{name} breaks {broken}"
