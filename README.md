@@ -45,6 +45,8 @@ A day is a JSON object, as in [examples/day.json](examples/day.json). A field th
 | `visits` (optional) | Each has a `name`, `start` and `end`. They may overlap, and come in any order |
 | `pulses` | The main list, in firing order. Each has a `name`, a `length`, and `loads` by system name |
 | `standby` (optional) | More pulses, with the most wanted first |
+| `now` (optional) | The time to plan from, which is the shift's start by default. Nothing is planned before either. It may be past the shift's end |
+| `fired` (optional) | The log, in any order. Each entry has a `name`, a `start`, the real `length` and `loads`, and may have `"failed": true`. Entries may lie outside the shift |
 
 Times are written `09:00` or `09:00:30`, and go on past midnight, so 2 a.m. the next day is `26:00`. Lengths, waits, windows and the clearance are written `8s`, `20m` or `1h30m`, and must come to exactly a whole number of seconds, so `1.5m` and `2000ms` are accepted, but `1.5s` and `1s1ns` are refused. None of these may pass a billion seconds. Loads are whole numbers, in any unit that you choose for each system.
 
@@ -53,6 +55,55 @@ A visit's hours go on past midnight too. On a shift from `22:00` to `30:00`, a v
 A visit is outside the shift if it's over and cleared by the shift's start, or begins at or after the shift's end. The report lists every such visit straight after the counts, under `Visits outside the shift (check their hours)`, so that you can spot `2:00` typed for 2 p.m. They go by start, with ties in the file's order, and each shows its own end, without the clearance. A listed visit still counts as it's written, so it can hold back a pulse on overtime. Wrong hours that land inside the shift can't be noticed.
 
 A day is refused if a recovery row has a shorter wait than the row before it, even if no pulse loads that system. Equal waits are fine. A wrong wait that keeps the table in order can't be noticed.
+
+## Planning again
+Keep your lists as they are, log each pulse that you fire, and set `now`. [examples/day_again.json](examples/day_again.json) is the day above, after a late start and a scan that was fired too soon and failed:
+
+```
+"now": "09:50",
+"fired": [
+  {"name": "reference", "start": "09:25", "length": "8s", "loads": {"toroidal field": 400}},
+  {"name": "scan 1", "start": "09:44", "length": "4s", "loads": {"toroidal field": 550}, "failed": true}
+]
+```
+
+```
+Shift ends:      13:00:00
+Now:             09:50:00
+Main pulses:     5 of 6 fit
+Standby pulses:  2 of 4 fit
+
+Already fired
+Start     End       List    Pulse      Broke
+09:25:00  09:25:08  main    reference  -
+09:44:00  09:44:04  failed  scan 1     toroidal field: recovery
+
+In the shift
+Start     End       List     Pulse              Held back by
+09:50:00  09:50:02  standby  beam conditioning  -
+10:04:04  10:04:14  main     scan 1             toroidal field: recovery
+10:24:14  10:24:24  main     scan 2             toroidal field: recovery
+11:15:00  11:15:03  standby  coil check         leak check: hall access until 11:00:00, then 15m clearance
+11:24:24  11:24:34  main     scan 3             neutral beam: limit of 250 in 1h
+11:44:34  11:44:46  main     high field         toroidal field: recovery
+12:24:34  12:25:04  main     long pulse         neutral beam: limit of 250 in 1h
+
+Only with overtime
+Start     End       List  Pulse   Held back by
+13:25:04  13:25:34  main  repeat  neutral beam: limit of 250 in 1h
+
+Standby pulses with no room
+calibration
+stress test
+```
+
+**A pulse that's missing from the log, or a stale `now`, can't be noticed.** The plan is only as safe as those two are true.
+
+Every fired pulse, failed or not, counts toward recovery and rolling limits. In order of start, each one that didn't fail crosses off the first remaining `main` pulse with exactly its name, or else the first remaining `standby` pulse with it, or else is an `extra`. One that `failed` crosses nothing off. The counts cover only the pulses still to fire.
+
+A log that broke limits is accepted, and the exit code is still 0. `Broke` gives each limit that would have forbidden the pulse's start, after the pulses fired before it. Systems come first, each with its recovery before its rolling limits, and then visits. An overfull window only stops the pulses that load its system.
+
+A day is refused if a fired pulse ends after now, overlaps another, loads an unknown system or goes past the end of a recovery table. The command also refuses two times that most likely mean the next day: a `now` before the shift's start, if 24 hours later is before its end, and a fired pulse that starts before the shift and 24 hours or more before now. The library takes both as they're given.
 
 ## The library
 `pulse_clock.plan` takes a `Day`, with times in seconds from midnight, and returns a `Schedule` or fails with a `Problem`. It only computes, and reaches no file, clock or network. This is examples/demo.stet:
@@ -79,32 +130,37 @@ fn main() {
 }
 ```
 
-A Schedule has four lists: the `main` pulses that fit in the shift, those that `overrun` it, the `standby` pulses that fit, and those that are `left_out`.
+A Schedule has four lists of the pulses still to fire: the `main` pulses that fit in the shift, those that `overrun` it, the `standby` pulses that fit, and those that are `left_out`.
+
+To plan again, set the Day's `now`, and put a `Firing { pulse, start, failed }` in its `fired` for each pulse. The Schedule's `fired` then has an `Outcome` for each, in order of start, with the `firing`, its `list` and the limits that it `broke`.
 
 ## What's proved
-`plan` always finishes, with a schedule or a refusal, and never panics or overflows. These hold for every schedule that it returns. The claims are on the public `plan`, in pulse_clock/pulse_clock.stet, and their terms are in pulse_clock/rules.stet. The first three are also proved as pulse_clock/harms.stet words them, which shares no function with the rules or the code.
-- No rolling window holds more load than its system allows, counting in full each pulse that touches it.
-- No part of a pulse falls during a hall visit or the clearance after it.
-- No two pulses overlap, and none loads a system before the wait in its recovery table is over.
+`plan` always finishes, with a schedule or a refusal, and never panics or overflows. These hold for every schedule that it returns. The claims are on the public `plan`, in pulse_clock/pulse_clock.stet, and their terms are in pulse_clock/rules.stet. Crossing off is defined in pulse_clock/progress.stet. The first four are proved as pulse_clock/harms.stet words them, which shares no function with the rules or the code.
+- No planned pulse starts before now, or before the shift.
+- No rolling window that a planned pulse puts load in holds more than its system allows, counting in full each pulse that touches it, planned or fired.
+- No part of a planned pulse falls during a hall visit or the clearance after it.
+- No two pulses overlap, and no planned pulse loads a system before the wait for every earlier pulse, planned or fired, is over.
 - The main list has the same times whatever is on standby.
-- Every main pulse gets a time, in order, and it's the first second after the pulse before it (or from the shift's start) that every limit allows.
+- Every listed pulse is either crossed off by a fired pulse of its own, by the rule above, or is still to fire, and never both.
+- Every fired pulse is given once, in order of start, with its list and just the limits that it broke.
+- Every main pulse that's still to fire gets a time, in order, and it's the first second after the pulse before it (or from the later of now and the shift's start) that every limit allows.
 - A pulse that had to wait names one of the day's limits, and that limit forbade starting a second sooner.
 - The pulses that are said to fit lie wholly inside the shift, and those that overrun end after it.
-- Each standby pulse is either given the first time in the shift that has room for it, or left out because there's room nowhere. The main pulses on overtime take up room too. Standby pulses choose in the order listed, so none loses its room to one that's less wanted.
+- Each standby pulse that's still to fire is either given the first time left in the shift that has room for it, or left out because there's room nowhere. The main pulses on overtime take up room too. Standby pulses choose in the order listed, so none loses its room to one that's less wanted.
 
-It's also proved that `plan` refuses a day just when it has over two billion pulses, two systems share a name, a recovery table's loads are out of order, a later row of one waits less than an earlier row, or a pulse loads an unknown system, goes past the end of a recovery table, or exceeds a rolling limit by itself. The refusal names a problem that the day really has, with the right pulse, system, row and numbers.
+It's also proved that `plan` refuses a day just when it has over two billion pulses, counting the log, two systems share a name, a recovery table's loads are out of order, a later row of one waits less than an earlier row, a pulse that's fired or still to fire loads an unknown system or goes past the end of a recovery table, a pulse that's still to fire exceeds a rolling limit by itself, or a fired pulse ends after now or overlaps another. The refusal names a problem that the day really has, with the right pulse, system, row and numbers.
 
 These are proved of the command, in src/report.stet and src/main.stet. The first four are about the report's contents, and stop short of laying them out as text.
-- Each pulse of the schedule appears once, with its own list, start and limit, and each timetable is in order of time. Those in the shift lie wholly inside it, and those on overtime are main pulses that end after it.
-- The counts of pulses that fit agree with the sections, and the totals with the day's two lists.
+- Each pulse of the schedule, planned or fired, appears once, with its own list, start and limits, and each timetable is in order of time. Those in the shift lie wholly inside it, and those on overtime are main pulses that end after it.
+- The counts of pulses that fit agree with the sections, and the totals with the day's two lists, less the pulses that are shown as fired from them.
 - Each visit outside the shift is listed once, in order of start, and no other visit is.
 - The words for a reason are `-` just when the pulse didn't wait, and `another pulse` just when one was in its way. Otherwise they begin with the name of the system or visit that held it, and say which kind of limit that was.
 - Once it's past its options, a run that exits with 0 has printed the whole report on the day that was read, and nothing else. It exits with 1 or 2 just when the day couldn't be read or was refused, and then prints no report. It exits with 3 just when writing the report failed, and returns no other code.
 
 ## What's only tested
-- Reading the options and the file, including the refusal of a visit that may be meant for the next day, and of a length that isn't whole seconds. Drawn days are written out and read back, and drawn lengths are compared with exact arithmetic.
-- Laying the report out: its headings, which cell goes in which column, the order of visits that start together, times and lengths as text, and keeping control characters out. Drawn days go through the whole command, and every printed line is compared. One script runs a day of over 3,000 pulses, and checks the printed times against the limits, and the sections and counts against the times.
+- Reading the options and the file, including the refusal of a visit, a `now` or a fired pulse that may be meant for the next day, and of a length that isn't whole seconds. Drawn days are written out and read back, and drawn lengths are compared with exact arithmetic.
+- Laying the report out: its headings, which cell goes in which column, the order of visits that start together, the order of broken limits, times and lengths as text, and keeping control characters out. Drawn days go through the whole command, and every printed line is compared. One script runs a day of over 3,000 pulses, and checks the printed times against the limits, and the sections and counts against the times. It then plans that day again, from a log that kept to the plan and from one that broke the limits.
 - The wording of refusals, the exit code for a wrong option, and that a full disk is noticed. The refusal of over two billion pulses is proved, but too large to try.
 - That reading and laying out never panic. Overflow there is checked at run time.
 
-`plan` is also compared with a separate model, which tries every second of small days, and each second at which something ends on days with real or extreme times and loads. Nothing is proved about how much time or memory `plan` takes.
+`plan` is also compared with a separate model, which tries every second of small days, and each second at which something ends on days with real or extreme times and loads, with and without a log. Nothing is proved about how much time or memory `plan` takes.

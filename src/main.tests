@@ -7,6 +7,8 @@ import ./sample_days { file_text, on_the_clock, random_day, under_way, without_a
 
 const example: Str = embed "../examples/day.json"
 const example_report: Str = embed "../examples/day.txt"
+const example_again: Str = embed "../examples/day_again.json"
+const example_again_report: Str = embed "../examples/day_again.txt"
 
 fn with_tool(scene: fn()) {
   scenarios.run(main, autostart: false, files: [("day.json", example)], scene)
@@ -20,6 +22,12 @@ test "the example is timed, from a file or from standard input" with scenarios {
   with_tool(() => {
     expect run_command("day.json") == CommandResult { stdout: example_report }
     expect run_command("", input: example) == CommandResult { stdout: example_report }
+  })
+}
+
+test "the example is planned again" with scenarios {
+  with_tool(() => {
+    expect run_command("", input: example_again) == CommandResult { stdout: example_again_report }
   })
 }
 
