@@ -18,6 +18,8 @@ None.
 12. No planned pulse starts before now.
 13. Every listed pulse is either crossed off by its own fired pulse or planned, never both.
 14. Every fired pulse is shown once, with just the limits that it broke.
+15. No planned pulse starts before the turnaround after the pulse before it, planned or fired, is over.
+16. A turnaround of 0s is the same as none: it moves no pulse, and is never named.
 
 ## Other rules
 - All of a pulse's load counts in every rolling window that it touches, so it counts from its start until one window after its end.
@@ -29,7 +31,8 @@ None.
 - If several limits release a pulse in the same second, only one is named.
 - A hall visit that began before the shift, or comes after it, still counts.
 - The command refuses a visit that's over and cleared before the shift begins, if 24 hours later it would begin before the shift ends. The library takes its seconds as they're given.
-- Each standby pulse is fired at most once. It may take any gap in the shift, however short, including those before the first main pulse and after the last. They're placed in the order listed, so one may take the room that two later ones could have shared.
+- Each standby pulse is fired at most once. It may take any gap in the shift that the limits allow, including those before the first main pulse and after the last. They're placed in the order listed, so one may take the room that two later ones could have shared.
+- A standby pulse's own turnaround has to be over by the start of the next pulse, even one on overtime.
 - A pulse that could never be fired gets the whole day refused, even if it's only on standby, unless it's crossed off.
 - A fired pulse lasts at least a second, even if it failed. It may end just at now, or just as the next one starts.
 - A fired pulse has to be over by `now` even when that is before the shift's start.
