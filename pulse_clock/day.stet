@@ -48,7 +48,8 @@ pub fn Firing.end(self) -> Int {
 
 pub data Day {
   shift: Period,
-  clearance: Seconds,  // how long the search of the hall takes after each visit
+  clearance: Seconds,       // how long the search of the hall takes after each visit
+  turnaround: Seconds = 0,  // how long the control room needs after each pulse
   systems: List<System> = [],
   visits: List<Visit> = [],   // in any order, and they may overlap
   pulses: List<Pulse> = [],   // the main list, in firing order

@@ -1,8 +1,8 @@
 // Tracks one limit through the day.
 //
-// A system's or the machine's limit is treated as a capacity, of which a pulse takes some for a
-// while from its start. The machine has a capacity of 1, which a pulse takes while it runs. So has
-// a system's recovery, which is taken until the rest is over too. A rolling limit's capacity is its
+// A limit is treated as a capacity, of which a pulse takes some for a while from its start. The
+// machine has a capacity of 1, which a pulse takes while it runs. So have the turnaround and a
+// system's recovery, which are taken until the wait is over too. A rolling limit's capacity is its
 // load, and a pulse keeps its share until a whole window has passed since it ended. A hall visit
 // doesn't depend on the other pulses, so it has nothing to track.
 part proofs/gauge
@@ -90,6 +90,7 @@ fn demand(limit: Limit, pulse: Pulse) -> Demand? {
 
   match limit {
     :machine => Demand { amount: 1, length: pulse.length }
+    :turnaround(wait) => Demand { amount: 1, length: pulse.length + wait }
     :recovery(system) => {
       load = pulse.load_on(system.name)
       if load == 0 { return none }

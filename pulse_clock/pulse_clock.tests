@@ -11,6 +11,7 @@ fn Shot.load(self, system: Str) -> Int { @pulse.loads.get(system) else 0 }
 fn obeys(others: [Shot], added: Shot, limit: Limit) -> Bool {
   match limit {
     :machine => rests_enough(others, added, _ => 0)
+    :turnaround(wait) => rests_enough(others, added, _ => wait)
     :recovery(system) => added.load(system.name) == 0
       or rests_enough(others.filter(shot => shot.load(system.name) > 0), added, shot => {
         rows = system.recovery.filter(row => row.up_to >= shot.load(system.name))
@@ -44,6 +45,7 @@ fn rests_enough(others: [Shot], added: Shot, rest: fn(Shot) -> Int) -> Bool {
 
 fn broken_limits(given: Day, others: [Shot], added: Shot) -> List<Limit> {
   var all: List<Limit> = [:machine]
+  if given.turnaround != 0 { all.push(:turnaround(given.turnaround)) }
   for system in given.systems {
     all.push(:recovery(system))
     all.append(system.limits.map(rule => Limit.rolling(system.name, rule)))
@@ -59,7 +61,7 @@ type Search = every_second | releases
 // Returns the first second after `start` at which a pulse, a wait, a window or a clearance might
 // end. A pulse that's forbidden at `start` stays forbidden until then.
 fn next_release(given: Day, booked: [Shot], start: Int) -> Int {
-  var delays: List<Int> = [0]
+  var delays: List<Int> = [0, given.turnaround]
   for system in given.systems {
     delays.append(system.recovery.map(row => Int(row.wait)))
     delays.append(system.limits.map(rule => Int(rule.window)))
@@ -339,6 +341,27 @@ test "a day that's planned again has the model's schedule, with real or extreme 
   var rng = random.new(seed)
   for (longest, heaviest) in [(86_400, 1000), (1_000_000_000, Int.max_value())] {
     given = large_day(edit rng, longest, heaviest)
+    compare_with_model(with_large_log(edit rng, given, longest, heaviest), :releases)
+  }
+}
+
+test "a day with a turnaround has the schedule that trying every second gives" (seed: Int) {
+  set_time_limit(120s)
+  var rng = random.new(seed)
+  for _ in 0..3 {
+    given = Day { ..random_day(edit rng), turnaround: 1 + rng.below(6) }
+    compare_with_model(given, :every_second)
+    compare_with_model(under_way(edit rng, given), :every_second)
+  }
+}
+
+test "a day with a real or extreme turnaround has the model's schedule" (seed: Int) {
+  set_time_limit(120s)
+  var rng = random.new(seed)
+  for (longest, heaviest) in [(86_400, 1000), (1_000_000_000, Int.max_value())] {
+    turnaround = any_size(edit rng, 0, longest) >> rng.below(10)
+    given = Day { ..large_day(edit rng, longest, heaviest), turnaround }
+    compare_with_model(given, :releases)
     compare_with_model(with_large_log(edit rng, given, longest, heaviest), :releases)
   }
 }

@@ -17,6 +17,11 @@ pub spec fn is_apart(other: Slot, pulse: Pulse, start: Int) -> Bool {
   end_of(other) <= start or start + pulse.length <= other.start
 }
 
+// Whether the turnaround after one of two pulses is over before the other starts.
+pub spec fn is_turned_around(wait: Int, other: Slot, pulse: Pulse, start: Int) -> Bool {
+  end_of(other) + wait <= start or start + pulse.length + wait <= other.start
+}
+
 // Whether the system has recovered between two pulses, if both of them load it.
 pub spec fn is_rested(system: System, other: Slot, pulse: Pulse, start: Int) -> Bool {
   other.pulse.load_on(system.name) == 0
@@ -43,6 +48,7 @@ pub spec fn window_load(slots: [Slot], system: Str, window: Int, time: Int) -> I
 pub spec fn allows(limit: Limit, booked: [Slot], pulse: Pulse, start: Int) -> Bool {
   match limit {
     :machine => every other in booked { is_apart(other, pulse, start) }
+    :turnaround(wait) => every other in booked { is_turned_around(wait, other, pulse, start) }
     :recovery(system) => every other in booked { is_rested(system, other, pulse, start) }
     :rolling(system, rule) => pulse.load_on(system) == 0
       or every time in start..start + pulse.length + rule.window {
@@ -57,7 +63,7 @@ pub spec fn can_ever_allow(limit: Limit, pulse: Pulse) -> Bool {
   match limit {
     :recovery(system) => system.rest_after(pulse.load_on(system.name)) is not none
     :rolling(system, rule) => pulse.load_on(system) <= rule.max_load
-    :machine | :hall(_, _) => true
+    :machine | :turnaround(_) | :hall(_, _) => true
   }
 }
 
@@ -118,6 +124,10 @@ pub spec fn keeps(limit: Limit, fired: [Slot], slots: [Slot]) -> Bool {
       every other in fired { is_apart(other, slot.pulse, slot.start) }
         and every i in 0..j { is_apart(slots[i], slot.pulse, slot.start) }
     }
+    :turnaround(wait) => every j, slot in slots {
+      every other in fired { is_turned_around(wait, other, slot.pulse, slot.start) }
+        and every i in 0..j { is_turned_around(wait, slots[i], slot.pulse, slot.start) }
+    }
     :recovery(system) => every j, slot in slots {
       every other in fired { is_rested(system, other, slot.pulse, slot.start) }
         and every i in 0..j { is_rested(system, slots[i], slot.pulse, slot.start) }
@@ -148,6 +158,7 @@ pub proof fn allows_what_keeps(limit: Limit, fired: [Slot], planned: [Slot], slo
 pub spec fn is_limit_of(day: Day, limit: Limit) -> Bool {
   match limit {
     :machine => true
+    :turnaround(wait) => wait == day.turnaround and wait > 0
     :recovery(system) => day.systems.has(system)
     :rolling(name, rule) => any system in day.systems {
       system.name == name and system.limits.has(rule)

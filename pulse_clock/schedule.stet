@@ -15,7 +15,7 @@ import ./timeline { Timeline, limits_of }
 pub data Outcome {
   firing: Firing,
   list: FiredAs,
-  broke: List<Limit>,  // each system's recovery and then its rolling limits, and then the visits
+  broke: List<Limit>,  // the turnaround, each system's recovery and rolling limits, the visits
 }
 
 // `main` followed by `overrun` is all that's left of the main list, in its order.

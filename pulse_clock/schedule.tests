@@ -215,3 +215,69 @@ test "a window that's overfull by the largest loads only stops the pulses that l
 
   expect starts(plan(day).main) == [1000, 1095]
 }
+
+test "each pulse but the first waits for the turnaround, which needn't fit in the shift" {
+  pulses: List<Pulse> = [pulse("a", 5), pulse("b", 935), pulse("c", 1)]
+  schedule = plan(Day { ..empty_day(), turnaround: 60, pulses })
+  expect starts(schedule.main) == [1000, 1065]
+  expect starts(schedule.overrun) == [2060]
+  expect schedule.main[0].held_by is none
+  expect schedule.main[1].held_by == :turnaround(60)
+}
+
+test "the turnaround runs alongside a recovery, a visit and its clearance" {
+  (turnaround, start) = each((99, 1105), (100, 1105), (101, 1106))
+  day = Day { ..empty_day(), turnaround, pulses: beam_pulses([1, 1]) }
+  expect starts(plan(Day { ..day, systems: [cooling("beam", [(1, 100)])] }).main) == [1000, start]
+
+  visited = Day {
+    ..day,
+    systems: [cooling("beam", [])],
+    visits: [visit(1005, 1075)],
+    clearance: 30,
+  }
+
+  expect starts(plan(visited).main) == [1000, start]
+}
+
+test "a standby pulse goes in a wait only if there's room for a turnaround on both sides" {
+  (length, start) = each((300, 1105), (301, 1610))
+  schedule = plan(Day { ..day_with_a_wait([pulse("spare", length)]), turnaround: 100 })
+  expect starts(schedule.main) == [1000, 1505]
+  expect starts(schedule.standby) == [start]
+  expect schedule.standby[0].held_by == :turnaround(100)
+}
+
+test "a standby pulse's turnaround may pass the shift's end, but not delay a pulse on overtime" {
+  day = day_with_a_wait([pulse("too long", 301), pulse("spare", 300)])
+  schedule = plan(Day { ..day, shift: Period { start: 1000, end: 1450 }, turnaround: 100 })
+  expect starts(schedule.overrun) == [1505]
+  expect starts(schedule.standby) == [1105]
+  expect schedule.left_out.map(left => left.name) == ["too long"]
+}
+
+test "a pulse that was fired during two turnarounds broke it once, and needs its own" {
+  coil = cooling("coil", [(1, 30)])
+  schedule = plan(Day {
+    ..empty_day(),
+    turnaround: 60,
+    systems: [coil],
+    pulses: [pulse("next", 5)],
+    fired: [
+      firing("a", 970, [("coil", 1)]),
+      firing("b", 975),
+      Firing { ..firing("c", 990, [("coil", 1)]), failed: each(false, true) },
+    ],
+  })
+
+  expect schedule.fired[0].broke.is_empty()
+  expect schedule.fired[1].broke == [:turnaround(60)]
+  expect schedule.fired[2].broke == [:turnaround(60), :recovery(coil)]
+  expect starts(schedule.main) == [1055]
+}
+
+test "the longest turnaround doesn't overflow" {
+  most = 1_000_000_000
+  day = Day { ..empty_day(), turnaround: most, pulses: List.filled(3, pulse("p", most)) }
+  expect starts(plan(day).overrun) == [1000, 1000 + 2 * most, 1000 + 4 * most]
+}

@@ -6,7 +6,8 @@ pub type Time = Int where it >= 0
 
 // Something that can hold a pulse back.
 pub type Limit =
-  | machine  // only one pulse runs at a time
+  | machine              // only one pulse runs at a time
+  | turnaround(Seconds)  // the control room's wait after every pulse, on a day that has one
   | recovery(System)
   | rolling(system: Text, RollingLimit)
   | hall(Visit, clearance: Seconds)

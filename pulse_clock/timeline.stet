@@ -100,6 +100,7 @@ pub fn limits_of(day: Day) -> List<Limit> {
   claim every limit: Limit { result.has(limit) == rules.is_limit_of(day, limit) }
 
   var limits: List<Limit> = [:machine]
+  if day.turnaround > 0 { limits.push(:turnaround(day.turnaround)) }
   for system in day.systems {
     limits.push(:recovery(system))
     for rule in system.limits { limits.push(:rolling(system.name, rule)) }

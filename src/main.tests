@@ -126,6 +126,7 @@ fn expected_reason(day: Day, limit: Limit?) -> Text {
   match limit {
     none => "-"
     some(:machine) => "another pulse"
+    some(:turnaround(_)) => "turnaround"
     some(:recovery(cooling)) => "{cooling.name}: recovery"
     some(:rolling(name, rule)) => "{name}: limit of {rule.max_load} in {expected_span(rule.window)}"
     some(:hall(visit, _)) => "{visit.name}: hall access until {on_the_clock(visit.period.end)}"

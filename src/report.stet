@@ -215,17 +215,19 @@ fn describe(held_by: Limit?) -> Text {
   // A wait is never shown as none, nor blamed on the wrong system or visit.
   claim (result == "-") == (held_by is none)
   claim (result == "another pulse") == (held_by is some(:machine))
+  claim (result == "turnaround") == (held_by is some(:turnaround(_)))
   claim match held_by {
     some(:recovery(system)) => result == "{system.name}: recovery"
     some(:rolling(system, rule)) =>
       "{system}: limit of {rule.max_load} in ".bytes.is_prefix_of(result.bytes)
     some(:hall(visit, _)) => "{visit.name}: hall access until ".bytes.is_prefix_of(result.bytes)
-    some(:machine) | none => true
+    some(:machine) | some(:turnaround(_)) | none => true
   }
 
   limit = held_by else return "-"
   match limit {
     :machine => "another pulse"
+    :turnaround(_) => "turnaround"
     :recovery(system) => "{system.name}: recovery"
     :rolling(system, rule) => "{system}: limit of {rule.max_load} in {span_text(rule.window)}"
     :hall(visit, clearance) => "{visit.name}: hall access until {clock_text(visit.period.end)}, then {span_text(clearance)} clearance"

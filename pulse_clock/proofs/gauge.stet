@@ -3,7 +3,7 @@ part of gauge
 
 spec fn amount_taken(limit: Limit, pulse: Pulse) -> Int {
   match limit {
-    :machine => 1
+    :machine | :turnaround(_) => 1
     :recovery(system) => min(pulse.load_on(system.name), 1)
     :rolling(system, _) => pulse.load_on(system)
     :hall(_, _) => 0
@@ -12,6 +12,7 @@ spec fn amount_taken(limit: Limit, pulse: Pulse) -> Int {
 
 spec fn length_taken(limit: Limit, pulse: Pulse) -> Int {
   match limit {
+    :turnaround(wait) => pulse.length + wait
     :recovery(system) => pulse.length + rules.rest_for(system, pulse)
     :rolling(_, rule) => pulse.length + rule.window
     :machine | :hall(_, _) => pulse.length
