@@ -9,6 +9,7 @@ import ./times { ClockTime, Span, clock_text }
 data DayFile {
   shift: ShiftEntry,
   clearance: Span,
+  turnaround: Span = Span { seconds: 0 },
   systems: List<SystemEntry>,
   visits: List<VisitEntry> = [],
   pulses: List<PulseEntry>,
@@ -79,6 +80,7 @@ pub fn read(contents: [u8]) -> Day {
   day = Day {
     shift: period(file.shift.start, file.shift.end),
     clearance: file.clearance.seconds,
+    turnaround: file.turnaround.seconds,
     systems: file.systems.map(to_system),
     visits: file.visits.map(entry => Visit {
       name: entry.name,

@@ -7,6 +7,7 @@ pub fn random_day(edit rng: Rng) -> Day {
   step = [1, 7, 60, 601, 3600, 9_999_991][rng.below(6)]
   unit = [1, 100, Int.max_value() / 9][rng.below(3)]
   var day = Day { shift: random_period(edit rng, step, 10, 60), clearance: step * rng.below(4) }
+  if rng.below(3) == 0 { day.turnaround = step * (1 + rng.below(3)) }
   for i in 0..rng.below(4) {
     day.systems.push(random_system(edit rng, "system {i}", step, unit))
   }
@@ -88,12 +89,13 @@ fn random_pulse(edit rng: Rng, systems: [System], step: Int, unit: Int) -> Pulse
 pub fn file_text(day: Day) -> Text {
   visits = day.visits.map(visit => "\{\"name\": \"{visit.name}\", {period_fields(visit.period)}}")
   now = if day.now is some(time) { "\"now\": \"{on_the_clock(time)}\"," } else { "" }
+  turnaround = if day.turnaround > 0 { "\"turnaround\": \"{day.turnaround}s\"," } else { "" }
   log = day.fired.map(firing_text).join(", ")
   fired = if log.is_empty() { "" } else { "\"fired\": [{log}]," }
   """
     \{
       "shift": \{{period_fields(day.shift)}},
-      {now} {fired}
+      {turnaround} {now} {fired}
       "clearance": "{day.clearance}s",
       "systems": [{day.systems.map(system_text).join(", ")}],
       "visits": [{visits.join(", ")}],
