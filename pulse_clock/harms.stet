@@ -61,6 +61,20 @@ pub spec fn fires_two_at_once(day: Day, slots: [Slot]) -> Bool {
   }
 }
 
+// Whether a planned pulse starts before the control room is done with an earlier pulse.
+pub spec fn cuts_a_turnaround_short(day: Day, slots: [Slot]) -> Bool {
+  any j, later in slots {
+    any earlier in logged(day) { pause_between(earlier, later) < day.turnaround }
+      or any i, earlier in slots {
+        i != j and earlier.start <= later.start and pause_between(earlier, later) < day.turnaround
+      }
+  }
+}
+
+spec fn pause_between(earlier: Slot, later: Slot) -> Int {
+  later.start - earlier.start - earlier.pulse.length
+}
+
 // Whether a planned pulse loads a system before it has had the wait that its table asks for.
 pub spec fn cuts_a_recovery_short(day: Day, slots: [Slot]) -> Bool {
   any system in day.systems { hurries(system, logged(day), slots) }

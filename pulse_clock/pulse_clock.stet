@@ -47,6 +47,7 @@ pub fn plan(given: Day) -> Schedule fails Problem {
   claim if succeeds { not harms.overloads_a_system(given, timed(result)) }
   claim if succeeds { not harms.endangers_a_visitor(given, timed(result)) }
   claim if succeeds { not harms.fires_two_at_once(given, timed(result)) }
+  claim if succeeds { not harms.cuts_a_turnaround_short(given, timed(result)) }
   claim if succeeds { not harms.cuts_a_recovery_short(given, timed(result)) }
 
   // Nothing is planned in the past, or before the shift.
@@ -59,6 +60,14 @@ pub fn plan(given: Day) -> Schedule fails Problem {
 
   claim if succeeds {
     schedule.accounts_for_log(given, limits_of(given), result.fired)
+  }
+
+  // A turnaround of 0 holds nothing back, and is never broken.
+  claim if succeeds and given.turnaround == 0 {
+    every slot in timed(result) { slot.held_by is not some(:turnaround(_)) }
+      and every outcome in result.fired {
+        every limit in outcome.broke { limit is not :turnaround(_) }
+      }
   }
 
   // No listed pulse is lost, or both crossed off and planned.
@@ -143,6 +152,7 @@ pub fn plan(given: Day) -> Schedule fails Problem {
   prove every slot in main_list(planned) { problems.can_fire(slot.pulse, given.systems) }
   proof schedule.lists_add_up(given, given.log(), planned.fired)
   proof harms.limits_prevent_harm(given, timed(planned))
+  proof harms.turnarounds_hold(given, timed(planned))
   planned
 }
 

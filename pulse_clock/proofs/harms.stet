@@ -32,6 +32,17 @@ pub proof fn limits_prevent_harm(day: Day, slots: [Slot]) {
   }
 }
 
+pub proof fn turnarounds_hold(day: Day, slots: [Slot]) {
+  require problems.is_log_sound(day) and keeps_all(day, fired_slots(day), slots)
+  require not starts_too_soon(day, slots)
+  claim not cuts_a_turnaround_short(day, slots)
+
+  // On a day with no turnaround, it's enough that the pulses don't overlap.
+  spec limit: Limit = if day.turnaround > 0 { :turnaround(day.turnaround) } else { :machine }
+  same_log(day)
+  any_order_keeps(limit, fired_slots(day), logged(day), slots)
+}
+
 proof fn same_log(day: Day) {
   claim is_permutation(fired_slots(day), logged(day))
 
