@@ -130,3 +130,20 @@ for (start, end, _, name), shown in zip(rushed + planned, broke + ["-"] * len(pl
         if a < end and start < b + CLEARANCE:
             broken.append(f"visit: hall access until {clock(b):0>8}, then 2m clearance")
     assert shown == ("; ".join(broken) or "-"), f"{name} breaks {broken}"
+
+# With a turnaround of 5s, the rushed morning's pauses of 1s to 9s fall on both sides of it.
+TURNAROUND = 5
+day["turnaround"] = f"{TURNAROUND}s"
+day["standby"] = pulses[PULSES:] * 2  # The morning used up all the short ones.
+again, also_broke = plan_again(rushed)
+for before, (start, _, _, name), others, shown in zip([None] + rushed, rushed, broke, also_broke):
+    broken = ["turnaround"] if before and start < before[1] + TURNAROUND else []
+    broken += [] if others == "-" else [others]
+    assert shown == ("; ".join(broken) or "-"), f"{name} breaks {broken}"
+
+planned = timetable(again)
+main = [row for row in planned if row[2] == "main"]
+assert all(a[1] + TURNAROUND <= b[0] for a, b in zip(rushed[-1:] + planned, planned)), "a turnaround is cut short"
+assert len(planned) > len(main), "no standby pulse was placed"
+day["standby"] = pulses[PULSES:]
+assert main == timetable(plan_again(rushed)[0]), "a standby pulse's turnaround moved a main one"
