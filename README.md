@@ -41,6 +41,7 @@ A day is a JSON object, as in [examples/day.json](examples/day.json). A field th
 |-|-|
 | `shift` | `start` and `end` |
 | `clearance` | How long pulses stay barred after each visit |
+| `turnaround` (optional) | How long the control room needs after each pulse, before the next may start. It's `0s` by default |
 | `systems` | Each has a `name`, and may have `recovery` rows and rolling `limits`. A row says that a load of at most `up_to` needs a `wait`, counted from the pulse's end, and rows go by rising load. A limit allows `max_load` in any `window` |
 | `visits` (optional) | Each has a `name`, `start` and `end`. They may overlap, and come in any order |
 | `pulses` | The main list, in firing order. Each has a `name`, a `length`, and `loads` by system name |
@@ -48,7 +49,9 @@ A day is a JSON object, as in [examples/day.json](examples/day.json). A field th
 | `now` (optional) | The time to plan from, which is the shift's start by default. Nothing is planned before either. It may be past the shift's end |
 | `fired` (optional) | The log, in any order. Each entry has a `name`, a `start`, the real `length` and `loads`, and may have `"failed": true`. Entries may lie outside the shift |
 
-Times are written `09:00` or `09:00:30`, and go on past midnight, so 2 a.m. the next day is `26:00`. Lengths, waits, windows and the clearance are written `8s`, `20m` or `1h30m`, and must come to exactly a whole number of seconds, so `1.5m` and `2000ms` are accepted, but `1.5s` and `1s1ns` are refused. None of these may pass a billion seconds. Loads are whole numbers, in any unit that you choose for each system.
+Times are written `09:00` or `09:00:30`, and go on past midnight, so 2 a.m. the next day is `26:00`. Lengths, waits, windows, the clearance and the turnaround are written `8s`, `20m` or `1h30m`, and must come to exactly a whole number of seconds, so `1.5m` and `2000ms` are accepted, but `1.5s` and `1s1ns` are refused. None of these may pass a billion seconds. Loads are whole numbers, in any unit that you choose for each system.
+
+Every pulse needs the turnaround after it, whatever it loads and whichever list it's on, and the next may start just as it ends. A pulse that waited for it is held back by `turnaround`. It runs alongside recovery, visits and clearance, and isn't added to them. A pulse fits if its own end is within the shift, even if its turnaround isn't. A standby pulse only goes between two others if there's room for a turnaround on each side of it.
 
 A visit's hours go on past midnight too. On a shift from `22:00` to `30:00`, a visit at `01:00` is refused, since it most likely means `25:00`.
 
@@ -99,11 +102,13 @@ stress test
 
 **A pulse that's missing from the log, or a stale `now`, can't be noticed.** The plan is only as safe as those two are true.
 
-Every fired pulse, failed or not, counts toward recovery and rolling limits. In order of start, each one that didn't fail crosses off the first remaining `main` pulse with exactly its name, or else the first remaining `standby` pulse with it, or else is an `extra`. One that `failed` crosses nothing off. The counts cover only the pulses still to fire.
+Every fired pulse, failed or not, needs its turnaround, and counts toward recovery and rolling limits. In order of start, each one that didn't fail crosses off the first remaining `main` pulse with exactly its name, or else the first remaining `standby` pulse with it, or else is an `extra`. One that `failed` crosses nothing off. The counts cover only the pulses still to fire.
 
-A log that broke limits is accepted, and the exit code is still 0. `Broke` gives each limit that would have forbidden the pulse's start, after the pulses fired before it. Systems come first, each with its recovery before its rolling limits, and then visits. An overfull window only stops the pulses that load its system.
+A log that broke limits is accepted, and the exit code is still 0. `Broke` gives each limit that would have forbidden the pulse's start, after the pulses fired before it. `turnaround` comes first, and only once. Then come systems, each with its recovery before its rolling limits, and then visits. An overfull window only stops the pulses that load its system.
 
 A day is refused if a fired pulse ends after now, overlaps another, loads an unknown system or goes past the end of a recovery table. The command also refuses two times that most likely mean the next day: a `now` before the shift's start, if 24 hours later is before its end, and a fired pulse that starts before the shift and 24 hours or more before now. The library takes both as they're given.
+
+To log a pulse from before the day's midnight, write its start as the clock showed it, and add 24 hours to all of the day's own times: the shift, the visits, `now` and the pulses fired since midnight. For a pulse at 23:58 before a shift from 00:00 to 08:00, log it at `23:58`, and write the shift as `24:00` to `32:00`. The report's times then have the 24 hours added too.
 
 ## The library
 `pulse_clock.plan` takes a `Day`, with times in seconds from midnight, and returns a `Schedule` or fails with a `Problem`. It only computes, and reaches no file, clock or network. This is examples/demo.stet:
@@ -132,14 +137,18 @@ fn main() {
 
 A Schedule has four lists of the pulses still to fire: the `main` pulses that fit in the shift, those that `overrun` it, the `standby` pulses that fit, and those that are `left_out`.
 
+A Day's `turnaround` is in seconds, and 0 by default. In a slot's `held_by` or an outcome's `broke`, it's the Limit `:turnaround(seconds)`.
+
 To plan again, set the Day's `now`, and put a `Firing { pulse, start, failed }` in its `fired` for each pulse. The Schedule's `fired` then has an `Outcome` for each, in order of start, with the `firing`, its `list` and the limits that it `broke`.
 
 ## What's proved
-`plan` always finishes, with a schedule or a refusal, and never panics or overflows. These hold for every schedule that it returns. The claims are on the public `plan`, in pulse_clock/pulse_clock.stet, and their terms are in pulse_clock/rules.stet. Crossing off is defined in pulse_clock/progress.stet. The first four are proved as pulse_clock/harms.stet words them, which shares no function with the rules or the code.
+`plan` always finishes, with a schedule or a refusal, and never panics or overflows. These hold for every schedule that it returns. The claims are on the public `plan`, in pulse_clock/pulse_clock.stet, and their terms are in pulse_clock/rules.stet. Crossing off is defined in pulse_clock/progress.stet. The first five are proved as pulse_clock/harms.stet words them, which shares no function with the rules or the code.
 - No planned pulse starts before now, or before the shift.
 - No rolling window that a planned pulse puts load in holds more than its system allows, counting in full each pulse that touches it, planned or fired.
 - No part of a planned pulse falls during a hall visit or the clearance after it.
 - No two pulses overlap, and no planned pulse loads a system before the wait for every earlier pulse, planned or fired, is over.
+- No planned pulse starts before the turnaround after every earlier pulse, planned or fired, is over.
+- A turnaround of 0s holds no pulse back, and is never given as broken.
 - The main list has the same times whatever is on standby.
 - Every listed pulse is either crossed off by a fired pulse of its own, by the rule above, or is still to fire, and never both.
 - Every fired pulse is given once, in order of start, with its list and just the limits that it broke.
@@ -154,13 +163,13 @@ These are proved of the command, in src/report.stet and src/main.stet. The first
 - Each pulse of the schedule, planned or fired, appears once, with its own list, start and limits, and each timetable is in order of time. Those in the shift lie wholly inside it, and those on overtime are main pulses that end after it.
 - The counts of pulses that fit agree with the sections, and the totals with the day's two lists, less the pulses that are shown as fired from them.
 - Each visit outside the shift is listed once, in order of start, and no other visit is.
-- The words for a reason are `-` just when the pulse didn't wait, and `another pulse` just when one was in its way. Otherwise they begin with the name of the system or visit that held it, and say which kind of limit that was.
+- The words for a reason are `-` just when the pulse didn't wait, `another pulse` just when one was in its way, and `turnaround` just when that held it. Otherwise they begin with the name of the system or visit that held it, and say which kind of limit that was.
 - Once it's past its options, a run that exits with 0 has printed the whole report on the day that was read, and nothing else. It exits with 1 or 2 just when the day couldn't be read or was refused, and then prints no report. It exits with 3 just when writing the report failed, and returns no other code.
 
 ## What's only tested
 - Reading the options and the file, including the refusal of a visit, a `now` or a fired pulse that may be meant for the next day, and of a length that isn't whole seconds. Drawn days are written out and read back, and drawn lengths are compared with exact arithmetic.
-- Laying the report out: its headings, which cell goes in which column, the order of visits that start together, the order of broken limits, times and lengths as text, and keeping control characters out. Drawn days go through the whole command, and every printed line is compared. One script runs a day of over 3,000 pulses, and checks the printed times against the limits, and the sections and counts against the times. It then plans that day again, from a log that kept to the plan and from one that broke the limits.
+- Laying the report out: its headings, which cell goes in which column, the order of visits that start together, the order of broken limits and that `turnaround` isn't repeated among them, times and lengths as text, and keeping control characters out. Drawn days go through the whole command, and every printed line is compared. One script runs a day of over 3,000 pulses, and checks the printed times against the limits, and the sections and counts against the times. It then plans that day again, from a log that kept to the plan, from one that broke the limits, and from that one with a turnaround.
 - The wording of refusals, the exit code for a wrong option, and that a full disk is noticed. The refusal of over two billion pulses is proved, but too large to try.
 - That reading and laying out never panic. Overflow there is checked at run time.
 
-`plan` is also compared with a separate model, which tries every second of small days, and each second at which something ends on days with real or extreme times and loads, with and without a log. Nothing is proved about how much time or memory `plan` takes.
+`plan` is also compared with a separate model, which tries every second of small days, and each second at which something ends on days with real or extreme times and loads, with and without a log or a turnaround. Nothing is proved about how much time or memory `plan` takes.
