@@ -142,29 +142,47 @@ A Day's `turnaround` is in seconds, and 0 by default. In a slot's `held_by` or a
 To plan again, set the Day's `now`, and put a `Firing { pulse, start, failed }` in its `fired` for each pulse. The Schedule's `fired` then has an `Outcome` for each, in order of start, with the `firing`, its `list` and the limits that it `broke`.
 
 ## What's proved
-`plan` always finishes, with a schedule or a refusal, and never panics or overflows. These hold for every schedule that it returns. The claims are on the public `plan`, in pulse_clock/pulse_clock.stet, and their terms are in pulse_clock/rules.stet. Crossing off is defined in pulse_clock/progress.stet. The first five are proved as pulse_clock/harms.stet words them, which shares no function with the rules or the code.
+The proofs start from the day as the library receives it, and stop before the report is laid out as text. Reading the file and laying out the report are only tested.
+
+The library's `plan` always finishes, with a schedule or a refusal, and never panics or overflows. Every schedule keeps to the rules below. A planned pulse is any that's given a time: in the shift, on overtime or from standby.
+
+**Safety**
 - No planned pulse starts before now, or before the shift.
-- No rolling window that a planned pulse puts load in holds more than its system allows, counting in full each pulse that touches it, planned or fired.
+- No rolling window that a planned pulse puts load in holds more than its system allows. Each pulse that touches the window, planned or fired, counts in full.
 - No part of a planned pulse falls during a hall visit or the clearance after it.
-- No two pulses overlap, and no planned pulse loads a system before the wait for every earlier pulse, planned or fired, is over.
-- No planned pulse starts before the turnaround after every earlier pulse, planned or fired, is over.
-- A turnaround of 0s holds no pulse back, and is never given as broken.
-- The main list has the same times whatever is on standby.
-- Every listed pulse is either crossed off by a fired pulse of its own, by the rule above, or is still to fire, and never both.
-- Every fired pulse is given once, in order of start, with its list and just the limits that it broke.
-- Every main pulse that's still to fire gets a time, in order, and it's the first second after the pulse before it (or from the later of now and the shift's start) that every limit allows.
-- A pulse that had to wait names one of the day's limits, and that limit forbade starting a second sooner.
+- No two pulses overlap.
+- No planned pulse loads a system that's still recovering from an earlier pulse, planned or fired.
+- No planned pulse starts during the turnaround after another pulse, planned or fired.
+
+**Times and reasons**
+- Every main pulse that's still to fire gets a time, in order. It starts as soon as the one before it has ended and every limit allows. The first is timed from now or the shift's start, whichever is later.
+- A pulse that had to wait beyond that names one of the day's limits, and that limit forbade starting a second sooner.
 - The pulses that are said to fit lie wholly inside the shift, and those that overrun end after it.
-- Each standby pulse that's still to fire is either given the first time left in the shift that has room for it, or left out because there's room nowhere. The main pulses on overtime take up room too. Standby pulses choose in the order listed, so none loses its room to one that's less wanted.
+- Standby pulses never change the main list's times. One with a mistake in it does get the whole day refused.
+- Standby pulses choose their times in the order listed. Each that's still to fire gets the first time left in the shift that has room for it, and is left out only if there's none. Main pulses on overtime take up room too.
+- A turnaround of 0s holds no pulse back, and is never given as broken.
 
-It's also proved that `plan` refuses a day just when it has over two billion pulses, counting the log, two systems share a name, a recovery table's loads are out of order, a later row of one waits less than an earlier row, a pulse that's fired or still to fire loads an unknown system or goes past the end of a recovery table, a pulse that's still to fire exceeds a rolling limit by itself, or a fired pulse ends after now or overlaps another. The refusal names a problem that the day really has, with the right pulse, system, row and numbers.
+**The log**
+- Every listed pulse is either crossed off by a fired pulse of its own, as "Planning again" describes, or is still to fire, and never both.
+- Every fired pulse is given once, in order of start, with its list and just the limits that it broke.
 
-These are proved of the command, in src/report.stet and src/main.stet. The first four are about the report's contents, and stop short of laying them out as text.
-- Each pulse of the schedule, planned or fired, appears once, with its own list, start and limits, and each timetable is in order of time. Those in the shift lie wholly inside it, and those on overtime are main pulses that end after it.
-- The counts of pulses that fit agree with the sections, and the totals with the day's two lists, less the pulses that are shown as fired from them.
+**Refusals.** A refusal by `plan` names a problem that the day really has, with the right pulse, system, row and numbers. It refuses a day just when:
+- two systems share a name;
+- a recovery table's loads don't rise from row to row, or a later row waits less than an earlier one;
+- a pulse that's fired or still to fire names an unknown system, even with a load of 0, or goes past the end of a recovery table;
+- a pulse that's still to fire exceeds a rolling limit by itself;
+- a fired pulse ends after now, or overlaps another; or
+- the day has over two billion pulses, counting the log.
+
+**The command**
+- The report holds each pulse of the schedule once, planned or fired, with its own list, start and limits, and each timetable is in order of time. Those in the shift lie wholly inside it, and those on overtime are main pulses that end after it.
+- The counts of pulses that fit agree with the sections. Each total is the length of its list, less the pulses crossed off it.
 - Each visit outside the shift is listed once, in order of start, and no other visit is.
-- The words for a reason are `-` just when the pulse didn't wait, `another pulse` just when one was in its way, and `turnaround` just when that held it. Otherwise they begin with the name of the system or visit that held it, and say which kind of limit that was.
-- Once it's past its options, a run that exits with 0 has printed the whole report on the day that was read, and nothing else. It exits with 1 or 2 just when the day couldn't be read or was refused, and then prints no report. It exits with 3 just when writing the report failed, and returns no other code.
+- A reason is `-` just when the pulse didn't wait, `another pulse` just when one held it back, and `turnaround` just when that did. Any other gives the name of the system or visit that held it, and the kind of limit. The window, visit's end and clearance that it quotes are only tested.
+- Once the options are read, exit code 0 means that the text laid out for that day was all printed, and nothing else. That the text shows every row is only tested.
+- After that point too, the code is 1 or 2 just when the day couldn't be read or was refused, and then no report is printed. It's 3 just when writing the report failed. A panic or a closed pipe ends the command with a different code.
+
+The claims are in pulse_clock/pulse_clock.stet, src/report.stet and src/main.stet. Their terms are defined in pulse_clock/rules.stet, crossing off in pulse_clock/progress.stet, and refusals in pulse_clock/problems.stet. The safety rules are worded separately, in pulse_clock/harms.stet, which shares no function with the other rules or the code.
 
 ## What's only tested
 - Reading the options and the file, including the refusal of a visit, a `now` or a fired pulse that may be meant for the next day, and of a length that isn't whole seconds. Drawn days are written out and read back, and drawn lengths are compared with exact arithmetic.
