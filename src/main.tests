@@ -848,3 +848,83 @@ test "a pulse from before midnight is logged by adding 24 hours to the other tim
     ]
   })
 }
+
+// The day that the tests of mistaken visits and logs begin from.
+const two_shots = """
+  \{
+    "shift": \{"start": "09:00", "end": "10:00"},
+    "clearance": "15m",
+    "turnaround": "3m",
+    "systems": [\{"name": "coil", "recovery": [\{"up_to": 600, "wait": "20m"}]}],
+    "visits": [],
+    "standby": [],
+    "pulses": [
+      \{"name": "a", "length": "8s", "loads": \{"coil": 400}},
+      \{"name": "b", "length": "8s", "loads": \{"coil": 400}}
+    ]
+  }
+  """
+
+fn on_shift(start: Str, end: Str) -> Text {
+  two_shots.replace(`"09:00", "end": "10:00"`, "\"{start}\", \"end\": \"{end}\"")
+}
+
+test "a visit that may be last night's is refused, if it would reach into the shift"
+    with scenarios {
+  input = with_visits(on_shift("00:00", "08:00"), [("repair", "23:30", each("24:30", "23:45:01"))])
+  with_tool(() => {
+    expect run_command("", input: input) == failure(
+      1,
+      "visit repair at 23:30:00 comes after the shift (if it's last night's, add 24 hours to the"
+        + " day's other times, so that the shift is 24:00:00 to 32:00:00, and if it's tonight's,"
+        + " add them to its times too)",
+    )
+  })
+}
+
+test "a late visit is only listed, if last night's would be cleared by the shift's start"
+    with scenarios {
+  with_tool(() => {
+    expect sections(with_visits(on_shift("00:00", "08:00"), [("repair", "23:30", "23:45")]))[..6]
+      == [
+        "Visits outside the shift (check their hours)",
+        "Start|End|Visit",
+        "23:30:00|23:45:00|repair",
+        "In the shift",
+        "Start|End|List|Pulse|Held back by",
+        "00:00:00|00:00:08|main|a|-",
+      ]
+  })
+}
+
+test "the library takes a late visit as it's given" {
+  period = Period { start: 84_600, end: each(88_200, 85_501, 85_500) }
+  day = Day {
+    ..day_file.read(on_shift("00:00", "08:00")),
+    visits: [Visit { name: "repair", period }],
+  }
+
+  expect pulse_clock.plan(day).main[0].start == 0
+}
+
+test "with 24 hours added to the shift, last night's visit and tonight's are told apart"
+    with scenarios {
+  day = on_shift("24:00", "32:00")
+  with_tool(() => {
+    expect sections(with_visits(day, [("repair", "23:30", "24:30")]))[2]
+      == "24:45:00|24:45:08|main|a|repair: hall access until 24:30:00, then 15m clearance"
+    expect sections(with_visits(day, [("repair", "47:30", "48:30")]))
+      == [
+        "Visits outside the shift (check their hours)",
+        "Start|End|Visit",
+        "47:30:00|48:30:00|repair",
+      ] + sections(day)
+  })
+}
+
+test "a late visit that touches the shift is taken as tonight's" with scenarios {
+  with_tool(() => {
+    expect sections(with_visits(on_shift("00:00", "24:00"), [("repair", "23:30", "24:30")]))[2]
+      == "00:00:00|00:00:08|main|a|-"
+  })
+}
