@@ -1,5 +1,5 @@
 import random
-import ./sample_days { file_text, random_day, under_way, without_ambiguous_visits }
+import ./sample_days { file_text, on_the_clock, random_day, under_way, without_ambiguous_visits }
 
 const sample = """
   \{
@@ -103,6 +103,47 @@ test "a file is read as it was meant or refused, whichever way its visits are wr
   midnight = visit.period.start / (24 * hour) * 24 * hour
   visit.period = Period { start: visit.period.start - midnight, end: visit.period.end - midnight }
   if written != meant { expect read(file_text(written)) fails AmbiguousVisit { .. } }
+}
+
+// Returns the message, or none if the day's file reads back as that day.
+fn refusal_of(day: Day) -> Text? {
+  found = read(file_text(day)) catch e { return "{e}" }
+  expect found == day
+  none
+}
+
+// Whether the day has room for a pulse that lasts all of its shift.
+fn is_hall_free(day: Day) -> Bool {
+  pulse = Pulse { name: "all shift", length: day.shift.end - day.shift.start, loads: Map() }
+  pulse_clock.plan(Day { ..day, pulses: [pulse] }).overrun.is_empty()
+}
+
+test "a shift is never taken as free of a visit from the day before that's still going" (
+  seed: Int,
+) {
+  var rng = random.new(seed)
+  for _ in 0..20 {
+    // The visit begins on one day, and the shift on the next. Both are written as the clock shows.
+    step = [1, 900, hour][rng.below(3)]
+    enters = 24 * hour - step * (1 + rng.below(24 * hour / step) / (1 + rng.below(8)))
+    leaves = enters + step * (1 + rng.below(12 * hour / step))
+    start = step * rng.below(6 * hour / step)
+    end = start + step * (1 + rng.below(18 * hour / step))
+    written = Day {
+      shift: Period { start, end },
+      clearance: step * rng.below(3) + rng.below(2),
+      visits: [Visit { name: "repair", period: Period { start: enters, end: leaves } }],
+    }
+
+    meant = Day { ..written, shift: Period { start: start + 24 * hour, end: end + 24 * hour } }
+    if is_hall_free(written) and not is_hall_free(meant) {
+      expect refusal_of(written) is some(message)
+        and message.contains("{on_the_clock(meant.shift.start)} to {on_the_clock(meant.shift.end)}")
+      expect refusal_of(meant) is none
+    } else {
+      expect refusal_of(written) is none
+    }
+  }
 }
 
 fn accepts_now(now: Str) -> Bool {
