@@ -55,6 +55,8 @@ Every pulse needs the turnaround after it, whatever it loads and whichever list 
 
 A visit's hours go on past midnight too. On a shift from `22:00` to `30:00`, a visit at `01:00` is refused, since it most likely means `25:00`.
 
+A visit that may be last night's is refused too. That's one that begins at or after the shift's end and before `24:00`, if 24 hours earlier it would be over and cleared later than the shift's start, such as `23:30` to `24:30` on a shift from `00:00` to `08:00`. If it is last night's, add 24 hours to the day's other times, so that the shift is `24:00` to `32:00`. If it's tonight's, add them to its times too, so that it's `47:30` to `48:30`. **A visit that touches the shift is taken as written,** so on a shift from `00:00` to `24:00`, that visit is tonight's. The library takes every visit's seconds as they're given.
+
 A visit is outside the shift if it's over and cleared by the shift's start, or begins at or after the shift's end. The report lists every such visit straight after the counts, under `Visits outside the shift (check their hours)`, so that you can spot `2:00` typed for 2 p.m. They go by start, with ties in the file's order, and each shows its own end, without the clearance. A listed visit still counts as it's written, so it can hold back a pulse on overtime. Wrong hours that land inside the shift can't be noticed.
 
 A day is refused if a recovery row has a shorter wait than the row before it, even if no pulse loads that system. Equal waits are fine. A wrong wait that keeps the table in order can't be noticed.
@@ -185,7 +187,7 @@ The library's `plan` always finishes, with a schedule or a refusal, and never pa
 The claims are in pulse_clock/pulse_clock.stet, src/report.stet and src/main.stet. Their terms are defined in pulse_clock/rules.stet, crossing off in pulse_clock/progress.stet, and refusals in pulse_clock/problems.stet. The safety rules are worded separately, in pulse_clock/harms.stet, which shares no function with the other rules or the code.
 
 ## What's only tested
-- Reading the options and the file, including the refusal of a visit, a `now` or a fired pulse that may be meant for the next day, and of a length that isn't whole seconds. Drawn days are written out and read back, and drawn lengths are compared with exact arithmetic.
+- Reading the options and the file, including the refusal of a visit, a `now` or a fired pulse that may be meant for the next day, of a visit that may be last night's, and of a length that isn't whole seconds. Drawn days are written out and read back, and drawn lengths are compared with exact arithmetic.
 - Laying the report out: its headings, which cell goes in which column, the order of visits that start together, the order of broken limits and that `turnaround` isn't repeated among them, times and lengths as text, and keeping control characters out. Drawn days go through the whole command, and every printed line is compared. One script runs a day of over 3,000 pulses, and checks the printed times against the limits, and the sections and counts against the times. It then plans that day again, from a log that kept to the plan, from one that broke the limits, and from that one with a turnaround.
 - The wording of refusals, the exit code for a wrong option, and that a full disk is noticed. The refusal of over two billion pulses is proved, but too large to try.
 - That reading and laying out never panic. Overflow there is checked at run time.

@@ -54,6 +54,19 @@ pub AmbiguousVisit is Shown {
   }
 }
 
+// A visit that may have been meant for the night before, such as one at 23:30 on a shift from
+// 00:00.
+pub data LateVisit { visit: Visit, shift: Period }
+
+pub LateVisit is Shown {
+  fn text(self) -> Text {
+    (start, end) = (@shift.start + seconds_per_day, @shift.end + seconds_per_day)
+    "visit {@visit.name} at {clock_text(@visit.period.start)} comes after the shift"
+      + " (if it's last night's, add 24 hours to the day's other times, so that the shift is"
+      + " {clock_text(start)} to {clock_text(end)}, and if it's tonight's, add them to its times too)"
+  }
+}
+
 // A `now` that may have been meant for the next day.
 pub data AmbiguousNow { now: Seconds }
 
@@ -94,6 +107,7 @@ pub fn read(contents: [u8]) -> Day {
 
   for visit in day.visits {
     if is_ambiguous(visit, day) { fail AmbiguousVisit { visit } }
+    if may_be_last_nights(visit, day) { fail LateVisit { visit, shift: day.shift } }
   }
 
   now = day.current_time()
@@ -113,6 +127,14 @@ pub fn read(contents: [u8]) -> Day {
 fn is_ambiguous(visit: Visit, day: Day) -> Bool {
   visit.period.end + day.clearance <= day.shift.start
     and visit.period.start + seconds_per_day < day.shift.end
+}
+
+// Whether a visit comes after the shift as it's written, though a day earlier it wouldn't be
+// cleared by the shift's start. One that's written from 24:00 on can't be a reading of last night's
+// clock.
+fn may_be_last_nights(visit: Visit, day: Day) -> Bool {
+  day.shift.end <= visit.period.start < seconds_per_day
+    and visit.period.end + day.clearance - seconds_per_day > day.shift.start
 }
 
 fn period(start: ClockTime, end: ClockTime) -> Period {

@@ -77,6 +77,22 @@ test accepts_visit {
 
 const hour = 3600
 
+// The shift is from 00:00 to 08:00, and there's no clearance.
+fn accepts_late_visit(start: Int, end: Int) -> Bool {
+  visit = Visit { name: "repair", period: Period { start, end } }
+  day = Day { shift: Period { start: 0, end: 8 * hour }, clearance: 0, visits: [visit] }
+  _ = read(file_text(day)) catch LateVisit(_) { return false }
+  true
+}
+
+test accepts_late_visit {
+  28_799, 86_401 => true
+  28_800, 86_401 => false
+  28_800, 86_400 => true
+  86_399, 86_401 => false
+  86_400, 86_401 => true
+}
+
 // The shift may start at any hour. Its visits begin during it, or in the 4 hours before it.
 fn day_with_visits(edit rng: random.Rng) -> Day {
   step = [1, 900, hour][rng.below(3)]

@@ -18,7 +18,7 @@ pub fn random_day(edit rng: Rng) -> Day {
 
   day.pulses = List.filled_by(rng.below(9), _ => random_pulse(edit rng, day.systems, step, unit))
   day.standby = List.filled_by(rng.below(6), _ => random_pulse(edit rng, day.systems, step, unit))
-  day
+  without_late_visits(day)
 }
 
 // Gives a day a log that pays no heed to its limits, and usually a `now`. Neither could be taken
@@ -44,6 +44,17 @@ pub fn without_ambiguous_visits(day: Day) -> Day {
   visits = day.visits.filter(visit => {
     visit.period.end > day.shift.start - day.clearance
       or visit.period.start >= day.shift.end - 86_400
+  })
+
+  Day { ..day, visits }
+}
+
+// Leaves out the visits that the command refuses, since they might be last night's.
+fn without_late_visits(day: Day) -> Day {
+  visits = day.visits.filter(visit => {
+    visit.period.start < day.shift.end
+      or visit.period.start >= 86_400
+      or visit.period.end + day.clearance <= day.shift.start + 86_400
   })
 
   Day { ..day, visits }
