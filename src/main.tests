@@ -928,3 +928,49 @@ test "a late visit that touches the shift is taken as tonight's" with scenarios 
       == "00:00:00|00:00:08|main|a|-"
   })
 }
+
+fn after_a(loads: Str, failed: Bool = false) -> Text {
+  with_now(with_log(two_shots, [entry("a", "09:00", "8s", loads, failed)]), "09:01")
+}
+
+const shortfall_title = "Logged with under half the listed load (check their loads)"
+
+test "a pulse that's logged without its load is shown before the timetable" with scenarios {
+  stdout = """
+    Shift ends:      10:00:00
+    Now:             09:01:00
+    Main pulses:     1 of 1 fit
+    Standby pulses:  0 of 0 fit
+
+    Already fired
+    Start     End       List  Pulse  Broke
+    09:00:00  09:00:08  main  a      -
+
+    Logged with under half the listed load (check their loads)
+    Start     Pulse  System  Logged  Listed
+    09:00:00  a      coil    0       400
+
+    In the shift
+    Start     End       List  Pulse  Held back by
+    09:03:08  09:03:16  main  b      turnaround
+
+    """
+
+  with_tool(() => {
+    expect run_command("", input: after_a("")) == CommandResult { stdout }
+  })
+}
+
+test "a load is only shown if it's under half, and its pulse didn't fail" with scenarios {
+  with_tool(() => {
+    expect digest(after_a(`"coil": 199`))[6..] == [
+      shortfall_title,
+      "09:00:00|a|coil|199|400",
+      "In the shift",
+      "09:20:08|09:20:16|main|b|coil: recovery",
+    ]
+
+    expect digest(after_a(`"coil": 200`))[6] == "In the shift"
+    expect digest(after_a("", failed: true))[6] == "In the shift"
+  })
+}
