@@ -1,9 +1,11 @@
 // These tests run the real main on a simulated machine.
-import pulse_clock { Day, Limit, Outcome, Period, Pulse, Slot, Visit }
+import pulse_clock { Day, Firing, Limit, Outcome, Period, Pulse, Slot, Visit }
 import random
 import server/scenarios { CommandResult, run_command }
 import ./day_file
-import ./sample_days { file_text, on_the_clock, random_day, under_way, without_ambiguous_visits }
+import ./sample_days {
+  file_text, on_the_clock, random_day, under_way, with_slips, without_ambiguous_visits,
+}
 
 const example: Str = embed "../examples/day.json"
 const example_report: Str = embed "../examples/day.txt"
@@ -166,6 +168,27 @@ fn expected_visits(day: Day) -> List<Text> {
   listed.sorted().map(((_, _, row)) => row)
 }
 
+const shortfall_title = "Logged with under half the listed load (check their loads)"
+
+fn expected_shortfalls(day: Day, fired: [Outcome]) -> List<Text> {
+  var main = copy day.pulses, standby = copy day.standby, rows = List<Text>()
+  for outcome in fired {
+    if outcome.list is :extra | :failed { continue }
+    (start, pulse) = (outcome.firing.start, outcome.firing.pulse)
+    edit list = if outcome.list == :main { main } else { standby }
+    at = list.find_where(other => other.name == pulse.name) else panic("nothing to cross off")
+    crossed = list.remove(at)
+    for name in day.systems.map(each => each.name) {
+      (logged, listed) = (pulse.loads.get(name) else 0, crossed.loads.get(name) else 0)
+      if 2 * i128(logged) < listed {
+        rows.push("{on_the_clock(start)}|{pulse.name}|{name}|{logged}|{listed}")
+      }
+    }
+  }
+
+  rows
+}
+
 // Returns the report's lines, with a | between columns. Only the times and their reasons come from
 // the library. The sections and the counts are worked out again from the day.
 fn expected_lines(day: Day) -> List<Text> {
@@ -197,6 +220,11 @@ fn expected_lines(day: Day) -> List<Text> {
   fired = schedule.fired.map(outcome => expected_fired_row(day, outcome))
   if not day.fired.is_empty() {
     lines += ["", "Already fired", "Start|End|List|Pulse|Broke"] + fired
+  }
+
+  shortfalls = expected_shortfalls(day, schedule.fired)
+  if not shortfalls.is_empty() {
+    lines += ["", shortfall_title, "Start|Pulse|System|Logged|Listed"] + shortfalls
   }
 
   headings = "Start|End|List|Pulse|Held back by"
@@ -933,8 +961,6 @@ fn after_a(loads: Str, failed: Bool = false) -> Text {
   with_now(with_log(two_shots, [entry("a", "09:00", "8s", loads, failed)]), "09:01")
 }
 
-const shortfall_title = "Logged with under half the listed load (check their loads)"
-
 test "a pulse that's logged without its load is shown before the timetable" with scenarios {
   stdout = """
     Shift ends:      10:00:00
@@ -972,5 +998,32 @@ test "a load is only shown if it's under half, and its pulse didn't fail" with s
 
     expect digest(after_a(`"coil": 200`))[6] == "In the shift"
     expect digest(after_a("", failed: true))[6] == "In the shift"
+  })
+}
+
+test "every load that's logged at under half is shown, and no other" (seed: Int) with scenarios {
+  with_tool(() => {
+    // Most of the day is fired, in any order, so that repeats of a name are often crossed off.
+    var rng = random.new(seed)
+    var day = Day { ..random_day(edit rng), visits: [] }
+    for edit pulse in day.pulses { pulse.name = "shot {rng.below(3)}" }
+    for i, edit pulse in day.standby { pulse.name = "spare {i}" }
+    var listed = day.pulses + day.standby, start = day.shift.start
+    rng.shuffle(edit listed)
+    for pulse in listed.first_items(8) {
+      day.fired.push(Firing {
+        pulse: with_slips(edit rng, pulse),
+        start,
+        failed: rng.below(6) == 0,
+      })
+
+      start += pulse.length
+    }
+
+    day.now = start
+    rng.shuffle(edit day.fired)
+    printed = run_command("", input: file_text(day))
+    expect printed.exit_code == 0 and printed.stderr == ""
+    expect printed.stdout.lines().map(with_bars) == expected_lines(day)
   })
 }

@@ -29,14 +29,29 @@ pub fn under_way(edit rng: Rng, day: Day) -> Day {
   var made = Day { ..day, now: if now > day.shift.start { now } else { none } }
   var start = max(min(day.shift.start, now - 86_399), 0)
   for _ in 0..rng.below(8) {
-    pulse = (day.pulses + day.standby).get(rng.below(8)) else continue
-    if start + pulse.length > now { break }
+    listed = (day.pulses + day.standby).get(rng.below(8)) else continue
+    if start + listed.length > now { break }
+    pulse = with_slips(edit rng, listed)
     made.fired.push(Firing { pulse, start, failed: rng.below(4) == 0 })
     start += pulse.length + step * rng.below(3)
   }
 
   rng.shuffle(edit made.fired)
   made
+}
+
+// Returns the pulse as it might be logged, with some loads left out, or at about half.
+pub fn with_slips(edit rng: Rng, listed: Pulse) -> Pulse {
+  var pulse = Pulse { ..listed, loads: Map() }
+  for (system, load) in reverse listed.loads.map((system, load) => (system, load)) {
+    match rng.below(6) {
+      0 => {}
+      1 | 2 => pulse.loads[system] = (load / 2 + rng.below(3) - 1).clamp(0, load)
+      else => pulse.loads[system] = load
+    }
+  }
+
+  pulse
 }
 
 // Leaves out the visits that the command refuses, since they might be meant for the next day.
