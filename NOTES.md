@@ -20,6 +20,7 @@ None.
 14. Every fired pulse is shown once, with just the limits that it broke.
 15. No planned pulse starts before the turnaround after the pulse before it, planned or fired, is over.
 16. A turnaround of 0s is the same as none: it moves no pulse, and is never named.
+17. Every load that's logged at under half that of the pulse it crossed off is shown, and no other.
 
 ## Other rules
 - All of a pulse's load counts in every rolling window that it touches, so it counts from its start until one window after its end.

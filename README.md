@@ -108,6 +108,8 @@ Every fired pulse, failed or not, needs its turnaround, and counts toward recove
 
 A log that broke limits is accepted, and the exit code is still 0. `Broke` gives each limit that would have forbidden the pulse's start, after the pulses fired before it. `turnaround` comes first, and only once. Then come systems, each with its recovery before its rolling limits, and then visits. An overfull window only stops the pulses that load its system.
 
+The plan goes by the logged loads, so a load that's forgotten loses its wait. Straight after `Already fired`, the section `Logged with under half the listed load (check their loads)` has a row for each fired pulse and system where the logged load is less than half that of the pulse it crossed off. Rows go by start, then by the systems' order, and the exit code is still 0. **A wrong load of half or more isn't noticed,** and nor is any on a pulse that's `extra` or `failed`.
+
 A day is refused if a fired pulse ends after now, overlaps another, loads an unknown system or goes past the end of a recovery table. The command also refuses two times that most likely mean the next day: a `now` before the shift's start, if 24 hours later is before its end, and a fired pulse that starts before the shift and 24 hours or more before now. The library takes both as they're given.
 
 To log a pulse from before the day's midnight, write its start as the clock showed it, and add 24 hours to all of the day's own times: the shift, the visits, `now` and the pulses fired since midnight. For a pulse at 23:58 before a shift from 00:00 to 08:00, log it at `23:58`, and write the shift as `24:00` to `32:00`. The report's times then have the 24 hours added too.
@@ -141,7 +143,7 @@ A Schedule has four lists of the pulses still to fire: the `main` pulses that fi
 
 A Day's `turnaround` is in seconds, and 0 by default. In a slot's `held_by` or an outcome's `broke`, it's the Limit `:turnaround(seconds)`.
 
-To plan again, set the Day's `now`, and put a `Firing { pulse, start, failed }` in its `fired` for each pulse. The Schedule's `fired` then has an `Outcome` for each, in order of start, with the `firing`, its `list` and the limits that it `broke`.
+To plan again, set the Day's `now`, and put a `Firing { pulse, start, failed }` in its `fired` for each pulse. The Schedule's `fired` then has an `Outcome` for each, in order of start, with the `firing`, its `list`, the limits that it `broke`, and its `shortfalls`. Those are a `Shortfall { system, logged, listed }` for each load that's under half the crossed-off pulse's, in the systems' order.
 
 ## What's proved
 The proofs start from the day as the library receives it, and stop before the report is laid out as text. Reading the file and laying out the report are only tested.
@@ -167,6 +169,7 @@ The library's `plan` always finishes, with a schedule or a refusal, and never pa
 **The log**
 - Every listed pulse is either crossed off by a fired pulse of its own, as "Planning again" describes, or is still to fire, and never both.
 - Every fired pulse is given once, in order of start, with its list and just the limits that it broke.
+- It's given with each load on the day's systems that's under half that of the pulse it crossed off, and with no other.
 
 **Refusals.** A refusal by `plan` names a problem that the day really has, with the right pulse, system, row and numbers. It refuses a day just when:
 - two systems share a name;
@@ -177,7 +180,7 @@ The library's `plan` always finishes, with a schedule or a refusal, and never pa
 - the day has over two billion pulses, counting the log.
 
 **The command**
-- The report holds each pulse of the schedule once, planned or fired, with its own list, start and limits, and each timetable is in order of time. Those in the shift lie wholly inside it, and those on overtime are main pulses that end after it.
+- The report holds each pulse of the schedule once, planned or fired, with its own list, start, limits and loads under half, and each timetable is in order of time. Those in the shift lie wholly inside it, and those on overtime are main pulses that end after it.
 - The counts of pulses that fit agree with the sections. Each total is the length of its list, less the pulses crossed off it.
 - Each visit outside the shift is listed once, in order of start, and no other visit is.
 - A reason is `-` just when the pulse didn't wait, `another pulse` just when one held it back, and `turnaround` just when that did. Any other gives the name of the system or visit that held it, and the kind of limit. The window, visit's end and clearance that it quotes are only tested.
@@ -188,7 +191,7 @@ The claims are in pulse_clock/pulse_clock.stet, src/report.stet and src/main.ste
 
 ## What's only tested
 - Reading the options and the file, including the refusal of a visit, a `now` or a fired pulse that may be meant for the next day, of a visit that may be last night's, and of a length that isn't whole seconds. Drawn days are written out and read back, and drawn lengths are compared with exact arithmetic.
-- Laying the report out: its headings, which cell goes in which column, the order of visits that start together, the order of broken limits and that `turnaround` isn't repeated among them, times and lengths as text, and keeping control characters out. Drawn days go through the whole command, and every printed line is compared. One script runs a day of over 3,000 pulses, and checks the printed times against the limits, and the sections and counts against the times. It then plans that day again, from a log that kept to the plan, from one that broke the limits, and from that one with a turnaround.
+- Laying the report out: its headings, which cell goes in which column, the order of visits that start together, the order of broken limits and that `turnaround` isn't repeated among them, the order of loads under half and that none is repeated, times and lengths as text, and keeping control characters out. Drawn days go through the whole command, and every printed line is compared. One script runs a day of over 3,000 pulses, and checks the printed times against the limits, and the sections and counts against the times. It then plans that day again, from a log that kept to the plan, from one that broke the limits, and from that one with a turnaround.
 - The wording of refusals, the exit code for a wrong option, and that a full disk is noticed. The refusal of over two billion pulses is proved, but too large to try.
 - That reading and laying out never panic. Overflow there is checked at run time.
 

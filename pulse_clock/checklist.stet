@@ -1,25 +1,29 @@
 // A list of pulses that are crossed off by name.
 //
-// It only keeps counts by name, so that a long log doesn't search a long list again and again.
+// It groups them by name, so that a long log doesn't search a long list again and again.
 part proofs/checklist
 
 import ./day { Pulse }
 
 pub type Checklist {
   pulses: [Pulse],
-  listed: Map<Text, Int>,
+  listed: Map<Text, List<read Pulse>>,
   crossed: Map<Text, Int>,
   names: ProofOnly<List<Text>>,  // those that were crossed off, in order
 }
-  claim every name: Text { tally(@listed, name) == count_named(@pulses, name) }
+  claim every name: Text { identical(group(@listed, name), all_named(@pulses, name)) }
   claim every name: Text {
-    tally(@crossed, name) == @names.count_of(name) <= tally(@listed, name)
+    tally(@crossed, name) == @names.count_of(name) <= count_named(@pulses, name)
   }
 
 pub spec fn Checklist.left(self) -> [Pulse] { without_each(@pulses, @names) }
 
 pub spec fn has_named(pulses: [Pulse], name: Str) -> Bool {
   any pulse in pulses { pulse.name == name }
+}
+
+pub spec fn first_named(pulses: [Pulse], name: Str) -> Pulse? {
+  pulses.first_where(pulse => pulse.name == name)
 }
 
 pub spec fn without_first(pulses: [Pulse], name: Str) -> [Pulse] {
@@ -33,27 +37,29 @@ pub spec fn without_first(pulses: [Pulse], name: Str) -> [Pulse] {
 pub fn Checklist.new(pulses: [Pulse]) -> Checklist {
   claim identical(result.left(), pulses)
 
-  var listed = Map<Text, Int>()
+  var listed = Map<Text, List<read Pulse>>()
   for at, pulse in pulses {
-    invariant every name: Text { tally(listed, name) == count_named(pulses[..at], name) }
+    invariant every name: Text {
+      identical(group(listed, name), all_named(pulses[..at], name))
+    }
 
-    listed.increment(pulse.name)
+    listed.get_or_insert(pulse.name, []).push(pulse)
   }
 
   Checklist { pulses, listed, crossed: Map(), names: proof_only([]) }
 }
 
-// Crosses off the first remaining pulse with this name. Returns false if there's none.
-pub fn Checklist.cross_off(edit self, name: Str) -> Bool {
+// Crosses off the first remaining pulse with this name, if there is one, and returns it.
+pub fn Checklist.cross_off(edit self, name: Str) -> Pulse? {
   claim never panics
-  claim result == has_named((old self).left(), name)
+  claim identical(result, first_named((old self).left(), name))
   claim identical(@left(), without_first((old self).left(), name))
 
-  proof count_left(@pulses, @names, name)
-  if tally(@crossed, name) == tally(@listed, name) { return false }
+  proof named_left(@pulses, @names, name)
+  pulse = try (try @listed.get(name)).get(tally(@crossed, name))
   @crossed.increment(name)
   @names = proof_only(@names + [name])
-  true
+  pulse
 }
 
 // Returns the pulses that haven't been crossed off, in their order.

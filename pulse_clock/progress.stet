@@ -1,15 +1,19 @@
 // Works out from the log which pulses are still to fire.
-import ./checklist { Checklist, has_named, without_first }
-import ./day { Day, Firing, Pulse }
+import ./checklist { Checklist, first_named, has_named, without_first }
+import ./day { Day, Firing, Pulse, Units }
 
 // The list that a fired pulse crossed a pulse off, or why it crossed off none.
 pub type FiredAs = main | standby | extra | failed
 
+// A load that was logged at under half that of the pulse it crossed off, and so may be a slip.
+pub data Shortfall { system: Text, logged: Units, listed: Units }
+
 pub data Progress {
-  log: List<Firing>,     // in order of start
-  lists: List<FiredAs>,  // for each pulse in `log`
-  main: List<Pulse>,     // what's left of the main list
-  standby: List<Pulse>,  // and of the standby list
+  log: List<Firing>,                  // in order of start
+  lists: List<FiredAs>,               // for each pulse in `log`
+  shortfalls: List<List<Shortfall>>,  // for each pulse in `log`
+  main: List<Pulse>,                  // what's left of the main list
+  standby: List<Pulse>,               // and of the standby list
 }
 
 // What's left of the main list, once each pulse in this log has had its turn to cross one off.
@@ -37,6 +41,26 @@ pub spec fn fired_as(day: Day, earlier: [Firing], firing: Firing) -> FiredAs {
   if has_named(standby_left(day, earlier), firing.pulse.name) { :standby } else { :extra }
 }
 
+pub spec fn crossed_off(day: Day, earlier: [Firing], firing: Firing) -> Pulse? {
+  match fired_as(day, earlier, firing) {
+    :main => first_named(main_left(day.pulses, earlier), firing.pulse.name)
+    :standby => first_named(standby_left(day, earlier), firing.pulse.name)
+    :extra | :failed => none
+  }
+}
+
+// Whether these are just the loads that a fired pulse has under half of, on the day's systems.
+pub spec fn are_shortfalls(day: Day, fired: Pulse, crossed: Pulse?, found: [Shortfall]) -> Bool {
+  listed = crossed else return found.size == 0
+  every each: Shortfall {
+    found.has(each)
+      == (each.logged == fired.load_on(each.system)
+        and each.listed == listed.load_on(each.system)
+        and 2 * each.logged < each.listed
+        and any system in day.systems { system.name == each.system })
+  }
+}
+
 pub spec fn is_progress_of(day: Day, progress: Progress) -> Bool {
   identical(progress.log, day.log())
     and identical(progress.main, main_left(day.pulses, progress.log))
@@ -44,6 +68,15 @@ pub spec fn is_progress_of(day: Day, progress: Progress) -> Bool {
     and progress.lists.size == progress.log.size
     and every i, list in progress.lists {
       list == fired_as(day, progress.log[..i], progress.log[i])
+    }
+    and progress.shortfalls.size == progress.log.size
+    and every i, firing in progress.log {
+      are_shortfalls(
+        day,
+        firing.pulse,
+        crossed_off(day, progress.log[..i], firing),
+        progress.shortfalls[i],
+      )
     }
 }
 
@@ -53,30 +86,45 @@ pub fn progress_of(day: Day) -> Progress {
 
   // This saves counting the names.
   if day.fired.is_empty() {
-    return Progress { log: [], lists: [], main: day.pulses, standby: day.standby }
+    return Progress { log: [], lists: [], shortfalls: [], main: day.pulses, standby: day.standby }
   }
 
   log = day.log()
   var main = Checklist.new(day.pulses), standby = Checklist.new(day.standby)
-  var lists = List<FiredAs>()
+  var lists = List<FiredAs>(), shortfalls = List<List<Shortfall>>()
   for at, firing in log {
     invariant identical(main.left(), main_left(day.pulses, log[..at]))
     invariant identical(standby.left(), standby_left(day, log[..at]))
     invariant lists.size == at
       and every i, list in lists { list == fired_as(day, log[..i], log[i]) }
+    invariant shortfalls.size == at and every i, found in shortfalls {
+      are_shortfalls(day, log[i].pulse, crossed_off(day, log[..i], log[i]), found)
+    }
 
-    lists.push(
-      if firing.failed {
-        :failed
-      } else if main.cross_off(firing.pulse.name) {
-        :main
-      } else if standby.cross_off(firing.pulse.name) {
-        :standby
-      } else {
-        :extra
-      }
-    )
+    (list, crossed): (FiredAs, Pulse?) = if firing.failed {
+      (:failed, none)
+    } else if main.cross_off(firing.pulse.name) is some(listed) {
+      (:main, listed)
+    } else if standby.cross_off(firing.pulse.name) is some(listed) {
+      (:standby, listed)
+    } else {
+      (:extra, none)
+    }
+
+    lists.push(list)
+    shortfalls.push(shortfalls_of(day, firing.pulse, crossed))
   }
 
-  Progress { log, lists, main: main.remaining(), standby: standby.remaining() }
+  Progress { log, lists, shortfalls, main: main.remaining(), standby: standby.remaining() }
+}
+
+fn shortfalls_of(day: Day, fired: Pulse, crossed: Pulse?) -> List<Shortfall> {
+  claim never panics
+  claim are_shortfalls(day, fired, crossed, result)
+
+  pulse = crossed else return []
+  day.systems.filter_map(system => {
+    (logged, listed) = (fired.load_on(system.name), pulse.load_on(system.name))
+    if logged < listed - logged { Shortfall { system: system.name, logged, listed } } else { none }
+  })
 }

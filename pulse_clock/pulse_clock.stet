@@ -29,6 +29,7 @@ pub type Time = slots.Time
 pub type Limit = slots.Limit
 pub type Slot = slots.Slot
 pub type FiredAs = progress.FiredAs
+pub type Shortfall = progress.Shortfall
 pub type Outcome = schedule.Outcome
 pub type Schedule = schedule.Schedule
 
@@ -53,7 +54,8 @@ pub fn plan(given: Day) -> Schedule fails Problem {
   // Nothing is planned in the past, or before the shift.
   claim if succeeds { not harms.starts_too_soon(given, timed(result)) }
 
-  // Every fired pulse is shown once, by start, with its list and just the limits that it broke.
+  // Every fired pulse is shown once, by start, with its list, just the limits that it broke, and
+  // just the loads that are under half of those that it crossed off.
   claim if succeeds {
     is_permutation(result.fired.map(outcome => outcome.firing), given.fired)
   }

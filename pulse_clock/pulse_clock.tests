@@ -215,10 +215,18 @@ fn large_day(edit rng: Rng, longest: Int, heaviest: Int) -> Day {
   made
 }
 
-fn cross_off(edit pulses: List<Pulse>, name: Str) -> Bool {
-  at = pulses.find_where(pulse => pulse.name == name) else return false
-  _ = pulses.remove(at)
-  true
+fn cross_off(edit pulses: List<Pulse>, name: Str) -> Pulse? {
+  pulses.remove(try pulses.find_where(pulse => pulse.name == name))
+}
+
+fn under_half(given: Day, shot: Shot, crossed: Pulse?) -> List<Shortfall> {
+  loads = given.systems.map(system => Shortfall {
+    system: system.name,
+    logged: shot.load(system.name),
+    listed: crossed?.loads.get(system.name) else 0,
+  })
+
+  loads.filter(load => 2 * i128(load.logged) < load.listed)
 }
 
 fn compare_with_model(given: Day, search: Search) {
@@ -227,10 +235,25 @@ fn compare_with_model(given: Day, search: Search) {
   expect planned.fired.size == given.fired.size
   for i, firing in given.fired.sorted_by(fired => fired.start) {
     var list: FiredAs = if firing.failed { :failed } else { :extra }
-    if list == :extra and cross_off(edit main, firing.pulse.name) { list = :main }
-    if list == :extra and cross_off(edit standby, firing.pulse.name) { list = :standby }
+    var crossed: Pulse? = none
+    if list == :extra {
+      crossed = cross_off(edit main, firing.pulse.name)
+      if crossed is not none { list = :main }
+    }
+
+    if list == :extra {
+      crossed = cross_off(edit standby, firing.pulse.name)
+      if crossed is not none { list = :standby }
+    }
+
     shot = shot_at(firing.pulse, firing.start)
-    expect planned.fired[i] == Outcome { firing, list, broke: broken_limits(given, booked, shot) }
+    expect planned.fired[i] == Outcome {
+      firing,
+      list,
+      broke: broken_limits(given, booked, shot),
+      shortfalls: under_half(given, shot, crossed),
+    }
+
     booked.push(shot)
   }
 

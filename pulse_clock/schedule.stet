@@ -3,7 +3,9 @@ part proofs/schedule
 
 import ./day { Day, Firing, Pulse, Seconds, max_pulses, max_seconds }
 import ./problems { Problem }
-import ./progress { FiredAs, fired_as, main_left, standby_left }
+import ./progress {
+  FiredAs, Shortfall, are_shortfalls, crossed_off, fired_as, main_left, standby_left,
+}
 import ./rules {
   can_ever_allow, end_of, fills_gaps, fired_slots, fits_nowhere, is_timed_in_order, is_within,
   keeps, takes_turns,
@@ -16,6 +18,7 @@ pub data Outcome {
   firing: Firing,
   list: FiredAs,
   broke: List<Limit>,  // the turnaround, each system's recovery and rolling limits, the visits
+  shortfalls: List<Shortfall> = [],  // in the order of the day's systems
 }
 
 // `main` followed by `overrun` is all that's left of the main list, in its order.
@@ -28,12 +31,13 @@ pub data Schedule {
 }
 
 // Whether these are the day's fired pulses by start, each with the list that it crossed a pulse
-// off, and the limits that forbade it after the pulses before it.
+// off, the loads that it has under half of, and the limits that forbade it after those before it.
 pub spec fn accounts_for_log(day: Day, limits: [Limit], fired: [Outcome]) -> Bool {
   log = day.log()
   fired.size == log.size and every i, outcome in fired {
     identical(outcome.firing, log[i])
       and outcome.list == fired_as(day, log[..i], log[i])
+      and are_shortfalls(day, log[i].pulse, crossed_off(day, log[..i], log[i]), outcome.shortfalls)
       and outcome.broke == rules.broken(limits, fired_slots(day)[..i], log[i].pulse, log[i].start)
   }
 }
@@ -127,6 +131,7 @@ pub fn plan(day: Day) -> Schedule fails Problem {
     firing: progress.log[i],
     list: progress.lists[i],
     broke: broken[i],
+    shortfalls: progress.shortfalls[i],
   })
 
   Schedule { main, overrun, standby, left_out, fired }

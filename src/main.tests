@@ -671,6 +671,8 @@ test "fired pulses cross off the main list, then standby, and are then extras" w
       "09:06:00|09:06:10|main|scan|-",
       "09:08:00|09:08:02|standby|check|-",
       "09:10:00|09:10:02|extra|check|-",
+      shortfall_title,
+      "09:06:00|scan|coil|90|400",
       "In the shift",
       "09:11:10|09:11:18|main|ref|coil: recovery",
       "09:31:18|09:31:30|main|scan|coil: recovery",
@@ -678,7 +680,7 @@ test "fired pulses cross off the main list, then standby, and are then extras" w
 
     spare = `"standby": [{"name": "scan", "length": "2s", "loads": {}}, `
     lines[3] = "Standby pulses:|1 of 1 fit"
-    lines.insert(9, "09:10:02|09:10:04|standby|scan|-")
+    lines.insert(11, "09:10:02|09:10:04|standby|scan|-")
     expect digest(input.replace(`"standby": [`, spare)) == lines
   })
 }
@@ -998,6 +1000,13 @@ test "a load is only shown if it's under half, and its pulse didn't fail" with s
 
     expect digest(after_a(`"coil": 200`))[6] == "In the shift"
     expect digest(after_a("", failed: true))[6] == "In the shift"
+  })
+}
+
+test "a load's row can't send a control character to the terminal" with scenarios {
+  input = after_a("").replace(`"a"`, `"a\n\u001b"`).replace("coil", `c\r`)
+  with_tool(() => {
+    expect digest(input)[7] == "09:00:00|a\u{FFFD}\u{FFFD}|c\u{FFFD}|0|400"
   })
 }
 

@@ -151,6 +151,7 @@ pub fn Report.text(self) -> Text {
   sections = [
     ("Visits outside the shift (check their hours)", visit_table(@outside_visits)),
     ("Already fired", fired_table(@fired)),
+    ("Logged with under half the listed load (check their loads)", shortfall_table(@fired)),
     ("In the shift", timetable(@in_shift)),
     ("Only with overtime", timetable(@overtime)),
     ("Standby pulses with no room", columns(@no_room.map(name => [name]))),
@@ -186,6 +187,24 @@ fn fired_table(fired: [Outcome]) -> Text {
       firing.pulse.name,
       if row.broke.is_empty() { "-" } else { row.broke.map(limit => describe(limit)).join("; ") },
     ])
+  }
+
+  columns(cells)
+}
+
+fn shortfall_table(fired: [Outcome]) -> Text {
+  if fired.all(row => row.shortfalls.is_empty()) { return "" }
+  var cells: List<List<Text>> = [["Start", "Pulse", "System", "Logged", "Listed"]]
+  for row in fired {
+    for load in row.shortfalls {
+      cells.push([
+        clock_text(row.firing.start),
+        row.firing.pulse.name,
+        load.system,
+        "{load.logged}",
+        "{load.listed}",
+      ])
+    }
   }
 
   columns(cells)

@@ -3,6 +3,14 @@ part of checklist
 
 spec fn count_named(pulses: [Pulse], name: Str) -> Int { pulses.count(pulse => pulse.name == name) }
 
+spec fn all_named(pulses: [Pulse], name: Str) -> [Pulse] {
+  pulses.filter(pulse => pulse.name == name)
+}
+
+spec fn group(groups: Map<Text, List<read Pulse>>, name: Str) -> [Pulse] {
+  groups.get(name) else []
+}
+
 spec fn without_each(pulses: [Pulse], names: [Text]) -> [Pulse] {
   name = names.last() else return pulses
   without_first(without_each(pulses, names[..names.size - 1]), name)
@@ -13,6 +21,16 @@ proof fn count_left(pulses: [Pulse], names: [Text], name: Text) {
     == max(count_named(pulses, name) - names.count_of(name), 0)
 
   if names.size > 0 { count_left(pulses, names[..names.size - 1], name) }
+}
+
+proof fn named_left(pulses: [Pulse], names: [Text], name: Text) {
+  require names.count_of(name) <= count_named(pulses, name)
+  claim identical(
+    all_named(without_each(pulses, names), name),
+    all_named(pulses, name)[names.count_of(name)..],
+  )
+
+  if names.size > 0 { named_left(pulses, names[..names.size - 1], name) }
 }
 
 proof fn one_more_listed(pulses: [Pulse], pulse: Pulse, names: [Text]) {
