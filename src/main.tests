@@ -1036,3 +1036,31 @@ test "every load that's logged at under half is shown, and no other" (seed: Int)
     expect printed.stdout.lines().map(with_bars) == expected_lines(day)
   })
 }
+
+// A shift from midnight, with 24 hours added, and `a` in the log.
+fn after_midnight(start: Str, failed: Bool = false) -> Text {
+  with_log(on_shift("24:00", "32:00"), [entry("a", start, "8s", `"coil": 400`, failed)])
+}
+
+test "last night's pulse still counts, but doesn't cross off today's" with scenarios {
+  (failed, list) = each((false, "extra"), (true, "failed"))
+  with_tool(() => {
+    expect digest(after_midnight("23:58", failed))[1..] == [
+      "Main pulses:|2 of 2 fit",
+      "Standby pulses:|0 of 0 fit",
+      "Already fired",
+      "23:58:00|23:58:08|{list}|a|-",
+      "In the shift",
+      "24:18:08|24:18:16|main|a|coil: recovery",
+      "24:38:16|24:38:24|main|b|coil: recovery",
+    ]
+  })
+}
+
+test "a pulse only crosses one off if it starts in the shift, wherever it ends" with scenarios {
+  with_tool(() => {
+    expect digest(with_now(after_midnight("23:59:59"), "24:01"))[5] == "23:59:59|24:00:07|extra|a|-"
+    expect digest(with_now(after_midnight("24:00"), "24:01"))[5..]
+      == ["24:00:00|24:00:08|main|a|-", "In the shift", "24:20:08|24:20:16|main|b|coil: recovery"]
+  })
+}
