@@ -85,6 +85,14 @@ pub fn plan(given: Day) -> Schedule fails Problem {
       == given.standby.size
   }
 
+  // So no pulse is lost to one from before the shift, which is on neither list.
+  claim if succeeds {
+    every outcome in result.fired {
+      outcome.firing.start >= given.shift.start
+        or outcome.list == if outcome.firing.failed { :failed } else { :extra }
+    }
+  }
+
   // No timetable comes from a table in which a later row waits less than an earlier one.
   claim if succeeds { not harms.has_a_falling_wait(given) }
 
