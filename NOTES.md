@@ -16,8 +16,8 @@ None.
 10. Every visit outside the shift is shown once in the report, unless the day is refused.
 11. No timetable comes from a recovery table in which a later row waits less than an earlier one.
 12. No planned pulse starts before now.
-13. Every listed pulse is either crossed off by its own fired pulse or planned, never both.
-14. Every fired pulse is shown once, with just the limits that it broke.
+13. Every listed pulse is either crossed off by its own fired pulse or planned, never both. A pulse from before the shift crosses nothing off.
+14. Every fired pulse counts toward every limit, and is shown once, with just the limits that it broke.
 15. No planned pulse starts before the turnaround after the pulse before it, planned or fired, is over.
 16. A turnaround of 0s is the same as none: it moves no pulse, and is never named.
 17. Every load that's logged at under half that of the pulse it crossed off is shown, and no other.

@@ -104,7 +104,7 @@ stress test
 
 **A pulse that's missing from the log, or a stale `now`, can't be noticed.** The plan is only as safe as those two are true.
 
-Every fired pulse, failed or not, needs its turnaround, and counts toward recovery and rolling limits. In order of start, each one that didn't fail crosses off the first remaining `main` pulse with exactly its name, or else the first remaining `standby` pulse with it, or else is an `extra`. One that `failed` crosses nothing off. The counts cover only the pulses still to fire.
+Every fired pulse, failed or not, needs its turnaround, and counts toward recovery and rolling limits. In order of start, each one crosses off the first remaining `main` pulse with exactly its name, or else the first remaining `standby` pulse with it, or else is an `extra`. One that `failed` crosses nothing off. Nor does one that starts before the shift, such as last night's reference shot, which is an `extra` unless it failed. **If you start early, move the shift's start,** or those pulses will be planned again. The counts cover only the pulses still to fire.
 
 A log that broke limits is accepted, and the exit code is still 0. `Broke` gives each limit that would have forbidden the pulse's start, after the pulses fired before it. `turnaround` comes first, and only once. Then come systems, each with its recovery before its rolling limits, and then visits. An overfull window only stops the pulses that load its system.
 
@@ -168,6 +168,7 @@ The library's `plan` always finishes, with a schedule or a refusal, and never pa
 
 **The log**
 - Every listed pulse is either crossed off by a fired pulse of its own, as "Planning again" describes, or is still to fire, and never both.
+- A fired pulse that starts before the shift crosses nothing off.
 - Every fired pulse is given once, in order of start, with its list and just the limits that it broke.
 - It's given with each load on the day's systems that's under half that of the pulse it crossed off, and with no other.
 

@@ -41,7 +41,7 @@ pub spec fn is_sound(day: Day) -> Bool {
       and waits_never_fall(system.recovery)
       and every i in 0..j { day.systems[i].name != system.name }
   }
-    and every pulse in main_left(day.pulses, day.log()) { can_fire(pulse, day.systems) }
+    and every pulse in main_left(day, day.log()) { can_fire(pulse, day.systems) }
     and every pulse in standby_left(day, day.log()) { can_fire(pulse, day.systems) }
     and is_log_sound(day)
     and day.pulses.size + day.standby.size + day.fired.size <= max_pulses
@@ -110,7 +110,7 @@ pub spec fn has_problem(day: Day, problem: Problem) -> Bool {
 }
 
 spec fn is_fault_of_lists(day: Day, problem: Problem) -> Bool {
-  any pulse in main_left(day.pulses, day.log()) { is_fault_of(pulse, day.systems, problem) }
+  any pulse in main_left(day, day.log()) { is_fault_of(pulse, day.systems, problem) }
     or any pulse in standby_left(day, day.log()) { is_fault_of(pulse, day.systems, problem) }
 }
 

@@ -83,9 +83,12 @@ test "a fired pulse may exceed a rolling limit, but its systems and waits have t
   expect check(day_that_fired("coils", 1, failed)) fails :unknown_system("b", "coils")
 }
 
-test "a pulse that's crossed off isn't checked, but one that failed still is" {
+test "a pulse that's crossed off isn't checked, but one that failed or was fired early still is" {
   (system, load) = each(("coil", 51), ("beam", 31), ("coils", 1))
-  day = day_with(system, load, each(false, true))
-  expect check(Day { ..day, fired: [firing("a", 10)] }) succeeds
-  expect check(Day { ..day, fired: [Firing { ..firing("a", 10), failed: true }] }) fails Problem(_)
+  day = Day { ..day_with(system, load, each(false, true)), now: 1100 }
+  expect check(Day { ..day, fired: [firing("a", 1000)] }) succeeds
+  expect check(Day { ..day, fired: [Firing { ..firing("a", 1000), failed: true }] }) fails Problem(
+    _
+  )
+  expect check(Day { ..day, fired: [firing("a", 999)] }) fails Problem(_)
 }

@@ -16,13 +16,18 @@ pub data Progress {
   standby: List<Pulse>,               // and of the standby list
 }
 
-// What's left of the main list, once each pulse in this log has had its turn to cross one off.
-pub spec fn main_left(main: [Pulse], log: [Firing]) -> [Pulse] {
-  claim result.size <= main.size
+// A pulse that failed is still to fire, and one from before the shift isn't one of this day's.
+pub fn may_cross_off(day: Day, firing: Firing) -> Bool {
+  not firing.failed and firing.start >= day.shift.start
+}
 
-  firing = log.last() else return main
-  before = main_left(main, log[..log.size - 1])
-  if firing.failed { before } else { without_first(before, firing.pulse.name) }
+// What's left of the main list, once each pulse in this log has had its turn to cross one off.
+pub spec fn main_left(day: Day, log: [Firing]) -> [Pulse] {
+  claim result.size <= day.pulses.size
+
+  firing = log.last() else return day.pulses
+  before = main_left(day, log[..log.size - 1])
+  if may_cross_off(day, firing) { without_first(before, firing.pulse.name) } else { before }
 }
 
 pub spec fn standby_left(day: Day, log: [Firing]) -> [Pulse] {
@@ -31,19 +36,23 @@ pub spec fn standby_left(day: Day, log: [Firing]) -> [Pulse] {
   firing = log.last() else return day.standby
   earlier = log[..log.size - 1]
   before = standby_left(day, earlier)
-  if firing.failed or has_named(main_left(day.pulses, earlier), firing.pulse.name) { return before }
+  if not may_cross_off(day, firing) { return before }
+  if has_named(main_left(day, earlier), firing.pulse.name) { return before }
   without_first(before, firing.pulse.name)
 }
 
 pub spec fn fired_as(day: Day, earlier: [Firing], firing: Firing) -> FiredAs {
-  if firing.failed { return :failed }
-  if has_named(main_left(day.pulses, earlier), firing.pulse.name) { return :main }
+  if not may_cross_off(day, firing) {
+    return if firing.failed { :failed } else { :extra }
+  }
+
+  if has_named(main_left(day, earlier), firing.pulse.name) { return :main }
   if has_named(standby_left(day, earlier), firing.pulse.name) { :standby } else { :extra }
 }
 
 pub spec fn crossed_off(day: Day, earlier: [Firing], firing: Firing) -> Pulse? {
   match fired_as(day, earlier, firing) {
-    :main => first_named(main_left(day.pulses, earlier), firing.pulse.name)
+    :main => first_named(main_left(day, earlier), firing.pulse.name)
     :standby => first_named(standby_left(day, earlier), firing.pulse.name)
     :extra | :failed => none
   }
@@ -63,7 +72,7 @@ pub spec fn are_shortfalls(day: Day, fired: Pulse, crossed: Pulse?, found: [Shor
 
 pub spec fn is_progress_of(day: Day, progress: Progress) -> Bool {
   identical(progress.log, day.log())
-    and identical(progress.main, main_left(day.pulses, progress.log))
+    and identical(progress.main, main_left(day, progress.log))
     and identical(progress.standby, standby_left(day, progress.log))
     and progress.lists.size == progress.log.size
     and every i, list in progress.lists {
@@ -93,7 +102,7 @@ pub fn progress_of(day: Day) -> Progress {
   var main = Checklist.new(day.pulses), standby = Checklist.new(day.standby)
   var lists = List<FiredAs>(), shortfalls = List<List<Shortfall>>()
   for at, firing in log {
-    invariant identical(main.left(), main_left(day.pulses, log[..at]))
+    invariant identical(main.left(), main_left(day, log[..at]))
     invariant identical(standby.left(), standby_left(day, log[..at]))
     invariant lists.size == at
       and every i, list in lists { list == fired_as(day, log[..i], log[i]) }
@@ -101,8 +110,8 @@ pub fn progress_of(day: Day) -> Progress {
       are_shortfalls(day, log[i].pulse, crossed_off(day, log[..i], log[i]), found)
     }
 
-    (list, crossed): (FiredAs, Pulse?) = if firing.failed {
-      (:failed, none)
+    (list, crossed): (FiredAs, Pulse?) = if not may_cross_off(day, firing) {
+      (if firing.failed { :failed } else { :extra }, none)
     } else if main.cross_off(firing.pulse.name) is some(listed) {
       (:main, listed)
     } else if standby.cross_off(firing.pulse.name) is some(listed) {

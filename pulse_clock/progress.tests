@@ -14,18 +14,25 @@ fn lengths_left(progress: Progress) -> List<Int> {
 }
 
 test "the first pulse with the name is crossed off, and one that was skipped keeps its place" {
-  expect lengths_left(after([firing("b", 10)])) == [1, 3, 4, 5, 6]
+  expect lengths_left(after([firing("b", 1010)])) == [1, 3, 4, 5, 6]
 }
 
 test "in order of start, repeats cross off the main list, then standby, and then nothing" {
-  progress = after([firing("b", 40), firing("b", 10), firing("b", 30), firing("b", 20)])
-  expect progress.log.map(fired => fired.start) == [10, 20, 30, 40]
+  progress = after([firing("b", 1040), firing("b", 1010), firing("b", 1030), firing("b", 1020)])
+  expect progress.log.map(fired => fired.start) == [1010, 1020, 1030, 1040]
   expect progress.lists == [:main, :main, :standby, :extra]
   expect lengths_left(progress) == [1, 3, 6]
 }
 
 test "a pulse that failed, or whose name is nearly right, crosses nothing off" {
-  progress = after([Firing { ..firing("a", 10), failed: true }, firing("A", 20), firing("a ", 30)])
+  progress =
+    after([Firing { ..firing("a", 1010), failed: true }, firing("A", 1020), firing("a ", 1030)])
   expect progress.lists == [:failed, :extra, :extra]
   expect lengths_left(progress) == [1, 2, 3, 4, 5, 6]
+}
+
+test "a pulse from before the shift crosses nothing off, on either list" {
+  progress = after([firing("a", 980), firing("d", 990), firing("b", 999), firing("c", 1004)])
+  expect progress.lists == [:extra, :extra, :extra, :main]
+  expect lengths_left(progress) == [1, 2, 4, 5, 6]
 }

@@ -104,7 +104,7 @@ pub fn plan(given: Day) -> Schedule fails Problem {
     is_timed_in_order(
       limits_of(given),
       fired_slots(given),
-      main_left(given.pulses, given.log()),
+      main_left(given, given.log()),
       given.plans_from(),
       main_list(result),
     )

@@ -236,12 +236,13 @@ fn compare_with_model(given: Day, search: Search) {
   for i, firing in given.fired.sorted_by(fired => fired.start) {
     var list: FiredAs = if firing.failed { :failed } else { :extra }
     var crossed: Pulse? = none
-    if list == :extra {
+    is_todays = firing.start >= given.shift.start
+    if list == :extra and is_todays {
       crossed = cross_off(edit main, firing.pulse.name)
       if crossed is not none { list = :main }
     }
 
-    if list == :extra {
+    if list == :extra and is_todays {
       crossed = cross_off(edit standby, firing.pulse.name)
       if crossed is not none { list = :standby }
     }

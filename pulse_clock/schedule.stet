@@ -63,7 +63,7 @@ pub fn plan(day: Day) -> Schedule fails Problem {
     is_timed_in_order(
       limits_of(day),
       fired_slots(day),
-      main_left(day.pulses, day.log()),
+      main_left(day, day.log()),
       day.plans_from(),
       result.main + result.overrun,
     )
@@ -243,4 +243,6 @@ pub proof fn standby_delays_nothing(day: Day, other_standby: List<Pulse>) {
   claim if plan(day) returns one and plan(Day { ..day, standby: other_standby }) returns other {
     identical(one.main, other.main) and identical(one.overrun, other.overrun)
   }
+
+  main_left_ignores_standby(day, other_standby, day.log())
 }
