@@ -1064,3 +1064,55 @@ test "a pulse only crosses one off if it starts in the shift, wherever it ends" 
       == ["24:00:00|24:00:08|main|a|-", "In the shift", "24:20:08|24:20:16|main|b|coil: recovery"]
   })
 }
+
+// Each of these standby pulses is a name and its loads, and lasts 2s.
+fn with_spares(spares: [(Str, Str)]) -> Text {
+  entries = spares.map(((name, loads)) => {
+    "\{\"name\": \"{name}\", \"length\": \"2s\", \"loads\": \{{loads}}}"
+  })
+
+  two_shots.replace(`"standby": []`, "\"standby\": [{entries.join(", ")}]")
+}
+
+// Logs `a`, and then a pulse of 2s with no loads as soon as the turnaround is over.
+fn after_a_spare(input: Str, name: Str, failed: Bool = false) -> Text {
+  log = [entry("a", "09:00", "8s", `"coil": 400`), entry(name, "09:03:08", "2s", "", failed)]
+  with_now(with_log(input, log), "09:04")
+}
+
+test "a log can't name a standby pulse that shares its name with a different pulse" with scenarios {
+  (name, day) = each(
+    ("b", with_spares([("b", "")])),
+    ("check", with_spares([("check", `"coil": 100`), ("check", "")])),
+  )
+
+  input = after_a_spare(day, name)
+  message = "fired pulse {name} could be a standby pulse or a different one with the same name"
+    + " (rename the standby pulse, in the log too if it's the one that was fired)"
+  with_tool(() => { expect run_command("", input: input) == failure(1, message) })
+  expect pulse_clock.plan(day_file.read(input)) fails pulse_clock.Problem(problem)
+    and "{problem}" == message
+}
+
+test "a shared name is accepted until it would cross a pulse off" with scenarios {
+  day = with_spares([("b", "")])
+  main_b = "09:20:08|09:20:16|main|b|coil: recovery"
+  with_tool(() => {
+    expect digest(day)[5..] == ["09:03:08|09:03:10|standby|b|turnaround", main_b]
+    expect digest(after_a_spare(day, "b", failed: true))[8..]
+      == ["09:06:10|09:06:12|standby|b|turnaround", main_b]
+    expect digest(with_log(day, [entry("b", "08:00", "2s", "")]))[4..]
+      == ["08:00:00|08:00:02|extra|b|-"] + digest(day)[3..]
+  })
+}
+
+test "pulses that only differ by a load of 0 may share a name" with scenarios {
+  input = after_a_spare(with_spares([("check", `"coil": 0`), ("check", "")]), "check")
+  with_tool(() => {
+    expect digest(input)[6..9] == [
+      "09:03:08|09:03:10|standby|check|-",
+      "In the shift",
+      "09:06:10|09:06:12|standby|check|turnaround",
+    ]
+  })
+}
