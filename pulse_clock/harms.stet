@@ -4,7 +4,7 @@
 // and `rest_after`, so that a slip in one of those can't change both a rule and its check.
 part proofs/harms
 
-import ./day { Day, RecoveryRow, RollingLimit, System }
+import ./day { Day, Pulse, RecoveryRow, RollingLimit, System }
 import ./slots { Limit, Slot }
 
 // Every pulse in the log, failed or not.
@@ -114,4 +114,16 @@ pub spec fn has_a_falling_wait(day: Day) -> Bool {
       any i in 0..j { later.wait < system.recovery[i].wait }
     }
   }
+}
+
+// Whether someone who logged this pulse's name could have fired a listed pulse of another length or
+// other loads. If only the main list has the name, its order tells them apart.
+pub spec fn could_be_mistaken(day: Day, crossed: Pulse) -> Bool {
+  any spare in day.standby { spare.name == crossed.name }
+    and any fired in day.pulses + day.standby {
+      fired.name == crossed.name
+        and (fired.length != crossed.length or any system: Text {
+          (fired.loads.get(system) else 0) != (crossed.loads.get(system) else 0)
+        })
+    }
 }

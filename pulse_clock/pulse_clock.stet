@@ -93,6 +93,15 @@ pub fn plan(given: Day) -> Schedule fails Problem {
     }
   }
 
+  // Nor is one lost to a different pulse that shares its name, if either could be on standby.
+  claim if succeeds {
+    every i, firing in given.log() {
+      if progress.crossed_off(given, given.log()[..i], firing) is some(crossed) {
+        not harms.could_be_mistaken(given, crossed)
+      }
+    }
+  }
+
   // No timetable comes from a table in which a later row waits less than an earlier one.
   claim if succeeds { not harms.has_a_falling_wait(given) }
 

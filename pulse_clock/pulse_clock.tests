@@ -389,3 +389,59 @@ test "a day with a real or extreme turnaround has the model's schedule" (seed: I
     compare_with_model(with_large_log(edit rng, given, longest, heaviest), :releases)
   }
 }
+
+// What tells a pulse from another: its name, its length and the loads that aren't 0.
+fn essence(pulse: Pulse) -> Text {
+  loads = pulse.loads.filter_map((system, load) => if load > 0 { (system, load) } else { none })
+  "{pulse.name} {pulse.length} {loads.sorted()}"
+}
+
+fn logs_an_ambiguous_name(given: Day) -> Bool {
+  given.fired.any(firing => {
+    not firing.failed and firing.start >= given.shift.start and given.standby.any(spare => {
+      spare.name == firing.pulse.name and (given.pulses + given.standby).any(other => {
+        other.name == spare.name and essence(other) != essence(spare)
+      })
+    })
+  })
+}
+
+// Makes some pulses share a name with another, and often all else but one load or a second.
+fn with_namesakes(edit rng: Rng, given: Day) -> Day {
+  var all = given.pulses + given.standby
+  for i in 1..all.size {
+    if rng.below(3) > 0 { continue }
+    var twin = copy all[rng.below(i)]
+    if rng.below(4) == 0 { twin.length += 1 }
+    for system in given.systems {
+      if rng.below(4) == 0 { twin.loads[system.name] = rng.below(2) }
+    }
+
+    all[i] = twin
+  }
+
+  Day { ..given, pulses: all[..given.pulses.size], standby: all[given.pulses.size..] }
+}
+
+test "a log that keeps to the timetable leaves just the pulses that weren't fired" (seed: Int) {
+  set_time_limit(120s)
+  var rng = random.new(seed)
+  drawn = random_day(edit rng)
+  var given = with_namesakes(edit rng, drawn), planned = plan(given)
+  var to_fire = (given.pulses + given.standby).map(essence).sorted()
+
+  // The day is planned again after each pulse, and the first in its timetable is fired next.
+  while (planned.main + planned.overrun + planned.standby).min_by(slot => slot.start)
+      is some(next) {
+    given.fired.push(Firing { pulse: next.pulse, start: next.start })
+    given.now = next.end()
+    _ = to_fire.remove(to_fire.find(essence(next.pulse)) else panic("it isn't still to fire"))
+    planned = plan(given) catch _ {
+      expect logs_an_ambiguous_name(given)
+      return
+    }
+
+    slots = planned.main + planned.overrun + planned.standby
+    expect (slots.map(slot => slot.pulse) + planned.left_out).map(essence).sorted() == to_fire
+  }
+}
