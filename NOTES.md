@@ -21,6 +21,7 @@ None.
 15. No planned pulse starts before the turnaround after the pulse before it, planned or fired, is over.
 16. A turnaround of 0s is the same as none: it moves no pulse, and is never named.
 17. Every load that's logged at under half that of the pulse it crossed off is shown, and no other.
+18. A log that keeps to the timetable exactly never crosses off a pulse whose length or loads differ from the one fired.
 
 ## Other rules
 - All of a pulse's load counts in every rolling window that it touches, so it counts from its start until one window after its end.
@@ -38,5 +39,6 @@ None.
 - A fired pulse lasts at least a second, even if it failed. It may end just at now, or just as the next one starts.
 - A fired pulse has to be over by `now` even when that is before the shift's start.
 - A load of 0 is the same as no load, and needs no recovery.
-- Pulses may share a name, as repeats do.
+- Pulses may share a name, as repeats do. An ambiguous one is accepted, with no warning, until it's logged.
+- Whether a name is ambiguous goes by the whole lists, with the pulses that are already crossed off.
 - Times are plain clock readings, with no date or time zone, so a clock change during the shift isn't allowed for.

@@ -108,6 +108,8 @@ Every fired pulse, failed or not, needs its turnaround, and counts toward recove
 
 A log that broke limits is accepted, and the exit code is still 0. `Broke` gives each limit that would have forbidden the pulse's start, after the pulses fired before it. `turnaround` comes first, and only once. Then come systems, each with its recovery before its rolling limits, and then visits. An overfull window only stops the pulses that load its system.
 
+A name is ambiguous if a standby pulse shares it with another pulse, on either list, of a different length or loads. A load of 0 is no load. A day whose log has an ambiguous name is refused, unless that entry failed or started before the shift. Rename the standby pulse, in the log too if it's the one that was fired. Names that are repeated only on the main list are fine.
+
 The plan goes by the logged loads, so a load that's forgotten loses its wait. Straight after `Already fired`, the section `Logged with under half the listed load (check their loads)` has a row for each fired pulse and system where the logged load is less than half that of the pulse it crossed off. Rows go by start, then by the systems' order, and the exit code is still 0. **A wrong load of half or more isn't noticed,** and nor is any on a pulse that's `extra` or `failed`.
 
 A day is refused if a fired pulse ends after now, overlaps another, loads an unknown system or goes past the end of a recovery table. The command also refuses two times that most likely mean the next day: a `now` before the shift's start, if 24 hours later is before its end, and a fired pulse that starts before the shift and 24 hours or more before now. The library takes both as they're given.
@@ -162,13 +164,14 @@ The library's `plan` always finishes, with a schedule or a refusal, and never pa
 - Every main pulse that's still to fire gets a time, in order. It starts as soon as the one before it has ended and every limit allows. The first is timed from now or the shift's start, whichever is later.
 - A pulse that had to wait beyond that names one of the day's limits, and that limit forbade starting a second sooner.
 - The pulses that are said to fit lie wholly inside the shift, and those that overrun end after it.
-- Standby pulses never change the main list's times. One with a mistake in it does get the whole day refused.
+- Standby pulses never change the main list's times. One with a mistake in it, or an ambiguous name that's logged, does get the whole day refused.
 - Standby pulses choose their times in the order listed. Each that's still to fire gets the first time left in the shift that has room for it, and is left out only if there's none. Main pulses on overtime take up room too.
 - A turnaround of 0s holds no pulse back, and is never given as broken.
 
 **The log**
 - Every listed pulse is either crossed off by a fired pulse of its own, as "Planning again" describes, or is still to fire, and never both.
 - A fired pulse that starts before the shift crosses nothing off.
+- If a name is on the standby list, a pulse that's crossed off under it has the length and loads of every listed pulse with that name, so it doesn't matter which was fired. That the right one is crossed off for a name that's only on the main list, when the log keeps to the timetable, is only tested.
 - Every fired pulse is given once, in order of start, with its list and just the limits that it broke.
 - It's given with each load on the day's systems that's under half that of the pulse it crossed off, and with no other.
 
@@ -177,7 +180,8 @@ The library's `plan` always finishes, with a schedule or a refusal, and never pa
 - a recovery table's loads don't rise from row to row, or a later row waits less than an earlier one;
 - a pulse that's fired or still to fire names an unknown system, even with a load of 0, or goes past the end of a recovery table;
 - a pulse that's still to fire exceeds a rolling limit by itself;
-- a fired pulse ends after now, or overlaps another; or
+- a fired pulse ends after now, or overlaps another;
+- a fired pulse has an ambiguous name, and neither failed nor started before the shift; or
 - the day has over two billion pulses, counting the log.
 
 **The command**
@@ -188,7 +192,7 @@ The library's `plan` always finishes, with a schedule or a refusal, and never pa
 - Once the options are read, exit code 0 means that the text laid out for that day was all printed, and nothing else. That the text shows every row is only tested.
 - After that point too, the code is 1 or 2 just when the day couldn't be read or was refused, and then no report is printed. It's 3 just when writing the report failed. A panic or a closed pipe ends the command with a different code.
 
-The claims are in pulse_clock/pulse_clock.stet, src/report.stet and src/main.stet. Their terms are defined in pulse_clock/rules.stet, crossing off in pulse_clock/progress.stet, and refusals in pulse_clock/problems.stet. The safety rules are worded separately, in pulse_clock/harms.stet, which shares no function with the other rules or the code.
+The claims are in pulse_clock/pulse_clock.stet, src/report.stet and src/main.stet. Their terms are defined in pulse_clock/rules.stet, crossing off in pulse_clock/progress.stet, and refusals in pulse_clock/problems.stet. The safety rules and the rule on shared names are worded separately, in pulse_clock/harms.stet, which shares no function with the other rules or the code.
 
 ## What's only tested
 - Reading the options and the file, including the refusal of a visit, a `now` or a fired pulse that may be meant for the next day, of a visit that may be last night's, and of a length that isn't whole seconds. Drawn days are written out and read back, and drawn lengths are compared with exact arithmetic.
@@ -196,4 +200,4 @@ The claims are in pulse_clock/pulse_clock.stet, src/report.stet and src/main.ste
 - The wording of refusals, the exit code for a wrong option, and that a full disk is noticed. The refusal of over two billion pulses is proved, but too large to try.
 - That reading and laying out never panic. Overflow there is checked at run time.
 
-`plan` is also compared with a separate model, which tries every second of small days, and each second at which something ends on days with real or extreme times and loads, with and without a log or a turnaround. Nothing is proved about how much time or memory `plan` takes.
+`plan` is also compared with a separate model, which tries every second of small days, and each second at which something ends on days with real or extreme times and loads, with and without a log or a turnaround. Drawn days with shared names are fired to their timetables and planned again after each pulse, which has to leave just the pulses that weren't fired. Nothing is proved about how much time or memory `plan` takes.

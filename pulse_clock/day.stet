@@ -87,6 +87,17 @@ pub fn Pulse.load_on(self, system: Str) -> Units {
   @loads.get(system) else 0
 }
 
+// Whether two pulses have the same length and loads, where a load of 0 is no load.
+pub fn Pulse.is_like(self, other: Pulse) -> Bool {
+  claim result
+    == (@length == other.length
+      and every system: Text { @load_on(system) == other.load_on(system) })
+
+  @length == other.length
+    and @loads.all((system, load) => other.load_on(system) == load)
+    and other.loads.all((system, load) => @load_on(system) == load)
+}
+
 // Returns the rest that the system needs after a load, or none if its table doesn't go that high.
 pub fn System.rest_after(self, load: Units) -> Seconds? {
   claim if load == 0 or @recovery.is_empty() {

@@ -1,6 +1,6 @@
 // Finds the mistakes that keep a day from being timed.
 import ./day { Day, Firing, Pulse, RecoveryRow, System, Units, max_pulses }
-import ./progress { Progress, is_progress_of, main_left, progress_of, standby_left }
+import ./progress { Progress, is_progress_of, main_left, may_cross_off, progress_of, standby_left }
 
 pub type Problem =
   | repeated_system(system: Text)
@@ -12,6 +12,7 @@ pub type Problem =
   | too_many_pulses
   | ends_after_now(pulse: Text)
   | fired_together(pulse: Text, other: Text)
+  | ambiguous_name(pulse: Text)
 
 pub Problem is Shown {
   fn text(self) -> Text {
@@ -30,6 +31,9 @@ pub Problem is Shown {
       :ends_after_now(pulse) =>
         "fired pulse {pulse} ends after now (which is the shift's start, unless it's given)"
       :fired_together(pulse, other) => "fired pulse {pulse} overlaps fired pulse {other}"
+      :ambiguous_name(pulse) =>
+        "fired pulse {pulse} could be a standby pulse or a different one with the same name"
+          + " (rename the standby pulse, in the log too if it's the one that was fired)"
     }
   }
 }
@@ -44,6 +48,7 @@ pub spec fn is_sound(day: Day) -> Bool {
     and every pulse in main_left(day, day.log()) { can_fire(pulse, day.systems) }
     and every pulse in standby_left(day, day.log()) { can_fire(pulse, day.systems) }
     and is_log_sound(day)
+    and are_logged_names_clear(day)
     and day.pulses.size + day.standby.size + day.fired.size <= max_pulses
 }
 
@@ -51,6 +56,20 @@ pub spec fn is_sound(day: Day) -> Bool {
 pub spec fn is_log_sound(day: Day) -> Bool {
   are_apart(day.fired) and every firing in day.fired {
     firing.end() <= day.current_time() and has_known_loads(firing.pulse, day.systems)
+  }
+}
+
+pub spec fn are_logged_names_clear(day: Day) -> Bool {
+  every firing in day.fired {
+    not may_cross_off(day, firing) or not is_ambiguous(day, firing.pulse.name)
+  }
+}
+
+// Whether a standby pulse shares this name with a different pulse, on either list.
+spec fn is_ambiguous(day: Day, name: Str) -> Bool {
+  any spare in day.standby {
+    spare.name == name
+      and any other in day.pulses + day.standby { other.name == name and not spare.is_like(other) }
   }
 }
 
@@ -106,6 +125,8 @@ pub spec fn has_problem(day: Day, problem: Problem) -> Bool {
         i != j and one.pulse.name == name and other.pulse.name == other_name and overlap(one, other)
       }
     }
+    :ambiguous_name(name) => is_ambiguous(day, name)
+      and any firing in day.fired { firing.pulse.name == name and may_cross_off(day, firing) }
   }
 }
 
@@ -156,6 +177,7 @@ pub fn check(day: Day) -> Progress fails Problem {
   }
 
   check_log(day)
+  check_logged_names(day)
   progress = progress_of(day)
   for pulse in progress.main { check_pulse(pulse, day.systems) }
   for pulse in progress.standby { check_pulse(pulse, day.systems) }
@@ -213,6 +235,57 @@ fn check_overlaps(day: Day) fails Problem {
       fail :fired_together(log[i].pulse.name, log[i - 1].pulse.name)
     }
   }
+}
+
+// A standby pulse can go before any other, so only its name says which pulse it was.
+fn check_logged_names(day: Day) fails Problem {
+  claim succeeds == are_logged_names_clear(day)
+  claim if fails Problem(problem) { has_problem(day, problem) }
+
+  if day.fired.is_empty() { return }
+  ambiguous = ambiguous_names(day)
+  for firing in day.fired {
+    if may_cross_off(day, firing) and ambiguous.has(firing.pulse.name) {
+      fail :ambiguous_name(firing.pulse.name)
+    }
+  }
+}
+
+fn ambiguous_names(day: Day) -> Set<Text> {
+  claim every name: Text { result.has(name) == is_ambiguous(day, name) }
+
+  // If every pulse with a name is like one of them, they're all alike, so one of each will do.
+  spares = one_of_each_name(day.standby)
+  unlike_names(day.pulses, spares).union(unlike_names(day.standby, spares))
+}
+
+fn one_of_each_name(pulses: [Pulse]) -> Map<Text, read Pulse> {
+  claim every pulse in pulses { result.has(pulse.name) }
+  claim every name, kept in result {
+    kept.name == name and any pulse in pulses { identical(pulse, kept) }
+  }
+
+  var found = Map<Text, read Pulse>()
+  for pulse in pulses { found[pulse.name] = pulse }
+  found
+}
+
+// Returns the names of the pulses that differ from the sample with their name.
+fn unlike_names(pulses: [Pulse], samples: Map<Text, read Pulse>) -> Set<Text> {
+  claim every name: Text {
+    result.has(name)
+      == (samples.get(name) is some(sample)
+        and any pulse in pulses { pulse.name == name and not sample.is_like(pulse) })
+  }
+
+  var names = Set<Text>()
+  for pulse in pulses {
+    if samples.get(pulse.name) is some(sample) and not sample.is_like(pulse) {
+      names.add(pulse.name)
+    }
+  }
+
+  names
 }
 
 fn check_pulse(pulse: Pulse, systems: [System]) fails Problem {

@@ -24,6 +24,9 @@ pub fn may_cross_off(day: Day, firing: Firing) -> Bool {
 // What's left of the main list, once each pulse in this log has had its turn to cross one off.
 pub spec fn main_left(day: Day, log: [Firing]) -> [Pulse] {
   claim result.size <= day.pulses.size
+  claim every left in result {
+    any pulse in day.pulses { identical(pulse, left) }
+  }
 
   firing = log.last() else return day.pulses
   before = main_left(day, log[..log.size - 1])
@@ -32,6 +35,9 @@ pub spec fn main_left(day: Day, log: [Firing]) -> [Pulse] {
 
 pub spec fn standby_left(day: Day, log: [Firing]) -> [Pulse] {
   claim result.size <= day.standby.size
+  claim every left in result {
+    any pulse in day.standby { identical(pulse, left) }
+  }
 
   firing = log.last() else return day.standby
   earlier = log[..log.size - 1]

@@ -172,6 +172,7 @@ pub fn plan(given: Day) -> Schedule fails Problem {
   proof schedule.lists_add_up(given, given.log(), planned.fired)
   proof harms.limits_prevent_harm(given, timed(planned))
   proof harms.turnarounds_hold(given, timed(planned))
+  proof harms.clear_names_prevent_mistakes(given)
   planned
 }
 

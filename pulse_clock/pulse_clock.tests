@@ -229,7 +229,40 @@ fn under_half(given: Day, shot: Shot, crossed: Pulse?) -> List<Shortfall> {
   loads.filter(load => 2 * i128(load.logged) < load.listed)
 }
 
-fn compare_with_model(given: Day, search: Search) {
+// What tells a pulse from another: its name, its length and the loads that aren't 0.
+fn essence(pulse: Pulse) -> Text {
+  loads = pulse.loads.filter_map((system, load) => if load > 0 { (system, load) } else { none })
+  "{pulse.name} {pulse.length} {loads.sorted()}"
+}
+
+fn is_logged_and_ambiguous(given: Day, name: Str) -> Bool {
+  spares = given.standby.filter(pulse => pulse.name == name)
+  namesakes = given.pulses.filter(pulse => pulse.name == name) + spares
+  spares.any(spare => namesakes.any(other => essence(other) != essence(spare)))
+    and given.fired.any(firing => {
+      firing.pulse.name == name and not firing.failed and firing.start >= given.shift.start
+    })
+}
+
+// Expects a refusal for each ambiguous name in the log, and renames a standby pulse as it says.
+fn told_apart(drawn: Day) -> Day {
+  var given = copy drawn
+  while given.standby.any(spare => is_logged_and_ambiguous(given, spare.name)) {
+    _ = plan(given) catch :ambiguous_name(name) {
+      expect is_logged_and_ambiguous(given, name)
+      at = given.standby.find_where(spare => spare.name == name) else panic("it's on standby")
+      given.standby[at].name = "renamed {at}"
+      continue
+    }
+
+    panic("a log with an ambiguous name was accepted")
+  }
+
+  given
+}
+
+fn compare_with_model(drawn: Day, search: Search) {
+  given = told_apart(drawn)
   planned = plan(given)
   var main = copy given.pulses, standby = copy given.standby, booked = List<Shot>()
   expect planned.fired.size == given.fired.size
@@ -390,22 +423,6 @@ test "a day with a real or extreme turnaround has the model's schedule" (seed: I
   }
 }
 
-// What tells a pulse from another: its name, its length and the loads that aren't 0.
-fn essence(pulse: Pulse) -> Text {
-  loads = pulse.loads.filter_map((system, load) => if load > 0 { (system, load) } else { none })
-  "{pulse.name} {pulse.length} {loads.sorted()}"
-}
-
-fn logs_an_ambiguous_name(given: Day) -> Bool {
-  given.fired.any(firing => {
-    not firing.failed and firing.start >= given.shift.start and given.standby.any(spare => {
-      spare.name == firing.pulse.name and (given.pulses + given.standby).any(other => {
-        other.name == spare.name and essence(other) != essence(spare)
-      })
-    })
-  })
-}
-
 // Makes some pulses share a name with another, and often all else but one load or a second.
 fn with_namesakes(edit rng: Rng, given: Day) -> Day {
   var all = given.pulses + given.standby
@@ -436,12 +453,14 @@ test "a log that keeps to the timetable leaves just the pulses that weren't fire
     given.fired.push(Firing { pulse: next.pulse, start: next.start })
     given.now = next.end()
     _ = to_fire.remove(to_fire.find(essence(next.pulse)) else panic("it isn't still to fire"))
-    planned = plan(given) catch _ {
-      expect logs_an_ambiguous_name(given)
+    planned = plan(given) catch :ambiguous_name(name) {
+      expect is_logged_and_ambiguous(given, name)
       return
     }
 
     slots = planned.main + planned.overrun + planned.standby
     expect (slots.map(slot => slot.pulse) + planned.left_out).map(essence).sorted() == to_fire
   }
+
+  compare_with_model(given, :releases)
 }

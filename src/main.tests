@@ -659,11 +659,19 @@ test "a log that broke limits says which, and still gets a plan" with scenarios 
   })
 }
 
+fn ambiguous(name: Str) -> CommandResult {
+  failure(
+    1,
+    "fired pulse {name} could be a standby pulse or a different one with the same name"
+      + " (rename the standby pulse, in the log too if it's the one that was fired)",
+  )
+}
+
 test "fired pulses cross off the main list, then standby, and are then extras" with scenarios {
   scan = entry("scan", "09:06", "10s", `"coil": 90, "beam": 100`)
   input = morning_after("09:10:02", [scan, check_at("09:10"), check_at("09:08")])
   with_tool(() => {
-    var lines = digest(input)
+    lines = digest(input)
     expect lines[2..] == [
       "Main pulses:|2 of 2 fit",
       "Standby pulses:|0 of 0 fit",
@@ -679,9 +687,7 @@ test "fired pulses cross off the main list, then standby, and are then extras" w
     ]
 
     spare = `"standby": [{"name": "scan", "length": "2s", "loads": {}}, `
-    lines[3] = "Standby pulses:|1 of 1 fit"
-    lines.insert(11, "09:10:02|09:10:04|standby|scan|-")
-    expect digest(input.replace(`"standby": [`, spare)) == lines
+    expect run_command("", input: input.replace(`"standby": [`, spare)) == ambiguous("scan")
   })
 }
 
@@ -1087,11 +1093,9 @@ test "a log can't name a standby pulse that shares its name with a different pul
   )
 
   input = after_a_spare(day, name)
-  message = "fired pulse {name} could be a standby pulse or a different one with the same name"
-    + " (rename the standby pulse, in the log too if it's the one that was fired)"
-  with_tool(() => { expect run_command("", input: input) == failure(1, message) })
+  with_tool(() => { expect run_command("", input: input) == ambiguous(name) })
   expect pulse_clock.plan(day_file.read(input)) fails pulse_clock.Problem(problem)
-    and "{problem}" == message
+    and problem == :ambiguous_name(name)
 }
 
 test "a shared name is accepted until it would cross a pulse off" with scenarios {
@@ -1103,6 +1107,19 @@ test "a shared name is accepted until it would cross a pulse off" with scenarios
       == ["09:06:10|09:06:12|standby|b|turnaround", main_b]
     expect digest(with_log(day, [entry("b", "08:00", "2s", "")]))[4..]
       == ["08:00:00|08:00:02|extra|b|-"] + digest(day)[3..]
+  })
+}
+
+test "a name on both lists is accepted if its pulses are alike, and the main one goes first"
+    with scenarios {
+  twin = `"standby": [{"name": "a", "length": "8s", "loads": {"coil": 400}}]`
+  with_tool(() => {
+    expect digest(after_a(`"coil": 400`).replace(`"standby": []`, twin))[5..] == [
+      "09:00:00|09:00:08|main|a|-",
+      "In the shift",
+      "09:20:08|09:20:16|main|b|coil: recovery",
+      "09:40:16|09:40:24|standby|a|coil: recovery",
+    ]
   })
 }
 

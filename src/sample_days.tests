@@ -22,14 +22,15 @@ pub fn random_day(edit rng: Rng) -> Day {
 }
 
 // Gives a day a log that pays no heed to its limits, and usually a `now`. Neither could be taken
-// for the next day's.
+// for the next day's. Each standby pulse gets a name of its own, so that it can be logged.
 pub fn under_way(edit rng: Rng, day: Day) -> Day {
   step = max(day.shift.end / 40, 1)
   now = day.shift.start + step * rng.below(3) * rng.below(8)
   var made = Day { ..day, now: if now > day.shift.start { now } else { none } }
+  for i, edit pulse in made.standby { pulse.name = "spare {i}" }
   var start = max(min(day.shift.start, now - 86_399), 0)
   for _ in 0..rng.below(8) {
-    listed = (day.pulses + day.standby).get(rng.below(8)) else continue
+    listed = (made.pulses + made.standby).get(rng.below(8)) else continue
     if start + listed.length > now { break }
     pulse = with_slips(edit rng, listed)
     made.fired.push(Firing { pulse, start, failed: rng.below(4) == 0 })

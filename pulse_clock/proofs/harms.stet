@@ -2,6 +2,7 @@
 part of harms
 
 import ../problems
+import ../progress
 import ../rules { fired_slots, keeps, keeps_all }
 
 pub proof fn limits_prevent_harm(day: Day, slots: [Slot]) {
@@ -78,5 +79,14 @@ proof fn waits_hold(system: System, fired: [Slot], slots: [Slot]) {
         load(slot, system.name),
         rules.rest_for(system, slot.pulse),
       )
+  }
+}
+
+pub proof fn clear_names_prevent_mistakes(day: Day) {
+  require problems.are_logged_names_clear(day)
+  claim every i, firing in day.log() {
+    if progress.crossed_off(day, day.log()[..i], firing) is some(crossed) {
+      not could_be_mistaken(day, crossed)
+    }
   }
 }
