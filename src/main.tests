@@ -1133,3 +1133,51 @@ test "pulses that only differ by a load of 0 may share a name" with scenarios {
     ]
   })
 }
+
+// The coil has no recovery table, and allows two shots in this window.
+fn with_window(input: Str, window: Str) -> Text {
+  limit = "\"limits\": [\{\"window\": \"{window}\", \"max_load\": 800}]"
+  input.replace(`"recovery": [{"up_to": 600, "wait": "20m"}]`, limit)
+}
+
+fn after_yesterday(window: Str, now: Str) -> Text {
+  log = [entry("x", "10:00", "8s", `"coil": 400`), entry("y", "11:00", "8s", `"coil": 400`)]
+  with_now(with_log(with_window(on_shift("33:00", "41:00"), window), log), now)
+}
+
+test "yesterday's pulses can be logged while they're still in a window" with scenarios {
+  (window, section, a, b) = each(
+    ("48h", "Only with overtime", "58:00:08|58:00:16", "59:00:08|59:00:16"),
+    ("26h", "In the shift", "36:00:08|36:00:16", "37:00:08|37:00:16"),
+  )
+
+  with_tool(() => {
+    expect digest(after_yesterday(window, "36:00"))[4..] == [
+      "Already fired",
+      "10:00:00|10:00:08|extra|x|-",
+      "11:00:00|11:00:08|extra|y|-",
+      section,
+      "{a}|main|a|coil: limit of 800 in {window}",
+      "{b}|main|b|coil: limit of 800 in {window}",
+    ]
+  })
+}
+
+fn a_day_old(name: Str, start: Str, next_day: Str) -> CommandResult {
+  failure(
+    1,
+    "fired pulse {name} at {start} is a day or more before now"
+      + " (write {next_day} if it's the next day); a pulse which no longer counts can be left out",
+  )
+}
+
+test "a pulse that's a day old is refused if it no longer counts, or the shift is before 24:00"
+    with scenarios {
+  night = with_log(on_shift("22:00", "30:00"), [entry("a", "01:00", "8s", `"coil": 400`)])
+  with_tool(() => {
+    expect run_command("", input: after_yesterday("26h", "36:00:08"))
+      == a_day_old("x", "10:00:00", "34:00:00")
+    expect run_command("", input: with_now(with_window(night, "48h"), "25:10"))
+      == a_day_old("a", "01:00:00", "25:00:00")
+  })
+}
