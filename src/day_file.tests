@@ -205,6 +205,47 @@ test accepts_firing {
   86_500, 86_499, 100 => true
 }
 
+// Returns a wait or a window that ends within a second of `age`, or is far from it.
+fn span_near(edit rng: random.Rng, age: Int) -> Int {
+  [age - 1, age, age + 1, hour, 100 * hour][rng.below(5)]
+}
+
+test "a pulse that's a day old can be logged just while it could hold another back" (seed: Int) {
+  var rng = random.new(seed)
+  for _ in 0..20 {
+    start = [24 * hour - 1, 24 * hour, 33 * hour][rng.below(3)]
+    now = max(start, 24 * hour) + rng.below(2) * rng.below(8 * hour)
+    var firing = Firing {
+      pulse: Pulse { name: "old", length: 1 + rng.below(60), loads: Map() },
+      start: rng.below(now - 24 * hour + 1),
+      failed: rng.below(4) == 0,
+    }
+
+    // The next pulse needs every system to be recovered, with its windows empty.
+    var next = Pulse { name: "next", length: 1, loads: Map() }, systems = List<System>()
+    age = now - firing.end()
+    for name in ["coil", "beam"] {
+      waits = List.filled_by(2 * rng.below(2), _ => span_near(edit rng, age)).sorted()
+      systems.push(System {
+        name,
+        recovery: List.filled_by(waits.size, i => RecoveryRow { up_to: i + 1, wait: waits[i] }),
+        limits: List.filled_by(rng.below(3), _ => RollingLimit {
+          window: span_near(edit rng, age),
+          max_load: 2,
+        }),
+      })
+
+      next.loads[name] = 2
+      if rng.below(4) > 0 { firing.pulse.loads[name] = rng.below(3) }
+    }
+
+    shift = Period { start, end: 200 * hour }
+    day = Day { shift, clearance: 0, systems, pulses: [next], now, fired: [firing] }
+    is_held_back = pulse_clock.plan(day).main[0].start > now
+    expect (refusal_of(day) is none) == (is_held_back and start >= 24 * hour)
+  }
+}
+
 test "an entry in the log is read as strictly as a pulse" {
   log = `"fired": [{"name": "a", "start": "21:00", "length": "4s", "loads": {}, "failed": true}],`
   (from, to, field) = each(
