@@ -38,6 +38,7 @@ None.
 - A pulse that could never be fired gets the whole day refused, even if it's only on standby, unless it's crossed off.
 - A fired pulse lasts at least a second, even if it failed. It may end just at now, or just as the next one starts.
 - A fired pulse has to be over by `now` even when that is before the shift's start.
+- A pulse from 24 hours or more before now doesn't still count just because its turnaround isn't over. On a shift from 24:00 or later, one with a load on an unknown system or past a table's end is refused for that, and not for its age.
 - A load of 0 is the same as no load, and needs no recovery.
 - Pulses may share a name, as repeats do. An ambiguous one is accepted, with no warning, until it's logged.
 - Whether a name is ambiguous goes by the whole lists, with the pulses that are already crossed off.

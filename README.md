@@ -112,9 +112,11 @@ A name is ambiguous if a standby pulse shares it with another pulse, on either l
 
 The plan goes by the logged loads, so a load that's forgotten loses its wait. Straight after `Already fired`, the section `Logged with under half the listed load (check their loads)` has a row for each fired pulse and system where the logged load is less than half that of the pulse it crossed off. Rows go by start, then by the systems' order, and the exit code is still 0. **A wrong load of half or more isn't noticed,** and nor is any on a pulse that's `extra` or `failed`.
 
-A day is refused if a fired pulse ends after now, overlaps another, loads an unknown system or goes past the end of a recovery table. The command also refuses two times that most likely mean the next day: a `now` before the shift's start, if 24 hours later is before its end, and a fired pulse that starts before the shift and 24 hours or more before now. The library takes both as they're given.
+A day is refused if a fired pulse ends after now, overlaps another, loads an unknown system or goes past the end of a recovery table. The command also refuses two times that most likely mean the next day: a `now` before the shift's start, if 24 hours later is before its end, and a fired pulse that starts before the shift and 24 hours or more before now, unless it's yesterday's as described below. The library takes both as they're given.
 
 To log a pulse from before the day's midnight, write its start as the clock showed it, and add 24 hours to all of the day's own times: the shift, the visits, `now` and the pulses fired since midnight. For a pulse at 23:58 before a shift from 00:00 to 08:00, log it at `23:58`, and write the shift as `24:00` to `32:00`. The report's times then have the 24 hours added too.
+
+On a shift that starts at `24:00` or later, a pulse from 24 hours or more before now is accepted as yesterday's if it still counts at now: a system that it loads is still recovering from it, or has it in a rolling window. Once it no longer counts it's refused, and can be left out. **Today's pulse that's logged without its 24 hours passes for yesterday's** if it would still count, so it crosses nothing off, and its waits and windows end a day too soon.
 
 ## The library
 `pulse_clock.plan` takes a `Day`, with times in seconds from midnight, and returns a `Schedule` or fails with a `Problem`. It only computes, and reaches no file, clock or network. This is examples/demo.stet:
@@ -195,7 +197,7 @@ The library's `plan` always finishes, with a schedule or a refusal, and never pa
 The claims are in pulse_clock/pulse_clock.stet, src/report.stet and src/main.stet. Their terms are defined in pulse_clock/rules.stet, crossing off in pulse_clock/progress.stet, and refusals in pulse_clock/problems.stet. The safety rules and the rule on shared names are worded separately, in pulse_clock/harms.stet, which shares no function with the other rules or the code.
 
 ## What's only tested
-- Reading the options and the file, including the refusal of a visit, a `now` or a fired pulse that may be meant for the next day, of a visit that may be last night's, and of a length that isn't whole seconds. Drawn days are written out and read back, and drawn lengths are compared with exact arithmetic.
+- Reading the options and the file, including the refusal of a visit, a `now` or a fired pulse that may be meant for the next day, of a visit that may be last night's, and of a length that isn't whole seconds. Drawn days are written out and read back, the planner is asked whether drawn visits and pulses from the day before still count, and drawn lengths are compared with exact arithmetic.
 - Laying the report out: its headings, which cell goes in which column, the order of visits that start together, the order of broken limits and that `turnaround` isn't repeated among them, the order of loads under half and that none is repeated, times and lengths as text, and keeping control characters out. Drawn days go through the whole command, and every printed line is compared. One script runs a day of over 3,000 pulses, and checks the printed times against the limits, and the sections and counts against the times. It then plans that day again, from a log that kept to the plan, from one that broke the limits, and from that one with a turnaround.
 - The wording of refusals, the exit code for a wrong option, and that a full disk is noticed. The refusal of over two billion pulses is proved, but too large to try.
 - That reading and laying out never panic. Overflow there is checked at run time.

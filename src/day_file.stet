@@ -84,6 +84,7 @@ pub AmbiguousFiring is Shown {
   fn text(self) -> Text {
     "fired pulse {@firing.pulse.name} at {clock_text(@firing.start)} is a day or more before now"
       + " (write {clock_text(@firing.start + seconds_per_day)} if it's the next day)"
+      + "; a pulse which no longer counts can be left out"
   }
 }
 
@@ -114,9 +115,8 @@ pub fn read(contents: [u8]) -> Day {
   if now < day.shift.start and now + seconds_per_day < day.shift.end { fail AmbiguousNow { now } }
   for firing in day.fired {
     // Taken a day too early, its heat would be forgotten.
-    if firing.start < day.shift.start and firing.start + seconds_per_day <= now {
-      fail AmbiguousFiring { firing }
-    }
+    is_a_day_old = firing.start < day.shift.start and firing.start + seconds_per_day <= now
+    if is_a_day_old and not is_yesterdays(firing, day) { fail AmbiguousFiring { firing } }
   }
 
   day
@@ -135,6 +135,18 @@ fn is_ambiguous(visit: Visit, day: Day) -> Bool {
 fn may_be_last_nights(visit: Visit, day: Day) -> Bool {
   day.shift.end <= visit.period.start < seconds_per_day
     and visit.period.end + day.clearance - seconds_per_day > day.shift.start
+}
+
+// Whether the day's times leave room for yesterday's, and the pulse may still count at now. If it
+// has an unknown system or wait, the library refuses it for that, with no hint to leave it out.
+fn is_yesterdays(firing: Firing, day: Day) -> Bool {
+  rested = day.current_time() - firing.end()
+  day.shift.start >= seconds_per_day and firing.pulse.loads.any((name, load) => {
+    if load == 0 { return false }
+    loaded = day.systems.first_where(system => system.name == name) else return true
+    wait = loaded.rest_after(load) else return true
+    rested < wait or loaded.limits.any(limit => rested < limit.window)
+  })
 }
 
 fn period(start: ClockTime, end: ClockTime) -> Period {

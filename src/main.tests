@@ -553,13 +553,18 @@ test "a log that can't be right is refused, by the command and the library" with
   with_tool(() => { expect run_command("", input: input) == failure(1, message) })
 }
 
+fn a_day_old(name: Str, start: Str, next_day: Str) -> CommandResult {
+  failure(
+    1,
+    "fired pulse {name} at {start} is a day or more before now"
+      + " (write {next_day} if it's the next day); a pulse which no longer counts can be left out",
+  )
+}
+
 test "a night shift's fired pulse is refused if it's written as the clock shows it" with scenarios {
   with_tool(() => {
-    expect run_command("", input: at_night(morning_after("25:10", [ref_at("01:00")]))) == failure(
-      1,
-      "fired pulse ref at 01:00:00 is a day or more before now"
-        + " (write 25:00:00 if it's the next day)",
-    )
+    expect run_command("", input: at_night(morning_after("25:10", [ref_at("01:00")])))
+      == a_day_old("ref", "01:00:00", "25:00:00")
   })
 }
 
@@ -1163,14 +1168,6 @@ test "yesterday's pulses can be logged while they're still in a window" with sce
   })
 }
 
-fn a_day_old(name: Str, start: Str, next_day: Str) -> CommandResult {
-  failure(
-    1,
-    "fired pulse {name} at {start} is a day or more before now"
-      + " (write {next_day} if it's the next day); a pulse which no longer counts can be left out",
-  )
-}
-
 test "a pulse that's a day old is refused if it no longer counts, or the shift is before 24:00"
     with scenarios {
   night = with_log(on_shift("22:00", "30:00"), [entry("a", "01:00", "8s", `"coil": 400`)])
@@ -1180,4 +1177,16 @@ test "a pulse that's a day old is refused if it no longer counts, or the shift i
     expect run_command("", input: with_now(with_window(night, "48h"), "25:10"))
       == a_day_old("a", "01:00:00", "25:00:00")
   })
+}
+
+test "nobody is told to leave out yesterday's pulse while its system or its wait is unknown"
+    with scenarios {
+  (loads, message) = each(
+    (`"coils": 400`, "pulse x loads coils, which isn't a system"),
+    (`"coil": 601`, "pulse x puts 601 on coil, whose recovery table doesn't go that high"),
+  )
+
+  input =
+    with_now(with_log(on_shift("33:00", "41:00"), [entry("x", "10:00", "8s", loads)]), "36:00")
+  with_tool(() => { expect run_command("", input: input) == failure(1, message) })
 }
