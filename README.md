@@ -198,7 +198,7 @@ The claims are in pulse_clock/pulse_clock.stet, src/report.stet and src/main.ste
 
 ## What's only tested
 - Reading the options and the file, including the refusal of a visit, a `now` or a fired pulse that may be meant for the next day, of a visit that may be last night's, and of a length that isn't whole seconds. Drawn days are written out and read back, the planner is asked whether drawn visits and pulses from the day before still count, and drawn lengths are compared with exact arithmetic.
-- Laying the report out: its headings, which cell goes in which column, the order of visits that start together, the order of broken limits and that `turnaround` isn't repeated among them, the order of loads under half and that none is repeated, times and lengths as text, and keeping control characters out. Drawn days go through the whole command, and every printed line is compared. One script runs a day of over 3,000 pulses, and checks the printed times against the limits, and the sections and counts against the times. It then plans that day again, from a log that kept to the plan, from one that broke the limits, and from that one with a turnaround.
+- Laying the report out: its headings, which cell goes in which column, the order of visits that start together, the order of broken limits and that `turnaround` isn't repeated among them, the order of loads under half and that none is repeated, times and lengths as text, and keeping control characters out. Drawn days go through the whole command, and every printed line is compared. One script runs a day of over 3,000 pulses, and checks the printed times against the limits, and the sections and counts against the times. It then plans that day again, from a log that kept to the plan, from one that broke the limits, from that one with a turnaround, and from one that has yesterday's pulses and leaves out today's loads.
 - The wording of refusals, the exit code for a wrong option, and that a full disk is noticed. The refusal of over two billion pulses is proved, but too large to try.
 - That reading and laying out never panic. Overflow there is checked at run time.
 

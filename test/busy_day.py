@@ -147,3 +147,24 @@ assert all(a[1] + TURNAROUND <= b[0] for a, b in zip(rushed[-1:] + planned, plan
 assert len(planned) > len(main), "no standby pulse was placed"
 day["standby"] = pulses[PULSES:]
 assert main == timetable(plan_again(rushed)[0]), "a standby pulse's turnaround moved a main one"
+
+# The morning is logged with no loads, after the same morning yesterday, which is still in a window.
+DAY = 86400
+day["shift"] = {"start": "24:00", "end": "48:00"}
+day["visits"] = []
+for system in day["systems"]:
+    system["limits"].append({"window": "48h", "max_load": 10**6})
+fired = [
+    {"name": name, "start": clock(start + offset), "length": f"{end - start}s", "loads": {} if offset else loads[name]}
+    for offset in (0, DAY)
+    for start, end, _, name in morning
+]
+again = report({**day, "now": "36:00", "fired": rng.sample(fired, len(fired))})
+lists = [row[2] for row in again["Already fired"][1:]]
+assert lists == ["extra"] * len(morning) + [row[2] for row in morning], "yesterday crossed a pulse off"
+assert again["Logged with under half the listed load (check their loads)"][1:] == [
+    [clock(start + DAY), name, system, "0", str(loads[name][system])]
+    for start, _, _, name in morning
+    for system in systems
+    if system in loads[name]
+], "the forgotten loads are wrong"
