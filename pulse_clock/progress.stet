@@ -18,6 +18,8 @@ pub data Progress {
 
 // A pulse that failed is still to fire, and one from before the shift isn't one of this day's.
 pub fn may_cross_off(day: Day, firing: Firing) -> Bool {
+  claim result != (firing.failed or firing.start < day.shift.start)
+
   not firing.failed and firing.start >= day.shift.start
 }
 
