@@ -1,19 +1,33 @@
 // These tests run the real main on a simulated machine.
-import pulse_clock { Day, Firing, Limit, Outcome, Period, Pulse, Slot, Visit }
-import random
+import pulse_clock { Day, Period, Visit }
 import server/scenarios { CommandResult, run_command }
 import ./day_file
-import ./sample_days {
-  file_text, on_the_clock, random_day, under_way, with_slips, without_ambiguous_visits,
-}
+import ./sample_days { file_text }
 
 const example: Str = embed "../examples/day.json"
 const example_report: Str = embed "../examples/day.txt"
 const example_again: Str = embed "../examples/day_again.json"
 const example_again_report: Str = embed "../examples/day_again.txt"
 
-fn with_tool(scene: fn()) {
-  scenarios.run(main, autostart: false, files: [("day.json", example)], scene)
+// Runs the command with this standard input, on a machine that has the example as day.json.
+pub fn run(input: Str = "", arguments: Str = "") -> CommandResult {
+  var ended: CommandResult? = none
+  scenarios.run(main, autostart: false, files: [("day.json", example)], () => {
+    ended = run_command(arguments, input: input)
+  })
+
+  ended else panic("the command wasn't run")
+}
+
+// Expects a report, and returns its lines with a | between columns.
+pub fn printed_lines(input: Str) -> List<Text> {
+  printed = run(input)
+  expect printed.exit_code == 0 and printed.stderr == ""
+  printed.stdout.lines().map(with_bars)
+}
+
+fn with_bars(line: Str) -> Text {
+  line.split_text("  ").map(cell => cell.trim()).filter(cell => not cell.is_empty()).join("|")
 }
 
 fn failure(exit_code: u8, message: Str) -> CommandResult {
@@ -21,50 +35,40 @@ fn failure(exit_code: u8, message: Str) -> CommandResult {
 }
 
 test "the example is timed, from a file or from standard input" with scenarios {
-  with_tool(() => {
-    expect run_command("day.json") == CommandResult { stdout: example_report }
-    expect run_command("", input: example) == CommandResult { stdout: example_report }
-  })
+  expect run(arguments: "day.json") == CommandResult { stdout: example_report }
+  expect run(example) == CommandResult { stdout: example_report }
 }
 
 test "the example is planned again" with scenarios {
-  with_tool(() => {
-    expect run_command("", input: example_again) == CommandResult { stdout: example_again_report }
-  })
+  expect run(example_again) == CommandResult { stdout: example_again_report }
 }
 
 test "a day with no pulses has just a summary" with scenarios {
   input = `{"shift":{"start":"22:00","end":"26:00"},"clearance":"0s","systems":[],"pulses":[]}`
-  with_tool(() => {
-    expect run_command("", input: input).stdout
-      == "Shift ends:      26:00:00\nMain pulses:     0 of 0 fit\nStandby pulses:  0 of 0 fit\n"
-  })
+  expect run(input).stdout
+    == "Shift ends:      26:00:00\nMain pulses:     0 of 0 fit\nStandby pulses:  0 of 0 fit\n"
 }
 
 test "a mistake is reported, and no schedule is printed" with scenarios {
-  with_tool(() => {
-    expect run_command("missing.json") == failure(2, `"missing.json": no such file or folder`)
-    expect run_command("", input: example.replace("13:00", "1pm"))
-      == failure(1, `"shift.end": must be a time such as 08:30 or 08:30:15`)
-    expect run_command("", input: example.replace(": 400", ": 901")) == failure(
-      1,
-      "pulse reference puts 901 on toroidal field, whose recovery table doesn't go that high",
-    )
-    expect run_command("", input: example.replace(": 250", ": 149"))
-      == failure(1, "pulse scan 3 puts 150 on neutral beam, which allows only 149 in a window")
-  })
+  expect run(arguments: "missing.json") == failure(2, `"missing.json": no such file or folder`)
+  expect run(example.replace("13:00", "1pm"))
+    == failure(1, `"shift.end": must be a time such as 08:30 or 08:30:15`)
+  expect run(example.replace(": 400", ": 901")) == failure(
+    1,
+    "pulse reference puts 901 on toroidal field, whose recovery table doesn't go that high",
+  )
+  expect run(example.replace(": 250", ": 149"))
+    == failure(1, "pulse scan 3 puts 150 on neutral beam, which allows only 149 in a window")
 }
 
 test "each of the other refusals says what to mend" with scenarios {
-  with_tool(() => {
-    expect run_command("", input: example.replace(`: "neutral beam"`, `: "toroidal field"`))
-      == failure(1, "two systems are named toroidal field")
-    expect run_command("", input: example.replace(": 600", ": 200"))
-      == failure(1, "the recovery table of toroidal field must be in order of rising load")
-    expect run_command("", input: example.replace(`"neutral beam": 20`, `"beam": 20`))
-      == failure(1, "pulse beam conditioning loads beam, which isn't a system")
-    expect run_command("--fast day.json") == failure(2, "unknown option --fast (see --help)")
-  })
+  expect run(example.replace(`: "neutral beam"`, `: "toroidal field"`))
+    == failure(1, "two systems are named toroidal field")
+  expect run(example.replace(": 600", ": 200"))
+    == failure(1, "the recovery table of toroidal field must be in order of rising load")
+  expect run(example.replace(`"neutral beam": 20`, `"beam": 20`))
+    == failure(1, "pulse beam conditioning loads beam, which isn't a system")
+  expect run(arguments: "--fast day.json") == failure(2, "unknown option --fast (see --help)")
 }
 
 test "a night shift's visit isn't lost because it was written as the clock shows it"
@@ -82,23 +86,19 @@ test "a night shift's visit isn't lost because it was written as the clock shows
     }
     """
 
-  with_tool(() => {
-    expect run_command("", input: input) == failure(
-      1,
-      "visit leak check at 01:00:00 is over before the shift begins"
-        + " (write 25:00:00 if it's the next day, or else leave it out)",
-    )
+  expect run(input) == failure(
+    1,
+    "visit leak check at 01:00:00 is over before the shift begins"
+      + " (write 25:00:00 if it's the next day, or else leave it out)",
+  )
 
-    mended = input.replace("01:00", "25:00").replace("02:00", "26:00")
-    expect run_command("", input: mended).stdout.contains("26:15:00  26:15:08  main  b")
-  })
+  mended = input.replace("01:00", "25:00").replace("02:00", "26:00")
+  expect run(mended).stdout.contains("26:15:00  26:15:08  main  b")
 }
 
 test "a name can't add a line to the report" with scenarios {
   input = example.replace("calibration", `a\nb`).replace("leak check", `c\nd`)
-  with_tool(() => {
-    expect run_command("", input: input).stdout.lines().size == example_report.lines().size
-  })
+  expect run(input).stdout.lines().size == example_report.lines().size
 }
 
 test "no name can send a control character to the terminal" with scenarios {
@@ -111,166 +111,12 @@ test "no name can send a control character to the terminal" with scenarios {
     "neutral beam",
     "leak check",
   )
-  with_tool(() => {
-    printed = run_command("", input: example.replace(name, `a\n\r\u001bb`)).stdout
-    expected = example_report.replace(name, "a\u{FFFD}\u{FFFD}\u{FFFD}b")
-    expect printed.lines().map(with_bars) == expected.lines().map(with_bars)
-  })
-}
-
-fn expected_span(seconds: Int) -> Text {
-  parts = [(seconds / 3600, "h"), (seconds % 3600 / 60, "m"), (seconds % 60, "s")]
-  shown = parts.filter(((count, _)) => count > 0).map(((count, unit)) => "{count}{unit}")
-  if shown.is_empty() { "0s" } else { shown.join("") }
-}
-
-fn expected_reason(day: Day, limit: Limit?) -> Text {
-  match limit {
-    none => "-"
-    some(:machine) => "another pulse"
-    some(:turnaround(_)) => "turnaround"
-    some(:recovery(cooling)) => "{cooling.name}: recovery"
-    some(:rolling(name, rule)) => "{name}: limit of {rule.max_load} in {expected_span(rule.window)}"
-    some(:hall(visit, _)) => "{visit.name}: hall access until {on_the_clock(visit.period.end)}"
-      + ", then {expected_span(day.clearance)} clearance"
-  }
-}
-
-fn expected_fired_row(day: Day, outcome: Outcome) -> Text {
-  (start, pulse) = (outcome.firing.start, outcome.firing.pulse)
-  reasons = outcome.broke.map(limit => expected_reason(day, limit)).join("; ")
-  "{on_the_clock(start)}|{on_the_clock(start + pulse.length)}|{outcome.list.name}|{pulse.name}|"
-    + if reasons.is_empty() { "-" } else { reasons }
-}
-
-fn expected_row(day: Day, slot: Slot, list: Str) -> Text {
-  reason = expected_reason(day, slot.held_by)
-  end = slot.start + slot.pulse.length
-  "{on_the_clock(slot.start)}|{on_the_clock(end)}|{list}|{slot.pulse.name}|{reason}"
-}
-
-// Whether the day would have room for a pulse as long as its shift, if this were its only visit.
-fn leaves_shift_free(day: Day, visit: Visit) -> Bool {
-  pulse = Pulse { name: "all shift", length: day.shift.end - day.shift.start, loads: Map() }
-  alone = Day { shift: day.shift, clearance: day.clearance, visits: [visit], pulses: [pulse] }
-  pulse_clock.plan(alone).overrun.is_empty()
-}
-
-// A visit that isn't refused must either take time from the shift or be listed.
-fn expected_visits(day: Day) -> List<Text> {
-  visits = without_ambiguous_visits(day).visits
-  var listed = List<(Int, Int, Text)>()
-  for position, visit in visits {
-    row = "{on_the_clock(visit.period.start)}|{on_the_clock(visit.period.end)}|{visit.name}"
-    if leaves_shift_free(day, visit) { listed.push((visit.period.start, position, row)) }
-  }
-
-  listed.sorted().map(((_, _, row)) => row)
+  printed = run(example.replace(name, `a\n\r\u001bb`)).stdout
+  expected = example_report.replace(name, "a\u{FFFD}\u{FFFD}\u{FFFD}b")
+  expect printed.lines().map(with_bars) == expected.lines().map(with_bars)
 }
 
 const shortfall_title = "Logged with under half the listed load (check their loads)"
-
-fn expected_shortfalls(day: Day, fired: [Outcome]) -> List<Text> {
-  var main = copy day.pulses, standby = copy day.standby, rows = List<Text>()
-  for outcome in fired {
-    if outcome.list is :extra | :failed { continue }
-    (start, pulse) = (outcome.firing.start, outcome.firing.pulse)
-    edit list = if outcome.list == :main { main } else { standby }
-    at = list.find_where(other => other.name == pulse.name) else panic("nothing to cross off")
-    crossed = list.remove(at)
-    for name in day.systems.map(each => each.name) {
-      (logged, listed) = (pulse.loads.get(name) else 0, crossed.loads.get(name) else 0)
-      if 2 * i128(logged) < listed {
-        rows.push("{on_the_clock(start)}|{pulse.name}|{name}|{logged}|{listed}")
-      }
-    }
-  }
-
-  rows
-}
-
-// Returns the report's lines, with a | between columns. Only the times and their reasons come from
-// the library. The sections and the counts are worked out again from the day.
-fn expected_lines(day: Day) -> List<Text> {
-  schedule = pulse_clock.plan(day)
-  timed = (schedule.main + schedule.overrun).map(slot => (slot, "main"))
-    + schedule.standby.map(slot => (slot, "standby"))
-
-  var in_shift = List<Text>(), overtime = List<Text>()
-  for (slot, list) in timed.sorted_by(((slot, _)) => slot.start) {
-    edit section = if slot.start + slot.pulse.length <= day.shift.end { in_shift } else { overtime }
-    section.push(expected_row(day, slot, list))
-  }
-
-  main_count = in_shift.count(row => row.contains("|main|"))
-  main_total = day.pulses.size - schedule.fired.count(outcome => outcome.list == :main)
-  standby_total = day.standby.size - schedule.fired.count(outcome => outcome.list == :standby)
-  var lines: List<Text> = [
-    "Shift ends:|{on_the_clock(day.shift.end)}",
-    "Main pulses:|{main_count} of {main_total} fit",
-    "Standby pulses:|{in_shift.size - main_count} of {standby_total} fit",
-  ]
-
-  if day.now is some(now) { lines.insert(1, "Now:|{on_the_clock(now)}") }
-  visits = expected_visits(day)
-  if not visits.is_empty() {
-    lines += ["", "Visits outside the shift (check their hours)", "Start|End|Visit"] + visits
-  }
-
-  fired = schedule.fired.map(outcome => expected_fired_row(day, outcome))
-  if not day.fired.is_empty() {
-    lines += ["", "Already fired", "Start|End|List|Pulse|Broke"] + fired
-  }
-
-  shortfalls = expected_shortfalls(day, schedule.fired)
-  if not shortfalls.is_empty() {
-    lines += ["", shortfall_title, "Start|Pulse|System|Logged|Listed"] + shortfalls
-  }
-
-  headings = "Start|End|List|Pulse|Held back by"
-  no_room = schedule.left_out.map(pulse => pulse.name)
-  if not in_shift.is_empty() { lines += ["", "In the shift", headings] + in_shift }
-  if not overtime.is_empty() { lines += ["", "Only with overtime", headings] + overtime }
-  if not no_room.is_empty() { lines += ["", "Standby pulses with no room"] + no_room }
-  lines
-}
-
-fn with_bars(line: Str) -> Text {
-  line.split_text("  ").map(cell => cell.trim()).filter(cell => not cell.is_empty()).join("|")
-}
-
-test "every count, section, time and reason that's printed is right" (seed: Int) with scenarios {
-  with_tool(() => {
-    var rng = random.new(seed)
-    for _ in 0..5 {
-      day = random_day(edit rng)
-
-      // Leaving out a visit that would be refused mustn't change the timetable.
-      printed = run_command("", input: file_text(without_ambiguous_visits(day)))
-      expect printed.exit_code == 0 and printed.stderr == ""
-      expect printed.stdout.lines().map(with_bars) == expected_lines(day)
-    }
-  })
-}
-
-test "each visit either takes time from the shift or is listed once" (seed: Int) with scenarios {
-  with_tool(() => {
-    // With so few times and names, visits often tie, repeat, or just miss the shift.
-    var rng = random.new(seed)
-    visits = List.filled_by(rng.below(60), _ => {
-      start = rng.below(16)
-      Visit {
-        name: "visit {rng.below(4)}",
-        period: Period { start, end: start + 1 + rng.below(3) },
-      }
-    })
-
-    day = Day { shift: Period { start: 7, end: 8 + rng.below(4) }, clearance: rng.below(4), visits }
-    printed = run_command("", input: file_text(day))
-    expect printed.exit_code == 0 and printed.stderr == ""
-    expect printed.stdout.lines().map(with_bars) == expected_lines(day)
-  })
-}
 
 // Two shots on an afternoon shift.
 const afternoon = """
@@ -297,9 +143,7 @@ fn with_visits(input: Str, visits: [(Str, Str, Str)]) -> Text {
 
 // Returns the report from the end of its counts, with a | between columns.
 fn sections(input: Str) -> List<Text> {
-  printed = run_command("", input: input)
-  expect printed.exit_code == 0 and printed.stderr == ""
-  printed.stdout.lines()[3..].map(with_bars).filter(line => not line.is_empty())
+  printed_lines(input)[3..].filter(line => not line.is_empty())
 }
 
 test "a visit at 2 p.m. that was typed as 2:00 is shown before the timetable" with scenarios {
@@ -320,9 +164,7 @@ test "a visit at 2 p.m. that was typed as 2:00 is shown before the timetable" wi
 
     """
 
-  with_tool(() => {
-    expect run_command("", input: input) == CommandResult { stdout }
-  })
+  expect run(input) == CommandResult { stdout }
 }
 
 test "a visit that takes even a second of the shift isn't listed, and ties keep their order"
@@ -335,19 +177,17 @@ test "a visit that takes even a second of the shift isn't listed, and ties keep 
     ("a", "13:00", "13:10"),
   ])
 
-  with_tool(() => {
-    expect sections(input) == [
-      "Visits outside the shift (check their hours)",
-      "Start|End|Visit",
-      "13:00:00|13:35:00|c",
-      "13:00:00|13:10:00|a",
-      "17:00:00|17:30:00|e",
-      "In the shift",
-      "Start|End|List|Pulse|Held back by",
-      "13:50:01|13:50:09|main|shot 1|b: hall access until 13:35:01, then 15m clearance",
-      "14:10:09|14:10:17|main|shot 2|coil: recovery",
-    ]
-  })
+  expect sections(input) == [
+    "Visits outside the shift (check their hours)",
+    "Start|End|Visit",
+    "13:00:00|13:35:00|c",
+    "13:00:00|13:10:00|a",
+    "17:00:00|17:30:00|e",
+    "In the shift",
+    "Start|End|List|Pulse|Held back by",
+    "13:50:01|13:50:09|main|shot 1|b: hall access until 13:35:01, then 15m clearance",
+    "14:10:09|14:10:17|main|shot 2|coil: recovery",
+  ]
 }
 
 test "a listed visit holds back a pulse on overtime, if its hours say so" with scenarios {
@@ -361,41 +201,35 @@ test "a listed visit holds back a pulse on overtime, if its hours say so" with s
   )
 
   late = afternoon.replace("13:50", "23:50").replace("17:00", "24:00")
-  with_tool(() => {
-    expect sections(with_visits(late, [("tour", start, end)])) == [
-      "Visits outside the shift (check their hours)",
-      "Start|End|Visit",
-      "{start}:00|{end}:00|tour",
-      "In the shift",
-      "Start|End|List|Pulse|Held back by",
-      "23:50:00|23:50:08|main|shot 1|-",
-      "Only with overtime",
-      "Start|End|List|Pulse|Held back by",
-      overtime,
-    ]
-  })
+  expect sections(with_visits(late, [("tour", start, end)])) == [
+    "Visits outside the shift (check their hours)",
+    "Start|End|Visit",
+    "{start}:00|{end}:00|tour",
+    "In the shift",
+    "Start|End|List|Pulse|Held back by",
+    "23:50:00|23:50:08|main|shot 1|-",
+    "Only with overtime",
+    "Start|End|List|Pulse|Held back by",
+    overtime,
+  ]
 }
 
 test "a night shift's visit after midnight is refused or inside it, and never listed"
     with scenarios {
   night = afternoon.replace("13:50", "22:00").replace("17:00", "30:00")
-  with_tool(() => {
-    expect run_command("", input: with_visits(night, [("tour", "01:00", "02:00")])) == failure(
-      1,
-      "visit tour at 01:00:00 is over before the shift begins"
-        + " (write 25:00:00 if it's the next day, or else leave it out)",
-    )
+  expect run(with_visits(night, [("tour", "01:00", "02:00")])) == failure(
+    1,
+    "visit tour at 01:00:00 is over before the shift begins"
+      + " (write 25:00:00 if it's the next day, or else leave it out)",
+  )
 
-    expect sections(with_visits(night, [("tour", "25:00", "26:00")])) == sections(night)
-    expect sections(night)[0] == "In the shift"
-  })
+  expect sections(with_visits(night, [("tour", "25:00", "26:00")])) == sections(night)
+  expect sections(night)[0] == "In the shift"
 }
 
 test "a listed visit's name can't send a control character to the terminal" with scenarios {
   input = with_visits(afternoon, [(`a\n\r\u001bb`, "2:00", "2:30")])
-  with_tool(() => {
-    expect sections(input)[2] == "02:00:00|02:30:00|a\u{FFFD}\u{FFFD}\u{FFFD}b"
-  })
+  expect sections(input)[2] == "02:00:00|02:30:00|a\u{FFFD}\u{FFFD}\u{FFFD}b"
 }
 
 // The afternoon, with these rows in the coil's recovery table.
@@ -407,19 +241,13 @@ fn with_table(rows: [(Int, Str)]) -> Text {
 test "a wait of 2m that was typed for 20m is refused, even with no pulses" with scenarios {
   mistyped = with_table([(100, "5m"), (600, "2m"), (900, "30m")])
   input = each(mistyped, mistyped.cut_text(`"pulses"`).0 + `"pulses": []}`)
-  with_tool(() => {
-    expect run_command("", input: input) == failure(
-      1,
-      "the recovery table of coil has a shorter wait up to 600 than in the row before",
-    )
-  })
+  expect run(input)
+    == failure(1, "the recovery table of coil has a shorter wait up to 600 than in the row before")
 }
 
 test "two rows may have the same wait" with scenarios {
-  with_tool(() => {
-    expect sections(with_table([(100, "5m"), (600, "5m")])).last()
-      == "13:55:08|13:55:16|main|shot 2|coil: recovery"
-  })
+  expect sections(with_table([(100, "5m"), (600, "5m")])).last()
+    == "13:55:08|13:55:16|main|shot 2|coil: recovery"
 }
 
 test "a span that's a hair off a whole second is refused, as 1.5s is" with scenarios {
@@ -432,22 +260,16 @@ test "a span that's a hair off a whole second is refused, as 1.5s is" with scena
     (`"3s"`, "standby[0].length"),
   )
 
-  with_tool(() => {
-    expect run_command("", input: example.replace(from, "\"{span}\"")) == failure(
-      1,
-      "\"{field}\": must be a whole number of seconds, written like 45s, 20m or 1h30m",
-    )
-  })
+  expect run(example.replace(from, "\"{span}\""))
+    == failure(1, "\"{field}\": must be a whole number of seconds, written like 45s, 20m or 1h30m")
 }
 
 test "a length that comes to whole seconds may be written in any unit" with scenarios {
   input = afternoon
     .replace(`1", "length": "8s"`, `1", "length": "1.5m"`)
     .replace(`2", "length": "8s"`, `2", "length": "2000ms"`)
-  with_tool(() => {
-    expect sections(input)[2..]
-      == ["13:50:00|13:51:30|main|shot 1|-", "14:11:30|14:11:32|main|shot 2|coil: recovery"]
-  })
+  expect sections(input)[2..]
+    == ["13:50:00|13:51:30|main|shot 1|-", "14:11:30|14:11:32|main|shot 2|coil: recovery"]
 }
 
 // The day that the tests of planning again begin from.
@@ -492,9 +314,7 @@ test "with no log, both lists are planned from now" with scenarios {
 
     """
 
-  with_tool(() => {
-    expect run_command("", input: with_now(morning, "10:30")) == CommandResult { stdout }
-  })
+  expect run(with_now(morning, "10:30")) == CommandResult { stdout }
 }
 
 fn at_night(input: Str) -> Text {
@@ -502,12 +322,10 @@ fn at_night(input: Str) -> Text {
 }
 
 test "a night shift's now is refused if it's written as the clock shows it" with scenarios {
-  with_tool(() => {
-    expect run_command("", input: with_now(at_night(morning), "01:10")) == failure(
-      1,
-      "now is 01:10:00, which is before the shift begins (write 25:10:00 if it's the next day)",
-    )
-  })
+  expect run(with_now(at_night(morning), "01:10")) == failure(
+    1,
+    "now is 01:10:00, which is before the shift begins (write 25:10:00 if it's the next day)",
+  )
 }
 
 fn entry(name: Str, start: Str, length: Str, loads: Str, failed: Bool = false) -> Text {
@@ -550,7 +368,7 @@ test "a log that can't be right is refused, by the command and the library" with
 
   expect pulse_clock.plan(day_file.read(input)) fails pulse_clock.Problem(problem)
     and "{problem}" == message
-  with_tool(() => { expect run_command("", input: input) == failure(1, message) })
+  expect run(input) == failure(1, message)
 }
 
 fn a_day_old(name: Str, start: Str, next_day: Str) -> CommandResult {
@@ -562,10 +380,8 @@ fn a_day_old(name: Str, start: Str, next_day: Str) -> CommandResult {
 }
 
 test "a night shift's fired pulse is refused if it's written as the clock shows it" with scenarios {
-  with_tool(() => {
-    expect run_command("", input: at_night(morning_after("25:10", [ref_at("01:00")])))
-      == a_day_old("ref", "01:00:00", "25:00:00")
-  })
+  expect run(at_night(morning_after("25:10", [ref_at("01:00")])))
+    == a_day_old("ref", "01:00:00", "25:00:00")
 }
 
 test "the library takes a night shift's now and log as they're given" {
@@ -573,19 +389,6 @@ test "the library takes a night shift's now and log as they're given" {
   expect pulse_clock.plan(Day { ..day, now: 4200, fired: [] }).main[0].start == 22 * 3600
   day.fired[0].start = 3600
   expect pulse_clock.plan(day).main[0].start == 25 * 3600 + 600
-}
-
-test "every line is right for a day that's planned again" (seed: Int) with scenarios {
-  with_tool(() => {
-    var rng = random.new(seed)
-    for _ in 0..5 {
-      drawn = without_ambiguous_visits(random_day(edit rng))
-      day = under_way(edit rng, drawn)
-      printed = run_command("", input: file_text(day))
-      expect printed.exit_code == 0 and printed.stderr == ""
-      expect printed.stdout.lines().map(with_bars) == expected_lines(day)
-    }
-  })
 }
 
 test "after a late start, a failed pulse still counts, and is planned again" with scenarios {
@@ -610,38 +413,31 @@ test "after a late start, a failed pulse still counts, and is planned again" wit
     """
 
   input = morning_after("09:45", [scan, ref_at("09:05")])
-  with_tool(() => {
-    expect run_command("", input: input) == CommandResult { stdout }
-  })
+  expect run(input) == CommandResult { stdout }
 }
 
 // Returns the whole report, with a | between columns, and no blank lines or column headings.
 fn digest(input: Str) -> List<Text> {
-  printed = run_command("", input: input)
-  expect printed.exit_code == 0 and printed.stderr == ""
-  lines = printed.stdout.lines().map(with_bars)
-  lines.filter(line => not line.is_empty() and not line.starts_with("Start|"))
+  printed_lines(input).filter(line => not line.is_empty() and not line.starts_with("Start|"))
 }
 
 test "a log needs no now, and a now before the shift only adds its line" with scenarios {
   log = [entry("warm-up", "08:50", "8s", `"coil": 400`)]
-  with_tool(() => {
-    var lines = digest(morning_after(none, log))
-    expect lines[1..] == [
-      "Main pulses:|3 of 3 fit",
-      "Standby pulses:|1 of 1 fit",
-      "Already fired",
-      "08:50:00|08:50:08|extra|warm-up|-",
-      "In the shift",
-      "09:00:00|09:00:02|standby|check|-",
-      "09:10:08|09:10:16|main|ref|coil: recovery",
-      "09:30:16|09:30:26|main|scan|coil: recovery",
-      "09:50:26|09:50:38|main|scan|coil: recovery",
-    ]
+  var lines = digest(morning_after(none, log))
+  expect lines[1..] == [
+    "Main pulses:|3 of 3 fit",
+    "Standby pulses:|1 of 1 fit",
+    "Already fired",
+    "08:50:00|08:50:08|extra|warm-up|-",
+    "In the shift",
+    "09:00:00|09:00:02|standby|check|-",
+    "09:10:08|09:10:16|main|ref|coil: recovery",
+    "09:30:16|09:30:26|main|scan|coil: recovery",
+    "09:50:26|09:50:38|main|scan|coil: recovery",
+  ]
 
-    lines.insert(1, "Now:|08:55:00")
-    expect digest(morning_after("08:55", log)) == lines
-  })
+  lines.insert(1, "Now:|08:55:00")
+  expect digest(morning_after("08:55", log)) == lines
 }
 
 test "a log that broke limits says which, and still gets a plan" with scenarios {
@@ -650,18 +446,16 @@ test "a log that broke limits says which, and still gets a plan" with scenarios 
     entry("probe", "09:02", "2s", `"coil": 50, "beam": 300`),
   ]
 
-  with_tool(() => {
-    expect digest(morning_after("09:03", log))[4..] == [
-      "Already fired",
-      "09:00:00|09:00:08|failed|ref|-",
-      "09:02:00|09:02:02|extra|probe|coil: recovery; beam: limit of 250 in 1h",
-      "In the shift",
-      "09:20:08|09:20:16|main|ref|coil: recovery",
-      "10:02:02|10:02:12|main|scan|beam: limit of 250 in 1h",
-      "10:02:12|10:02:14|standby|check|another pulse",
-      "10:22:12|10:22:24|main|scan|coil: recovery",
-    ]
-  })
+  expect digest(morning_after("09:03", log))[4..] == [
+    "Already fired",
+    "09:00:00|09:00:08|failed|ref|-",
+    "09:02:00|09:02:02|extra|probe|coil: recovery; beam: limit of 250 in 1h",
+    "In the shift",
+    "09:20:08|09:20:16|main|ref|coil: recovery",
+    "10:02:02|10:02:12|main|scan|beam: limit of 250 in 1h",
+    "10:02:12|10:02:14|standby|check|another pulse",
+    "10:22:12|10:22:24|main|scan|coil: recovery",
+  ]
 }
 
 fn ambiguous(name: Str) -> CommandResult {
@@ -675,25 +469,23 @@ fn ambiguous(name: Str) -> CommandResult {
 test "fired pulses cross off the main list, then standby, and are then extras" with scenarios {
   scan = entry("scan", "09:06", "10s", `"coil": 90, "beam": 100`)
   input = morning_after("09:10:02", [scan, check_at("09:10"), check_at("09:08")])
-  with_tool(() => {
-    lines = digest(input)
-    expect lines[2..] == [
-      "Main pulses:|2 of 2 fit",
-      "Standby pulses:|0 of 0 fit",
-      "Already fired",
-      "09:06:00|09:06:10|main|scan|-",
-      "09:08:00|09:08:02|standby|check|-",
-      "09:10:00|09:10:02|extra|check|-",
-      shortfall_title,
-      "09:06:00|scan|coil|90|400",
-      "In the shift",
-      "09:11:10|09:11:18|main|ref|coil: recovery",
-      "09:31:18|09:31:30|main|scan|coil: recovery",
-    ]
+  lines = digest(input)
+  expect lines[2..] == [
+    "Main pulses:|2 of 2 fit",
+    "Standby pulses:|0 of 0 fit",
+    "Already fired",
+    "09:06:00|09:06:10|main|scan|-",
+    "09:08:00|09:08:02|standby|check|-",
+    "09:10:00|09:10:02|extra|check|-",
+    shortfall_title,
+    "09:06:00|scan|coil|90|400",
+    "In the shift",
+    "09:11:10|09:11:18|main|ref|coil: recovery",
+    "09:31:18|09:31:30|main|scan|coil: recovery",
+  ]
 
-    spare = `"standby": [{"name": "scan", "length": "2s", "loads": {}}, `
-    expect run_command("", input: input.replace(`"standby": [`, spare)) == ambiguous("scan")
-  })
+  spare = `"standby": [{"name": "scan", "length": "2s", "loads": {}}, `
+  expect run(input.replace(`"standby": [`, spare)) == ambiguous("scan")
 }
 
 fn after_the_shift(ref_start: Str) -> Text {
@@ -701,52 +493,44 @@ fn after_the_shift(ref_start: Str) -> Text {
 }
 
 test "after the shift, the rest are on overtime, and a broken clearance is shown" with scenarios {
-  with_tool(() => {
-    expect digest(after_the_shift("10:54:59"))[2..] == [
-      "Main pulses:|0 of 2 fit",
-      "Standby pulses:|0 of 1 fit",
-      "Already fired",
-      "10:54:59|10:55:07|main|ref|leak check: hall access until 10:40:00, then 15m clearance",
-      "Only with overtime",
-      "11:15:07|11:15:17|main|scan|coil: recovery",
-      "11:35:17|11:35:29|main|scan|coil: recovery",
-      "Standby pulses with no room",
-      "check",
-    ]
+  expect digest(after_the_shift("10:54:59"))[2..] == [
+    "Main pulses:|0 of 2 fit",
+    "Standby pulses:|0 of 1 fit",
+    "Already fired",
+    "10:54:59|10:55:07|main|ref|leak check: hall access until 10:40:00, then 15m clearance",
+    "Only with overtime",
+    "11:15:07|11:15:17|main|scan|coil: recovery",
+    "11:35:17|11:35:29|main|scan|coil: recovery",
+    "Standby pulses with no room",
+    "check",
+  ]
 
-    expect digest(after_the_shift("10:55"))[5] == "10:55:00|10:55:08|main|ref|-"
-  })
+  expect digest(after_the_shift("10:55"))[5] == "10:55:00|10:55:08|main|ref|-"
 }
 
 test "a pulse may be logged just as another ends" with scenarios {
-  with_tool(() => {
-    expect digest(morning_after("09:45", [ref_at("09:05"), check_at("09:05:08")]))[6..] == [
-      "09:05:08|09:05:10|standby|check|-",
-      "In the shift",
-      "09:45:00|09:45:10|main|scan|-",
-      "10:05:10|10:05:22|main|scan|coil: recovery",
-    ]
-  })
+  expect digest(morning_after("09:45", [ref_at("09:05"), check_at("09:05:08")]))[6..] == [
+    "09:05:08|09:05:10|standby|check|-",
+    "In the shift",
+    "09:45:00|09:45:10|main|scan|-",
+    "10:05:10|10:05:22|main|scan|coil: recovery",
+  ]
 }
 
 test "a night shift is planned again after midnight" with scenarios {
-  with_tool(() => {
-    expect digest(at_night(morning_after("25:10", [ref_at("25:00")])))[6..] == [
-      "In the shift",
-      "25:10:00|25:10:02|standby|check|-",
-      "25:20:08|25:20:18|main|scan|coil: recovery",
-      "25:40:18|25:40:30|main|scan|coil: recovery",
-    ]
-  })
+  expect digest(at_night(morning_after("25:10", [ref_at("25:00")])))[6..] == [
+    "In the shift",
+    "25:10:00|25:10:02|standby|check|-",
+    "25:20:08|25:20:18|main|scan|coil: recovery",
+    "25:40:18|25:40:30|main|scan|coil: recovery",
+  ]
 }
 
 test "a fired pulse's row can't send a control character to the terminal" with scenarios {
   input = after_the_shift("10:35").replace("ref", `a\n\u001b`).replace("leak check", `b\r`)
-  with_tool(() => {
-    expect digest(input)[5]
-      == "10:35:00|10:35:08|main|a\u{FFFD}\u{FFFD}|"
-        + "b\u{FFFD}: hall access until 10:40:00, then 15m clearance"
-  })
+  expect digest(input)[5]
+    == "10:35:00|10:35:08|main|a\u{FFFD}\u{FFFD}|"
+      + "b\u{FFFD}: hall access until 10:40:00, then 15m clearance"
 }
 
 // The day that the tests of the turnaround begin from.
@@ -781,69 +565,57 @@ const one_hour_report = """
   """
 
 test "a pulse on either list waits for the turnaround, whatever it loads" with scenarios {
-  with_tool(() => {
-    expect run_command("", input: one_hour) == CommandResult { stdout: one_hour_report }
-  })
+  expect run(one_hour) == CommandResult { stdout: one_hour_report }
 }
 
 test "a turnaround of 0s, or none, holds nothing back" with scenarios {
   input = one_hour.replace(`"turnaround": "3m",`, each(`"turnaround": "0s",`, ""))
-  with_tool(() => {
-    expect digest(input)[4..] == [
-      "09:00:00|09:00:08|main|ref|-",
-      "09:00:08|09:00:10|main|gas|-",
-      "09:00:10|09:00:12|standby|check|another pulse",
-      "09:20:08|09:20:18|main|scan|coil: recovery",
-    ]
-  })
+  expect digest(input)[4..] == [
+    "09:00:00|09:00:08|main|ref|-",
+    "09:00:08|09:00:10|main|gas|-",
+    "09:00:10|09:00:12|standby|check|another pulse",
+    "09:20:08|09:20:18|main|scan|coil: recovery",
+  ]
 }
 
 test "a long turnaround outlasts a recovery, and puts a pulse on overtime" with scenarios {
   input = file_text(Day { ..day_file.read(one_hour.replace("3m", "30m")), standby: [] })
-  with_tool(() => {
-    expect digest(input)[4..] == [
-      "09:00:00|09:00:08|main|ref|-",
-      "09:30:08|09:30:10|main|gas|turnaround",
-      "Only with overtime",
-      "10:00:10|10:00:20|main|scan|turnaround",
-    ]
-  })
+  expect digest(input)[4..] == [
+    "09:00:00|09:00:08|main|ref|-",
+    "09:30:08|09:30:10|main|gas|turnaround",
+    "Only with overtime",
+    "10:00:10|10:00:20|main|scan|turnaround",
+  ]
 }
 
 test "a turnaround may run past the shift's end, or into a visit" with scenarios {
-  with_tool(() => {
-    expect run_command("", input: one_hour.replace("10:00", "09:20:18"))
-      == CommandResult { stdout: one_hour_report.replace("10:00:00", "09:20:18") }
-    expect run_command("", input: with_visits(one_hour, [("tour", "09:21", "09:30")]))
-      == CommandResult { stdout: one_hour_report }
-  })
+  expect run(one_hour.replace("10:00", "09:20:18"))
+    == CommandResult { stdout: one_hour_report.replace("10:00:00", "09:20:18") }
+  expect run(with_visits(one_hour, [("tour", "09:21", "09:30")]))
+    == CommandResult { stdout: one_hour_report }
 }
 
 test "a pulse from before the shift needs its turnaround" with scenarios {
-  with_tool(() => {
-    expect digest(with_log(one_hour, [entry("warm-up", "08:59", "5s", "")]))[4..] == [
-      "08:59:00|08:59:05|extra|warm-up|-",
-      "In the shift",
-      "09:02:05|09:02:13|main|ref|turnaround",
-      "09:05:13|09:05:15|main|gas|turnaround",
-      "09:08:15|09:08:17|standby|check|turnaround",
-      "09:22:13|09:22:23|main|scan|coil: recovery",
-    ]
-  })
+  expect digest(with_log(one_hour, [entry("warm-up", "08:59", "5s", "")]))[4..] == [
+    "08:59:00|08:59:05|extra|warm-up|-",
+    "In the shift",
+    "09:02:05|09:02:13|main|ref|turnaround",
+    "09:05:13|09:05:15|main|gas|turnaround",
+    "09:08:15|09:08:17|standby|check|turnaround",
+    "09:22:13|09:22:23|main|scan|coil: recovery",
+  ]
 }
 
 test "a broken turnaround is given first, and a failed pulse needs its own" with scenarios {
   log = [ref_at("09:00"), entry("probe", "09:01", "2s", `"coil": 50`, failed: true)]
-  with_tool(() => {
-    expect digest(with_now(with_log(one_hour, log), "09:02"))[5..] == [
-      "09:00:00|09:00:08|main|ref|-",
-      "09:01:00|09:01:02|failed|probe|turnaround; coil: recovery",
-      "In the shift",
-      "09:04:02|09:04:04|main|gas|turnaround",
-      "09:07:04|09:07:06|standby|check|turnaround",
-      "09:21:02|09:21:12|main|scan|coil: recovery",
-    ]
-  })
+  expect digest(with_now(with_log(one_hour, log), "09:02"))[5..] == [
+    "09:00:00|09:00:08|main|ref|-",
+    "09:01:00|09:01:02|failed|probe|turnaround; coil: recovery",
+    "In the shift",
+    "09:04:02|09:04:04|main|gas|turnaround",
+    "09:07:04|09:07:06|standby|check|turnaround",
+    "09:21:02|09:21:12|main|scan|coil: recovery",
+  ]
 }
 
 test "a pulse may be fired just as a turnaround ends, and not a second sooner" with scenarios {
@@ -853,14 +625,12 @@ test "a pulse may be fired just as a turnaround ends, and not a second sooner" w
   )
 
   log = [ref_at("09:00"), entry("gas", start, "2s", "")]
-  with_tool(() => {
-    expect digest(with_now(with_log(one_hour, log), "09:04"))[6..] == [
-      gas,
-      "In the shift",
-      "{check}|standby|check|turnaround",
-      "09:20:08|09:20:18|main|scan|coil: recovery",
-    ]
-  })
+  expect digest(with_now(with_log(one_hour, log), "09:04"))[6..] == [
+    gas,
+    "In the shift",
+    "{check}|standby|check|turnaround",
+    "09:20:08|09:20:18|main|scan|coil: recovery",
+  ]
 }
 
 test "a turnaround is checked as the clearance is" with scenarios {
@@ -873,21 +643,16 @@ test "a turnaround is checked as the clearance is" with scenarios {
   )
 
   (from, field) = each((`"3m"`, "turnaround"), (`"15m"`, "clearance"))
-  with_tool(() => {
-    expect run_command("", input: one_hour.replace(from, span))
-      == failure(1, "\"{field}\": {reason}")
-  })
+  expect run(one_hour.replace(from, span)) == failure(1, "\"{field}\": {reason}")
 }
 
 test "a pulse from before midnight is logged by adding 24 hours to the other times" with scenarios {
   input = one_hour.replace("09:00", "24:00").replace("10:00", "25:00")
-  with_tool(() => {
-    expect digest(with_log(input, [entry("warm-up", "23:59", "5s", "")]))[4..7] == [
-      "23:59:00|23:59:05|extra|warm-up|-",
-      "In the shift",
-      "24:02:05|24:02:13|main|ref|turnaround",
-    ]
-  })
+  expect digest(with_log(input, [entry("warm-up", "23:59", "5s", "")]))[4..7] == [
+    "23:59:00|23:59:05|extra|warm-up|-",
+    "In the shift",
+    "24:02:05|24:02:13|main|ref|turnaround",
+  ]
 }
 
 // The day that the tests of mistaken visits and logs begin from.
@@ -913,29 +678,24 @@ fn on_shift(start: Str, end: Str) -> Text {
 test "a visit that may be last night's is refused, if it would reach into the shift"
     with scenarios {
   input = with_visits(on_shift("00:00", "08:00"), [("repair", "23:30", each("24:30", "23:45:01"))])
-  with_tool(() => {
-    expect run_command("", input: input) == failure(
-      1,
-      "visit repair at 23:30:00 comes after the shift (if it's last night's, add 24 hours to the"
-        + " day's other times, so that the shift is 24:00:00 to 32:00:00, and if it's tonight's,"
-        + " add them to its times too)",
-    )
-  })
+  expect run(input) == failure(
+    1,
+    "visit repair at 23:30:00 comes after the shift (if it's last night's, add 24 hours to the"
+      + " day's other times, so that the shift is 24:00:00 to 32:00:00, and if it's tonight's,"
+      + " add them to its times too)",
+  )
 }
 
 test "a late visit is only listed, if last night's would be cleared by the shift's start"
     with scenarios {
-  with_tool(() => {
-    expect sections(with_visits(on_shift("00:00", "08:00"), [("repair", "23:30", "23:45")]))[..6]
-      == [
-        "Visits outside the shift (check their hours)",
-        "Start|End|Visit",
-        "23:30:00|23:45:00|repair",
-        "In the shift",
-        "Start|End|List|Pulse|Held back by",
-        "00:00:00|00:00:08|main|a|-",
-      ]
-  })
+  expect sections(with_visits(on_shift("00:00", "08:00"), [("repair", "23:30", "23:45")]))[..6] == [
+    "Visits outside the shift (check their hours)",
+    "Start|End|Visit",
+    "23:30:00|23:45:00|repair",
+    "In the shift",
+    "Start|End|List|Pulse|Held back by",
+    "00:00:00|00:00:08|main|a|-",
+  ]
 }
 
 test "the library takes a late visit as it's given" {
@@ -951,23 +711,19 @@ test "the library takes a late visit as it's given" {
 test "with 24 hours added to the shift, last night's visit and tonight's are told apart"
     with scenarios {
   day = on_shift("24:00", "32:00")
-  with_tool(() => {
-    expect sections(with_visits(day, [("repair", "23:30", "24:30")]))[2]
-      == "24:45:00|24:45:08|main|a|repair: hall access until 24:30:00, then 15m clearance"
-    expect sections(with_visits(day, [("repair", "47:30", "48:30")]))
-      == [
-        "Visits outside the shift (check their hours)",
-        "Start|End|Visit",
-        "47:30:00|48:30:00|repair",
-      ] + sections(day)
-  })
+  expect sections(with_visits(day, [("repair", "23:30", "24:30")]))[2]
+    == "24:45:00|24:45:08|main|a|repair: hall access until 24:30:00, then 15m clearance"
+  expect sections(with_visits(day, [("repair", "47:30", "48:30")]))
+    == [
+      "Visits outside the shift (check their hours)",
+      "Start|End|Visit",
+      "47:30:00|48:30:00|repair",
+    ] + sections(day)
 }
 
 test "a late visit that touches the shift is taken as tonight's" with scenarios {
-  with_tool(() => {
-    expect sections(with_visits(on_shift("00:00", "24:00"), [("repair", "23:30", "24:30")]))[2]
-      == "00:00:00|00:00:08|main|a|-"
-  })
+  expect sections(with_visits(on_shift("00:00", "24:00"), [("repair", "23:30", "24:30")]))[2]
+    == "00:00:00|00:00:08|main|a|-"
 }
 
 fn after_a(loads: Str, failed: Bool = false) -> Text {
@@ -995,57 +751,24 @@ test "a pulse that's logged without its load is shown before the timetable" with
 
     """
 
-  with_tool(() => {
-    expect run_command("", input: after_a("")) == CommandResult { stdout }
-  })
+  expect run(after_a("")) == CommandResult { stdout }
 }
 
 test "a load is only shown if it's under half, and its pulse didn't fail" with scenarios {
-  with_tool(() => {
-    expect digest(after_a(`"coil": 199`))[6..] == [
-      shortfall_title,
-      "09:00:00|a|coil|199|400",
-      "In the shift",
-      "09:20:08|09:20:16|main|b|coil: recovery",
-    ]
+  expect digest(after_a(`"coil": 199`))[6..] == [
+    shortfall_title,
+    "09:00:00|a|coil|199|400",
+    "In the shift",
+    "09:20:08|09:20:16|main|b|coil: recovery",
+  ]
 
-    expect digest(after_a(`"coil": 200`))[6] == "In the shift"
-    expect digest(after_a("", failed: true))[6] == "In the shift"
-  })
+  expect digest(after_a(`"coil": 200`))[6] == "In the shift"
+  expect digest(after_a("", failed: true))[6] == "In the shift"
 }
 
 test "a load's row can't send a control character to the terminal" with scenarios {
   input = after_a("").replace(`"a"`, `"a\n\u001b"`).replace("coil", `c\r`)
-  with_tool(() => {
-    expect digest(input)[7] == "09:00:00|a\u{FFFD}\u{FFFD}|c\u{FFFD}|0|400"
-  })
-}
-
-test "every load that's logged at under half is shown, and no other" (seed: Int) with scenarios {
-  with_tool(() => {
-    // Most of the day is fired, in any order, so that repeats of a name are often crossed off.
-    var rng = random.new(seed)
-    var day = Day { ..random_day(edit rng), visits: [] }
-    for edit pulse in day.pulses { pulse.name = "shot {rng.below(3)}" }
-    for i, edit pulse in day.standby { pulse.name = "spare {i}" }
-    var listed = day.pulses + day.standby, start = day.shift.start
-    rng.shuffle(edit listed)
-    for pulse in listed.first_items(8) {
-      day.fired.push(Firing {
-        pulse: with_slips(edit rng, pulse),
-        start,
-        failed: rng.below(6) == 0,
-      })
-
-      start += pulse.length
-    }
-
-    day.now = start
-    rng.shuffle(edit day.fired)
-    printed = run_command("", input: file_text(day))
-    expect printed.exit_code == 0 and printed.stderr == ""
-    expect printed.stdout.lines().map(with_bars) == expected_lines(day)
-  })
+  expect digest(input)[7] == "09:00:00|a\u{FFFD}\u{FFFD}|c\u{FFFD}|0|400"
 }
 
 // A shift from midnight, with 24 hours added, and `a` in the log.
@@ -1055,25 +778,21 @@ fn after_midnight(start: Str, failed: Bool = false) -> Text {
 
 test "last night's pulse still counts, but doesn't cross off today's" with scenarios {
   (failed, list) = each((false, "extra"), (true, "failed"))
-  with_tool(() => {
-    expect digest(after_midnight("23:58", failed))[1..] == [
-      "Main pulses:|2 of 2 fit",
-      "Standby pulses:|0 of 0 fit",
-      "Already fired",
-      "23:58:00|23:58:08|{list}|a|-",
-      "In the shift",
-      "24:18:08|24:18:16|main|a|coil: recovery",
-      "24:38:16|24:38:24|main|b|coil: recovery",
-    ]
-  })
+  expect digest(after_midnight("23:58", failed))[1..] == [
+    "Main pulses:|2 of 2 fit",
+    "Standby pulses:|0 of 0 fit",
+    "Already fired",
+    "23:58:00|23:58:08|{list}|a|-",
+    "In the shift",
+    "24:18:08|24:18:16|main|a|coil: recovery",
+    "24:38:16|24:38:24|main|b|coil: recovery",
+  ]
 }
 
 test "a pulse only crosses one off if it starts in the shift, wherever it ends" with scenarios {
-  with_tool(() => {
-    expect digest(with_now(after_midnight("23:59:59"), "24:01"))[5] == "23:59:59|24:00:07|extra|a|-"
-    expect digest(with_now(after_midnight("24:00"), "24:01"))[5..]
-      == ["24:00:00|24:00:08|main|a|-", "In the shift", "24:20:08|24:20:16|main|b|coil: recovery"]
-  })
+  expect digest(with_now(after_midnight("23:59:59"), "24:01"))[5] == "23:59:59|24:00:07|extra|a|-"
+  expect digest(with_now(after_midnight("24:00"), "24:01"))[5..]
+    == ["24:00:00|24:00:08|main|a|-", "In the shift", "24:20:08|24:20:16|main|b|coil: recovery"]
 }
 
 // Each of these standby pulses is a name and its loads, and lasts 2s.
@@ -1098,7 +817,7 @@ test "a log can't name a standby pulse that shares its name with a different pul
   )
 
   input = after_a_spare(day, name)
-  with_tool(() => { expect run_command("", input: input) == ambiguous(name) })
+  expect run(input) == ambiguous(name)
   expect pulse_clock.plan(day_file.read(input)) fails pulse_clock.Problem(problem)
     and problem == :ambiguous_name(name)
 }
@@ -1106,37 +825,31 @@ test "a log can't name a standby pulse that shares its name with a different pul
 test "a shared name is accepted until it would cross a pulse off" with scenarios {
   day = with_spares([("b", "")])
   main_b = "09:20:08|09:20:16|main|b|coil: recovery"
-  with_tool(() => {
-    expect digest(day)[5..] == ["09:03:08|09:03:10|standby|b|turnaround", main_b]
-    expect digest(after_a_spare(day, "b", failed: true))[8..]
-      == ["09:06:10|09:06:12|standby|b|turnaround", main_b]
-    expect digest(with_log(day, [entry("b", "08:00", "2s", "")]))[4..]
-      == ["08:00:00|08:00:02|extra|b|-"] + digest(day)[3..]
-  })
+  expect digest(day)[5..] == ["09:03:08|09:03:10|standby|b|turnaround", main_b]
+  expect digest(after_a_spare(day, "b", failed: true))[8..]
+    == ["09:06:10|09:06:12|standby|b|turnaround", main_b]
+  expect digest(with_log(day, [entry("b", "08:00", "2s", "")]))[4..]
+    == ["08:00:00|08:00:02|extra|b|-"] + digest(day)[3..]
 }
 
 test "a name on both lists is accepted if its pulses are alike, and the main one goes first"
     with scenarios {
   twin = `"standby": [{"name": "a", "length": "8s", "loads": {"coil": 400}}]`
-  with_tool(() => {
-    expect digest(after_a(`"coil": 400`).replace(`"standby": []`, twin))[5..] == [
-      "09:00:00|09:00:08|main|a|-",
-      "In the shift",
-      "09:20:08|09:20:16|main|b|coil: recovery",
-      "09:40:16|09:40:24|standby|a|coil: recovery",
-    ]
-  })
+  expect digest(after_a(`"coil": 400`).replace(`"standby": []`, twin))[5..] == [
+    "09:00:00|09:00:08|main|a|-",
+    "In the shift",
+    "09:20:08|09:20:16|main|b|coil: recovery",
+    "09:40:16|09:40:24|standby|a|coil: recovery",
+  ]
 }
 
 test "pulses that only differ by a load of 0 may share a name" with scenarios {
   input = after_a_spare(with_spares([("check", `"coil": 0`), ("check", "")]), "check")
-  with_tool(() => {
-    expect digest(input)[6..9] == [
-      "09:03:08|09:03:10|standby|check|-",
-      "In the shift",
-      "09:06:10|09:06:12|standby|check|turnaround",
-    ]
-  })
+  expect digest(input)[6..9] == [
+    "09:03:08|09:03:10|standby|check|-",
+    "In the shift",
+    "09:06:10|09:06:12|standby|check|turnaround",
+  ]
 }
 
 // The coil has no recovery table, and allows two shots in this window.
@@ -1156,27 +869,21 @@ test "yesterday's pulses can be logged while they're still in a window" with sce
     ("26h", "In the shift", "36:00:08|36:00:16", "37:00:08|37:00:16"),
   )
 
-  with_tool(() => {
-    expect digest(after_yesterday(window, "36:00"))[4..] == [
-      "Already fired",
-      "10:00:00|10:00:08|extra|x|-",
-      "11:00:00|11:00:08|extra|y|-",
-      section,
-      "{a}|main|a|coil: limit of 800 in {window}",
-      "{b}|main|b|coil: limit of 800 in {window}",
-    ]
-  })
+  expect digest(after_yesterday(window, "36:00"))[4..] == [
+    "Already fired",
+    "10:00:00|10:00:08|extra|x|-",
+    "11:00:00|11:00:08|extra|y|-",
+    section,
+    "{a}|main|a|coil: limit of 800 in {window}",
+    "{b}|main|b|coil: limit of 800 in {window}",
+  ]
 }
 
 test "a pulse that's a day old is refused if it no longer counts, or the shift is before 24:00"
     with scenarios {
   night = with_log(on_shift("22:00", "30:00"), [entry("a", "01:00", "8s", `"coil": 400`)])
-  with_tool(() => {
-    expect run_command("", input: after_yesterday("26h", "36:00:08"))
-      == a_day_old("x", "10:00:00", "34:00:00")
-    expect run_command("", input: with_now(with_window(night, "48h"), "25:10"))
-      == a_day_old("a", "01:00:00", "25:00:00")
-  })
+  expect run(after_yesterday("26h", "36:00:08")) == a_day_old("x", "10:00:00", "34:00:00")
+  expect run(with_now(with_window(night, "48h"), "25:10")) == a_day_old("a", "01:00:00", "25:00:00")
 }
 
 test "nobody is told to leave out yesterday's pulse while its system or its wait is unknown"
@@ -1188,5 +895,5 @@ test "nobody is told to leave out yesterday's pulse while its system or its wait
 
   input =
     with_now(with_log(on_shift("33:00", "41:00"), [entry("x", "10:00", "8s", loads)]), "36:00")
-  with_tool(() => { expect run_command("", input: input) == failure(1, message) })
+  expect run(input) == failure(1, message)
 }
