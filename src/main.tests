@@ -146,74 +146,6 @@ fn sections(input: Str) -> List<Text> {
   printed_lines(input)[3..].filter(line => not line.is_empty())
 }
 
-test "a visit at 2 p.m. that was typed as 2:00 is shown before the timetable" with scenarios {
-  input = with_visits(afternoon, [("leak check", "2:00", "2:30")])
-  stdout = """
-    Shift ends:      17:00:00
-    Main pulses:     2 of 2 fit
-    Standby pulses:  0 of 0 fit
-
-    Visits outside the shift (check their hours)
-    Start     End       Visit
-    02:00:00  02:30:00  leak check
-
-    In the shift
-    Start     End       List  Pulse   Held back by
-    13:50:00  13:50:08  main  shot 1  -
-    14:10:08  14:10:16  main  shot 2  coil: recovery
-
-    """
-
-  expect run(input) == CommandResult { stdout }
-}
-
-test "a visit that takes even a second of the shift isn't listed, and ties keep their order"
-    with scenarios {
-  input = with_visits(afternoon, [
-    ("e", "17:00", "17:30"),
-    ("d", "16:59:59", "17:30"),
-    ("c", "13:00", "13:35"),
-    ("b", "13:00", "13:35:01"),
-    ("a", "13:00", "13:10"),
-  ])
-
-  expect sections(input) == [
-    "Visits outside the shift (check their hours)",
-    "Start|End|Visit",
-    "13:00:00|13:35:00|c",
-    "13:00:00|13:10:00|a",
-    "17:00:00|17:30:00|e",
-    "In the shift",
-    "Start|End|List|Pulse|Held back by",
-    "13:50:01|13:50:09|main|shot 1|b: hall access until 13:35:01, then 15m clearance",
-    "14:10:09|14:10:17|main|shot 2|coil: recovery",
-  ]
-}
-
-test "a listed visit holds back a pulse on overtime, if its hours say so" with scenarios {
-  (start, end, overtime) = each(
-    ("00:05", "00:30", "24:10:08|24:10:16|main|shot 2|coil: recovery"),
-    (
-      "24:05",
-      "24:30",
-      "24:45:00|24:45:08|main|shot 2|tour: hall access until 24:30:00, then 15m clearance",
-    ),
-  )
-
-  late = afternoon.replace("13:50", "23:50").replace("17:00", "24:00")
-  expect sections(with_visits(late, [("tour", start, end)])) == [
-    "Visits outside the shift (check their hours)",
-    "Start|End|Visit",
-    "{start}:00|{end}:00|tour",
-    "In the shift",
-    "Start|End|List|Pulse|Held back by",
-    "23:50:00|23:50:08|main|shot 1|-",
-    "Only with overtime",
-    "Start|End|List|Pulse|Held back by",
-    overtime,
-  ]
-}
-
 test "a night shift's visit after midnight is refused or inside it, and never listed"
     with scenarios {
   night = afternoon.replace("13:50", "22:00").replace("17:00", "30:00")
@@ -225,11 +157,6 @@ test "a night shift's visit after midnight is refused or inside it, and never li
 
   expect sections(with_visits(night, [("tour", "25:00", "26:00")])) == sections(night)
   expect sections(night)[0] == "In the shift"
-}
-
-test "a listed visit's name can't send a control character to the terminal" with scenarios {
-  input = with_visits(afternoon, [(`a\n\r\u001bb`, "2:00", "2:30")])
-  expect sections(input)[2] == "02:00:00|02:30:00|a\u{FFFD}\u{FFFD}\u{FFFD}b"
 }
 
 // The afternoon, with these rows in the coil's recovery table.

@@ -1,4 +1,5 @@
 // Draws days for the command's tests, and writes them as files without the command's own code.
+import json { quote }
 import pulse_clock { Day, Firing, Period, Pulse, RecoveryRow, RollingLimit, System, Visit }
 import random { Rng }
 
@@ -114,7 +115,8 @@ fn random_pulse(edit rng: Rng, systems: [System], step: Int, unit: Int) -> Pulse
 }
 
 pub fn file_text(day: Day) -> Text {
-  visits = day.visits.map(visit => "\{\"name\": \"{visit.name}\", {period_fields(visit.period)}}")
+  visits =
+    day.visits.map(visit => "\{\"name\": {quote(visit.name)}, {period_fields(visit.period)}}")
   now = if day.now is some(time) { "\"now\": \"{on_the_clock(time)}\"," } else { "" }
   turnaround = if day.turnaround > 0 { "\"turnaround\": \"{day.turnaround}s\"," } else { "" }
   log = day.fired.map(firing_text).join(", ")
@@ -149,14 +151,15 @@ fn system_text(system: System) -> Text {
   limits =
     system.limits.map(rule => "\{\"window\": \"{rule.window}s\", \"max_load\": {rule.max_load}}")
   """
-    \{"name": "{system.name}", "recovery": [{rows.join(", ")}], "limits": [{limits.join(", ")}]}
+    \{"name": {quote(system.name)}, "recovery": [{rows.join(", ")}],
+      "limits": [{limits.join(", ")}]}
     """
 }
 
 fn pulse_text(pulse: Pulse) -> Text {
-  loads = pulse.loads.map((system, load) => "\"{system}\": {load}")
+  loads = pulse.loads.map((system, load) => "{quote(system)}: {load}")
   """
-    \{"name": "{pulse.name}", "length": "{pulse.length}s", "loads": \{{loads.join(", ")}}}
+    \{"name": {quote(pulse.name)}, "length": "{pulse.length}s", "loads": \{{loads.join(", ")}}}
     """
 }
 
