@@ -1,6 +1,7 @@
 // These tests run the real main on a simulated machine.
 import pulse_clock { Day, Period, Visit }
 import server/scenarios { CommandResult, run_command }
+import ./cases/printed { ambiguous }
 import ./day_file
 import ./sample_days { file_text }
 
@@ -30,7 +31,7 @@ fn with_bars(line: Str) -> Text {
   line.split_text("  ").map(cell => cell.trim()).filter(cell => not cell.is_empty()).join("|")
 }
 
-fn failure(exit_code: u8, message: Str) -> CommandResult {
+pub fn failure(exit_code: u8, message: Str) -> CommandResult {
   CommandResult { exit_code, stderr: "pulse-clock: {message}\n" }
 }
 
@@ -222,28 +223,6 @@ fn with_now(input: Str, now: Str) -> Text {
   input.replace(`"clearance"`, "\"now\": \"{now}\", \"clearance\"")
 }
 
-test "with no log, both lists are planned from now" with scenarios {
-  stdout = """
-    Shift ends:      11:00:00
-    Now:             10:30:00
-    Main pulses:     2 of 3 fit
-    Standby pulses:  1 of 1 fit
-
-    In the shift
-    Start     End       List     Pulse  Held back by
-    10:30:00  10:30:08  main     ref    -
-    10:30:08  10:30:10  standby  check  another pulse
-    10:50:08  10:50:18  main     scan   coil: recovery
-
-    Only with overtime
-    Start     End       List  Pulse  Held back by
-    11:10:18  11:10:30  main  scan   coil: recovery
-
-    """
-
-  expect run(with_now(morning, "10:30")) == CommandResult { stdout }
-}
-
 fn at_night(input: Str) -> Text {
   input.replace(`"09:00", "end": "11:00"`, `"22:00", "end": "30:00"`)
 }
@@ -263,7 +242,6 @@ fn entry(name: Str, start: Str, length: Str, loads: Str, failed: Bool = false) -
 }
 
 fn ref_at(start: Str) -> Text { entry("ref", start, "8s", `"coil": 400`) }
-fn check_at(start: Str) -> Text { entry("check", start, "2s", `"beam": 20`) }
 
 fn with_log(input: Str, log: [Text]) -> Text {
   input.replace(`"clearance"`, "\"fired\": [{log.join(", ")}], \"clearance\"")
@@ -272,30 +250,6 @@ fn with_log(input: Str, log: [Text]) -> Text {
 fn morning_after(now: Str?, log: [Text]) -> Text {
   input = with_log(morning, log)
   if now is some(time) { with_now(input, time) } else { input }
-}
-
-test "a log that can't be right is refused, by the command and the library" with scenarios {
-  too_late = "fired pulse ref ends after now (which is the shift's start, unless it's given)"
-  (input, message) = each(
-    (morning_after("09:05:07", [ref_at("09:05")]), too_late),
-    (morning_after(none, [ref_at("09:05")]), too_late),
-    (
-      morning_after("09:45", [ref_at("09:05").replace("400", "601")]),
-      "pulse ref puts 601 on coil, whose recovery table doesn't go that high",
-    ),
-    (
-      morning_after("09:45", [ref_at("09:05").replace("coil", "coils")]),
-      "pulse ref loads coils, which isn't a system",
-    ),
-    (
-      morning_after("09:45", [ref_at("09:05"), check_at("09:05:07")]),
-      "fired pulse check overlaps fired pulse ref",
-    ),
-  )
-
-  expect pulse_clock.plan(day_file.read(input)) fails pulse_clock.Problem(problem)
-    and "{problem}" == message
-  expect run(input) == failure(1, message)
 }
 
 fn a_day_old(name: Str, start: Str, next_day: Str) -> CommandResult {
@@ -318,146 +272,9 @@ test "the library takes a night shift's now and log as they're given" {
   expect pulse_clock.plan(day).main[0].start == 25 * 3600 + 600
 }
 
-test "after a late start, a failed pulse still counts, and is planned again" with scenarios {
-  scan = entry("scan", "09:30", "4s", `"coil": 400, "beam": 100`, failed: true)
-  stdout = """
-    Shift ends:      11:00:00
-    Now:             09:45:00
-    Main pulses:     2 of 2 fit
-    Standby pulses:  1 of 1 fit
-
-    Already fired
-    Start     End       List    Pulse  Broke
-    09:05:00  09:05:08  main    ref    -
-    09:30:00  09:30:04  failed  scan   -
-
-    In the shift
-    Start     End       List     Pulse  Held back by
-    09:45:00  09:45:02  standby  check  -
-    09:50:04  09:50:14  main     scan   coil: recovery
-    10:30:04  10:30:16  main     scan   beam: limit of 250 in 1h
-
-    """
-
-  input = morning_after("09:45", [scan, ref_at("09:05")])
-  expect run(input) == CommandResult { stdout }
-}
-
 // Returns the whole report, with a | between columns, and no blank lines or column headings.
 fn digest(input: Str) -> List<Text> {
   printed_lines(input).filter(line => not line.is_empty() and not line.starts_with("Start|"))
-}
-
-test "a log needs no now, and a now before the shift only adds its line" with scenarios {
-  log = [entry("warm-up", "08:50", "8s", `"coil": 400`)]
-  var lines = digest(morning_after(none, log))
-  expect lines[1..] == [
-    "Main pulses:|3 of 3 fit",
-    "Standby pulses:|1 of 1 fit",
-    "Already fired",
-    "08:50:00|08:50:08|extra|warm-up|-",
-    "In the shift",
-    "09:00:00|09:00:02|standby|check|-",
-    "09:10:08|09:10:16|main|ref|coil: recovery",
-    "09:30:16|09:30:26|main|scan|coil: recovery",
-    "09:50:26|09:50:38|main|scan|coil: recovery",
-  ]
-
-  lines.insert(1, "Now:|08:55:00")
-  expect digest(morning_after("08:55", log)) == lines
-}
-
-test "a log that broke limits says which, and still gets a plan" with scenarios {
-  log = [
-    entry("ref", "09:00", "8s", `"coil": 400`, failed: true),
-    entry("probe", "09:02", "2s", `"coil": 50, "beam": 300`),
-  ]
-
-  expect digest(morning_after("09:03", log))[4..] == [
-    "Already fired",
-    "09:00:00|09:00:08|failed|ref|-",
-    "09:02:00|09:02:02|extra|probe|coil: recovery; beam: limit of 250 in 1h",
-    "In the shift",
-    "09:20:08|09:20:16|main|ref|coil: recovery",
-    "10:02:02|10:02:12|main|scan|beam: limit of 250 in 1h",
-    "10:02:12|10:02:14|standby|check|another pulse",
-    "10:22:12|10:22:24|main|scan|coil: recovery",
-  ]
-}
-
-fn ambiguous(name: Str) -> CommandResult {
-  failure(
-    1,
-    "fired pulse {name} could be a standby pulse or a different one with the same name"
-      + " (rename the standby pulse, in the log too if it's the one that was fired)",
-  )
-}
-
-test "fired pulses cross off the main list, then standby, and are then extras" with scenarios {
-  scan = entry("scan", "09:06", "10s", `"coil": 90, "beam": 100`)
-  input = morning_after("09:10:02", [scan, check_at("09:10"), check_at("09:08")])
-  lines = digest(input)
-  expect lines[2..] == [
-    "Main pulses:|2 of 2 fit",
-    "Standby pulses:|0 of 0 fit",
-    "Already fired",
-    "09:06:00|09:06:10|main|scan|-",
-    "09:08:00|09:08:02|standby|check|-",
-    "09:10:00|09:10:02|extra|check|-",
-    shortfall_title,
-    "09:06:00|scan|coil|90|400",
-    "In the shift",
-    "09:11:10|09:11:18|main|ref|coil: recovery",
-    "09:31:18|09:31:30|main|scan|coil: recovery",
-  ]
-
-  spare = `"standby": [{"name": "scan", "length": "2s", "loads": {}}, `
-  expect run(input.replace(`"standby": [`, spare)) == ambiguous("scan")
-}
-
-fn after_the_shift(ref_start: Str) -> Text {
-  with_visits(morning_after("11:05", [ref_at(ref_start)]), [("leak check", "10:30", "10:40")])
-}
-
-test "after the shift, the rest are on overtime, and a broken clearance is shown" with scenarios {
-  expect digest(after_the_shift("10:54:59"))[2..] == [
-    "Main pulses:|0 of 2 fit",
-    "Standby pulses:|0 of 1 fit",
-    "Already fired",
-    "10:54:59|10:55:07|main|ref|leak check: hall access until 10:40:00, then 15m clearance",
-    "Only with overtime",
-    "11:15:07|11:15:17|main|scan|coil: recovery",
-    "11:35:17|11:35:29|main|scan|coil: recovery",
-    "Standby pulses with no room",
-    "check",
-  ]
-
-  expect digest(after_the_shift("10:55"))[5] == "10:55:00|10:55:08|main|ref|-"
-}
-
-test "a pulse may be logged just as another ends" with scenarios {
-  expect digest(morning_after("09:45", [ref_at("09:05"), check_at("09:05:08")]))[6..] == [
-    "09:05:08|09:05:10|standby|check|-",
-    "In the shift",
-    "09:45:00|09:45:10|main|scan|-",
-    "10:05:10|10:05:22|main|scan|coil: recovery",
-  ]
-}
-
-test "a night shift is planned again after midnight" with scenarios {
-  expect digest(at_night(morning_after("25:10", [ref_at("25:00")])))[6..] == [
-    "In the shift",
-    "25:10:00|25:10:02|standby|check|-",
-    "25:20:08|25:20:18|main|scan|coil: recovery",
-    "25:40:18|25:40:30|main|scan|coil: recovery",
-  ]
-}
-
-test "a fired pulse's row can't send a control character to the terminal" with scenarios {
-  input = after_the_shift("10:35").replace("ref", `a\n\u001b`).replace("leak check", `b\r`)
-  expect digest(input)[5]
-    == "10:35:00|10:35:08|main|a\u{FFFD}\u{FFFD}|"
-      + "b\u{FFFD}: hall access until 10:40:00, then 15m clearance"
 }
 
 // The day that the tests of the turnaround begin from.

@@ -44,8 +44,18 @@ pub fn pulse(name: Str, length: Length, coil: Units? = none, beam: Units? = none
 
 pub fn shot(name: Str) -> Pulse { pulse(name, 8, coil: 400) }
 
+// A shot whose load is on "coils", which isn't a system.
+pub fn misspelled_shot(name: Str) -> Pulse {
+  Pulse { ..shot(name), loads: Map.of_pairs([("coils", 400)]) }
+}
+
 pub fn fired_at(start: Str, logged: Pulse, failed: Bool = false) -> Firing {
   Firing { pulse: logged, start: clock(start), failed }
+}
+
+// Returns the day as it's planned again, with this log.
+pub fn again_at(now: Str, day: Day, fired: [Firing]) -> Day {
+  Day { ..day, now: clock(now), fired }
 }
 
 // Edits a file's text, for what a Day can't hold. The test fails if there's nothing to replace.

@@ -1,7 +1,7 @@
 // Runs a day through the command, and takes its report apart, so that a case can name each part.
 import pulse_clock { Day }
 import server/scenarios { CommandResult }
-import ../main { printed_lines, run }
+import ../main { failure, printed_lines, run }
 import ../sample_days { file_text }
 
 // The rows of each section, with a | between columns. One that isn't printed has none.
@@ -18,6 +18,8 @@ pub fn run_day(day: Day) -> CommandResult { run(file_text(day)) }
 
 // Returns the lines above the first section.
 pub fn summary(day: Day) -> List<Text> { blocks_of(day)[0] }
+
+pub fn counts(day: Day) -> List<Text> { summary(day).last_items(2) }
 
 // Also expects the sections to be in order, with the right headings, and nothing else to be there.
 pub fn sections(day: Day) -> Sections {
@@ -54,4 +56,13 @@ fn take_rows(edit blocks: List<List<Text>>, headings: List<Text>) -> List<Text> 
   block = blocks.first() else return []
   if block.size <= headings.size or block[..headings.size] != headings { return [] }
   blocks.remove(0)[headings.size..]
+}
+
+// The refusal of a log that has an ambiguous name.
+pub fn ambiguous(name: Str) -> CommandResult {
+  failure(
+    1,
+    "fired pulse {name} could be a standby pulse or a different one with the same name"
+      + " (rename the standby pulse, in the log too if it's the one that was fired)",
+  )
 }
