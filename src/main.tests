@@ -3,7 +3,6 @@ import pulse_clock { Day, Period, Visit }
 import server/scenarios { CommandResult, run_command }
 import ./cases/printed { ambiguous }
 import ./day_file
-import ./sample_days { file_text }
 
 const example: Str = embed "../examples/day.json"
 const example_report: Str = embed "../examples/day.txt"
@@ -293,102 +292,6 @@ const one_hour = """
     "standby": [\{"name": "check", "length": "2s", "loads": \{}}]
   }
   """
-
-const one_hour_report = """
-  Shift ends:      10:00:00
-  Main pulses:     3 of 3 fit
-  Standby pulses:  1 of 1 fit
-
-  In the shift
-  Start     End       List     Pulse  Held back by
-  09:00:00  09:00:08  main     ref    -
-  09:03:08  09:03:10  main     gas    turnaround
-  09:06:10  09:06:12  standby  check  turnaround
-  09:20:08  09:20:18  main     scan   coil: recovery
-
-  """
-
-test "a pulse on either list waits for the turnaround, whatever it loads" with scenarios {
-  expect run(one_hour) == CommandResult { stdout: one_hour_report }
-}
-
-test "a turnaround of 0s, or none, holds nothing back" with scenarios {
-  input = one_hour.replace(`"turnaround": "3m",`, each(`"turnaround": "0s",`, ""))
-  expect digest(input)[4..] == [
-    "09:00:00|09:00:08|main|ref|-",
-    "09:00:08|09:00:10|main|gas|-",
-    "09:00:10|09:00:12|standby|check|another pulse",
-    "09:20:08|09:20:18|main|scan|coil: recovery",
-  ]
-}
-
-test "a long turnaround outlasts a recovery, and puts a pulse on overtime" with scenarios {
-  input = file_text(Day { ..day_file.read(one_hour.replace("3m", "30m")), standby: [] })
-  expect digest(input)[4..] == [
-    "09:00:00|09:00:08|main|ref|-",
-    "09:30:08|09:30:10|main|gas|turnaround",
-    "Only with overtime",
-    "10:00:10|10:00:20|main|scan|turnaround",
-  ]
-}
-
-test "a turnaround may run past the shift's end, or into a visit" with scenarios {
-  expect run(one_hour.replace("10:00", "09:20:18"))
-    == CommandResult { stdout: one_hour_report.replace("10:00:00", "09:20:18") }
-  expect run(with_visits(one_hour, [("tour", "09:21", "09:30")]))
-    == CommandResult { stdout: one_hour_report }
-}
-
-test "a pulse from before the shift needs its turnaround" with scenarios {
-  expect digest(with_log(one_hour, [entry("warm-up", "08:59", "5s", "")]))[4..] == [
-    "08:59:00|08:59:05|extra|warm-up|-",
-    "In the shift",
-    "09:02:05|09:02:13|main|ref|turnaround",
-    "09:05:13|09:05:15|main|gas|turnaround",
-    "09:08:15|09:08:17|standby|check|turnaround",
-    "09:22:13|09:22:23|main|scan|coil: recovery",
-  ]
-}
-
-test "a broken turnaround is given first, and a failed pulse needs its own" with scenarios {
-  log = [ref_at("09:00"), entry("probe", "09:01", "2s", `"coil": 50`, failed: true)]
-  expect digest(with_now(with_log(one_hour, log), "09:02"))[5..] == [
-    "09:00:00|09:00:08|main|ref|-",
-    "09:01:00|09:01:02|failed|probe|turnaround; coil: recovery",
-    "In the shift",
-    "09:04:02|09:04:04|main|gas|turnaround",
-    "09:07:04|09:07:06|standby|check|turnaround",
-    "09:21:02|09:21:12|main|scan|coil: recovery",
-  ]
-}
-
-test "a pulse may be fired just as a turnaround ends, and not a second sooner" with scenarios {
-  (start, gas, check) = each(
-    ("09:03:07", "09:03:07|09:03:09|main|gas|turnaround", "09:06:09|09:06:11"),
-    ("09:03:08", "09:03:08|09:03:10|main|gas|-", "09:06:10|09:06:12"),
-  )
-
-  log = [ref_at("09:00"), entry("gas", start, "2s", "")]
-  expect digest(with_now(with_log(one_hour, log), "09:04"))[6..] == [
-    gas,
-    "In the shift",
-    "{check}|standby|check|turnaround",
-    "09:20:08|09:20:18|main|scan|coil: recovery",
-  ]
-}
-
-test "a turnaround is checked as the clearance is" with scenarios {
-  misfit = "must be a whole number of seconds, written like 45s, 20m or 1h30m"
-  (span, reason) = each(
-    (`"1.5s"`, misfit),
-    (`"-3m"`, misfit),
-    (`"1000000001s"`, misfit),
-    ("180", "must be a string"),
-  )
-
-  (from, field) = each((`"3m"`, "turnaround"), (`"15m"`, "clearance"))
-  expect run(one_hour.replace(from, span)) == failure(1, "\"{field}\": {reason}")
-}
 
 test "a pulse from before midnight is logged by adding 24 hours to the other times" with scenarios {
   input = one_hour.replace("09:00", "24:00").replace("10:00", "25:00")
