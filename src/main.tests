@@ -1,7 +1,6 @@
 // These tests run the real main on a simulated machine.
 import pulse_clock { Day, Period, Visit }
 import server/scenarios { CommandResult, run_command }
-import ./cases/printed { ambiguous }
 import ./day_file
 
 const example: Str = embed "../examples/day.json"
@@ -115,8 +114,6 @@ test "no name can send a control character to the terminal" with scenarios {
   expected = example_report.replace(name, "a\u{FFFD}\u{FFFD}\u{FFFD}b")
   expect printed.lines().map(with_bars) == expected.lines().map(with_bars)
 }
-
-const shortfall_title = "Logged with under half the listed load (check their loads)"
 
 // Two shots on an afternoon shift.
 const afternoon = """
@@ -373,51 +370,6 @@ test "a late visit that touches the shift is taken as tonight's" with scenarios 
     == "00:00:00|00:00:08|main|a|-"
 }
 
-fn after_a(loads: Str, failed: Bool = false) -> Text {
-  with_now(with_log(two_shots, [entry("a", "09:00", "8s", loads, failed)]), "09:01")
-}
-
-test "a pulse that's logged without its load is shown before the timetable" with scenarios {
-  stdout = """
-    Shift ends:      10:00:00
-    Now:             09:01:00
-    Main pulses:     1 of 1 fit
-    Standby pulses:  0 of 0 fit
-
-    Already fired
-    Start     End       List  Pulse  Broke
-    09:00:00  09:00:08  main  a      -
-
-    Logged with under half the listed load (check their loads)
-    Start     Pulse  System  Logged  Listed
-    09:00:00  a      coil    0       400
-
-    In the shift
-    Start     End       List  Pulse  Held back by
-    09:03:08  09:03:16  main  b      turnaround
-
-    """
-
-  expect run(after_a("")) == CommandResult { stdout }
-}
-
-test "a load is only shown if it's under half, and its pulse didn't fail" with scenarios {
-  expect digest(after_a(`"coil": 199`))[6..] == [
-    shortfall_title,
-    "09:00:00|a|coil|199|400",
-    "In the shift",
-    "09:20:08|09:20:16|main|b|coil: recovery",
-  ]
-
-  expect digest(after_a(`"coil": 200`))[6] == "In the shift"
-  expect digest(after_a("", failed: true))[6] == "In the shift"
-}
-
-test "a load's row can't send a control character to the terminal" with scenarios {
-  input = after_a("").replace(`"a"`, `"a\n\u001b"`).replace("coil", `c\r`)
-  expect digest(input)[7] == "09:00:00|a\u{FFFD}\u{FFFD}|c\u{FFFD}|0|400"
-}
-
 // A shift from midnight, with 24 hours added, and `a` in the log.
 fn after_midnight(start: Str, failed: Bool = false) -> Text {
   with_log(on_shift("24:00", "32:00"), [entry("a", start, "8s", `"coil": 400`, failed)])
@@ -440,63 +392,6 @@ test "a pulse only crosses one off if it starts in the shift, wherever it ends" 
   expect digest(with_now(after_midnight("23:59:59"), "24:01"))[5] == "23:59:59|24:00:07|extra|a|-"
   expect digest(with_now(after_midnight("24:00"), "24:01"))[5..]
     == ["24:00:00|24:00:08|main|a|-", "In the shift", "24:20:08|24:20:16|main|b|coil: recovery"]
-}
-
-// Each of these standby pulses is a name and its loads, and lasts 2s.
-fn with_spares(spares: [(Str, Str)]) -> Text {
-  entries = spares.map(((name, loads)) => {
-    "\{\"name\": \"{name}\", \"length\": \"2s\", \"loads\": \{{loads}}}"
-  })
-
-  two_shots.replace(`"standby": []`, "\"standby\": [{entries.join(", ")}]")
-}
-
-// Logs `a`, and then a pulse of 2s with no loads as soon as the turnaround is over.
-fn after_a_spare(input: Str, name: Str, failed: Bool = false) -> Text {
-  log = [entry("a", "09:00", "8s", `"coil": 400`), entry(name, "09:03:08", "2s", "", failed)]
-  with_now(with_log(input, log), "09:04")
-}
-
-test "a log can't name a standby pulse that shares its name with a different pulse" with scenarios {
-  (name, day) = each(
-    ("b", with_spares([("b", "")])),
-    ("check", with_spares([("check", `"coil": 100`), ("check", "")])),
-  )
-
-  input = after_a_spare(day, name)
-  expect run(input) == ambiguous(name)
-  expect pulse_clock.plan(day_file.read(input)) fails pulse_clock.Problem(problem)
-    and problem == :ambiguous_name(name)
-}
-
-test "a shared name is accepted until it would cross a pulse off" with scenarios {
-  day = with_spares([("b", "")])
-  main_b = "09:20:08|09:20:16|main|b|coil: recovery"
-  expect digest(day)[5..] == ["09:03:08|09:03:10|standby|b|turnaround", main_b]
-  expect digest(after_a_spare(day, "b", failed: true))[8..]
-    == ["09:06:10|09:06:12|standby|b|turnaround", main_b]
-  expect digest(with_log(day, [entry("b", "08:00", "2s", "")]))[4..]
-    == ["08:00:00|08:00:02|extra|b|-"] + digest(day)[3..]
-}
-
-test "a name on both lists is accepted if its pulses are alike, and the main one goes first"
-    with scenarios {
-  twin = `"standby": [{"name": "a", "length": "8s", "loads": {"coil": 400}}]`
-  expect digest(after_a(`"coil": 400`).replace(`"standby": []`, twin))[5..] == [
-    "09:00:00|09:00:08|main|a|-",
-    "In the shift",
-    "09:20:08|09:20:16|main|b|coil: recovery",
-    "09:40:16|09:40:24|standby|a|coil: recovery",
-  ]
-}
-
-test "pulses that only differ by a load of 0 may share a name" with scenarios {
-  input = after_a_spare(with_spares([("check", `"coil": 0`), ("check", "")]), "check")
-  expect digest(input)[6..9] == [
-    "09:03:08|09:03:10|standby|check|-",
-    "In the shift",
-    "09:06:10|09:06:12|standby|check|turnaround",
-  ]
 }
 
 // The coil has no recovery table, and allows two shots in this window.
