@@ -1,4 +1,4 @@
-// Visits outside the shift. Those that may be meant for another day are in midnight.tests.
+// Visits outside the shift. Those that may be meant for another day are in around_midnight.tests.
 import pulse_clock { Day }
 import server/scenarios { CommandResult }
 import ../main { run }
