@@ -10,12 +10,36 @@ import ./printed { Sections, counts, run_day, sections }
 
 fn on_shift(start: Str, end: Str) -> Day { Day { ..two_shots, shift: hours(start, end) } }
 
+fn early_visit(name: Str, start: Str, next_day: Str) -> CommandResult {
+  failure(
+    1,
+    "visit {name} at {start} is over before the shift begins"
+      + " (write {next_day} if it's the next day, or else leave it out)",
+  )
+}
+
+fn early_now(now: Str, next_day: Str) -> CommandResult {
+  failure(
+    1,
+    "now is {now}, which is before the shift begins (write {next_day} if it's the next day)",
+  )
+}
+
+fn a_day_old(name: Str, start: Str, next_day: Str) -> CommandResult {
+  failure(
+    1,
+    "fired pulse {name} at {start} is a day or more before now"
+      + " (write {next_day} if it's the next day); a pulse which no longer counts can be left out",
+  )
+}
+
 // Visits
 
 test "a night shift's visit after midnight is refused or inside it, and never listed"
     with scenarios {
   night = on_shift("22:00", "30:00")
-  expect run_day(Day { ..night, visits: [visit("tour", "01:00", "02:00")] }) == early_tour()
+  expect run_day(Day { ..night, visits: [visit("tour", "01:00", "02:00")] })
+    == early_visit("tour", "01:00:00", "25:00:00")
   expect sections(Day { ..night, visits: [visit("tour", "25:00", "26:00")] }) == sections(night)
   expect sections(night) == Sections {
     in_shift: ["22:00:00|22:00:08|main|a|-", "22:20:08|22:20:16|main|b|coil: recovery"],
@@ -25,17 +49,10 @@ test "a night shift's visit after midnight is refused or inside it, and never li
 test "a night shift's visit isn't lost because it was written as the clock shows it"
     with scenarios {
   night = Day { ..on_shift("22:00", "30:00"), systems: [cooling("coil", [(400, 3 * hour)])] }
-  expect run_day(Day { ..night, visits: [visit("tour", "01:00", "02:00")] }) == early_tour()
+  expect run_day(Day { ..night, visits: [visit("tour", "01:00", "02:00")] })
+    == early_visit("tour", "01:00:00", "25:00:00")
   expect sections(Day { ..night, visits: [visit("tour", "25:00", "26:00")] }).in_shift.last()
     == "26:15:00|26:15:08|main|b|tour: hall access until 26:00:00, then 15m clearance"
-}
-
-fn early_tour() -> CommandResult {
-  failure(
-    1,
-    "visit tour at 01:00:00 is over before the shift begins"
-      + " (write 25:00:00 if it's the next day, or else leave it out)",
-  )
 }
 
 test "a visit that may be last night's is refused, if it would reach into the shift"
@@ -87,10 +104,8 @@ test "the library takes a late visit as it's given" {
 // A night shift's now and log
 
 test "a night shift's now is refused if it's written as the clock shows it" with scenarios {
-  expect run_day(again_at("01:10", on_shift("22:00", "30:00"), [])) == failure(
-    1,
-    "now is 01:10:00, which is before the shift begins (write 25:10:00 if it's the next day)",
-  )
+  expect run_day(again_at("01:10", on_shift("22:00", "30:00"), []))
+    == early_now("01:10:00", "25:10:00")
 }
 
 test "a night shift's fired pulse is refused if it's written as the clock shows it" with scenarios {
@@ -98,12 +113,21 @@ test "a night shift's fired pulse is refused if it's written as the clock shows 
   expect run_day(day) == a_day_old("a", "01:00:00", "25:00:00")
 }
 
-fn a_day_old(name: Str, start: Str, next_day: Str) -> CommandResult {
-  failure(
-    1,
-    "fired pulse {name} at {start} is a day or more before now"
-      + " (write {next_day} if it's the next day); a pulse which no longer counts can be left out",
-  )
+test "mistakes are named one at a time: a visit, now, the log and then a load" with scenarios {
+  var day = again_at("01:10", on_shift("22:00", "30:00"), [fired_at("01:00", shot("a"))])
+  day.visits = [visit("repair", "02:00", "02:30")]
+  day.pulses[1] = pulse("b", 8, coil: 601)
+  expect run_day(day) == early_visit("repair", "02:00:00", "26:00:00")
+
+  day.visits = [visit("repair", "26:00", "26:30")]
+  expect run_day(day) == early_now("01:10:00", "25:10:00")
+
+  day.now = clock("25:10")
+  expect run_day(day) == a_day_old("a", "01:00:00", "25:00:00")
+
+  day.fired = [fired_at("25:00", shot("a"))]
+  expect run_day(day)
+    == failure(1, "pulse b puts 601 on coil, whose recovery table doesn't go that high")
 }
 
 test "the library takes a night shift's now and log as they're given" {
@@ -180,6 +204,24 @@ test "a pulse that's a day old is refused if it no longer counts, or the shift i
   night = Day { ..on_shift("22:00", "30:00"), systems: [limited("coil", 800, 48 * hour)] }
   expect run_day(again_at("25:10", night, [fired_at("01:00", shot("a"))]))
     == a_day_old("a", "01:00:00", "25:00:00")
+}
+
+test "yesterday's pulse can be logged just while its system is recovering" with scenarios {
+  day = Day { ..on_shift("33:00", "41:00"), systems: [cooling("coil", [(600, 27 * hour)])] }
+  log = [fired_at("10:00", shot("x"))]
+  expect sections(again_at("36:00", day, log)) == Sections {
+    fired: ["10:00:00|10:00:08|extra|x|-"],
+    in_shift: ["37:00:08|37:00:16|main|a|coil: recovery"],
+    overtime: ["64:00:16|64:00:24|main|b|coil: recovery"],
+  }
+
+  expect run_day(again_at("37:00:08", day, log)) == a_day_old("x", "10:00:00", "34:00:00")
+}
+
+test "a turnaround alone doesn't keep yesterday's pulse in the log" with scenarios {
+  day = Day { ..on_shift("33:00", "41:00"), turnaround: 27 * hour }
+  expect run_day(again_at("36:00", day, [fired_at("10:00", shot("x"))]))
+    == a_day_old("x", "10:00:00", "34:00:00")
 }
 
 test "nobody is told to leave out yesterday's pulse while its system or its wait is unknown"

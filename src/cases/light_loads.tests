@@ -1,5 +1,5 @@
 // Loads that are logged at under half of what's listed.
-import pulse_clock { Day, Pulse }
+import pulse_clock { Day, Pulse, System }
 import server/scenarios { CommandResult }
 import ../written_days { again_at, cooling, fired_at, minute, pulse, two_shots }
 import ./printed { Sections, run_day, sections }
@@ -42,6 +42,26 @@ test "a load is only shown if it's under half, and its pulse didn't fail" with s
 
   failed = fired_at("09:00", pulse("a", 8), failed: true)
   expect sections(again_at("09:01", two_shots, [failed])).under_half == []
+}
+
+test "a standby pulse's light loads are shown in the order of the systems" with scenarios {
+  listed = Day {
+    ..two_shots,
+    systems: two_shots.systems + [System { name: "beam" }],
+    standby: [
+      Pulse { name: "check", length: 2, loads: Map.of_pairs([("beam", 21), ("coil", 101)]) },
+    ],
+  }
+
+  logged = Pulse { name: "check", length: 2, loads: Map.of_pairs([("beam", 10), ("coil", 50)]) }
+  expect sections(again_at("09:01", listed, [fired_at("09:00", logged)])) == Sections {
+    fired: ["09:00:00|09:00:02|standby|check|-"],
+    under_half: ["09:00:00|check|coil|50|101", "09:00:00|check|beam|10|21"],
+    in_shift: [
+      "09:20:02|09:20:10|main|a|coil: recovery",
+      "09:40:10|09:40:18|main|b|coil: recovery",
+    ],
+  }
 }
 
 test "a load's row can't send a control character to the terminal" with scenarios {

@@ -1,5 +1,5 @@
 // Planning from now, with a log of the pulses that have been fired.
-import pulse_clock { Day, Problem }
+import pulse_clock { Day, Problem, System }
 import server/scenarios { CommandResult }
 import ../main { failure }
 import ../written_days {
@@ -110,6 +110,24 @@ test "a log that broke limits says which, and still gets a plan" with scenarios 
   }
 }
 
+test "a pulse that broke every kind of limit has them all, in order" with scenarios {
+  listed = Day {
+    ..two_shots,
+    systems: [System { ..limited("coil", 700, hour), recovery: two_shots.systems[0].recovery }],
+    visits: [visit("repair", "09:01", "09:05")],
+  }
+
+  day = again_at("09:03", listed, [fired_at("09:00", shot("a")), fired_at("09:02", shot("b"))])
+  expect counts(day) == ["Main pulses:|0 of 0 fit", "Standby pulses:|0 of 0 fit"]
+  expect sections(day) == Sections {
+    fired: [
+      "09:00:00|09:00:08|main|a|-",
+      "09:02:00|09:02:08|main|b|turnaround; coil: recovery; coil: limit of 700 in 1h;"
+        + " repair: hall access until 09:05:00, then 15m clearance",
+    ],
+  }
+}
+
 test "fired pulses cross off the main list, then standby, and are then extras" with scenarios {
   day = again_at("09:10:02", scans, [
     fired_at("09:06", pulse("scan", 10, coil: 90, beam: 100)),
@@ -132,6 +150,15 @@ test "fired pulses cross off the main list, then standby, and are then extras" w
   }
 
   expect run_day(Day { ..day, standby: [pulse("scan", 2), check] }) == ambiguous("scan")
+}
+
+test "a pulse that's fired on overtime crosses one off" with scenarios {
+  day = again_at("10:06", two_shots, [fired_at("10:05", shot("a"))])
+  expect counts(day) == ["Main pulses:|0 of 1 fit", "Standby pulses:|0 of 0 fit"]
+  expect sections(day) == Sections {
+    fired: ["10:05:00|10:05:08|main|a|-"],
+    overtime: ["10:25:08|10:25:16|main|b|coil: recovery"],
+  }
 }
 
 test "a pulse may be logged just as another ends" with scenarios {

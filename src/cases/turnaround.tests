@@ -56,6 +56,11 @@ test "a long turnaround outlasts a recovery, and puts a pulse on overtime" with 
   }
 }
 
+test "a turnaround that ends in the same second as a recovery is the one named" with scenarios {
+  expect sections(Day { ..two_shots, turnaround: 20 * minute })
+    == Sections { in_shift: ["09:00:00|09:00:08|main|a|-", "09:20:08|09:20:16|main|b|turnaround"] }
+}
+
 test "a turnaround may run past the shift's end, or into a visit" with scenarios {
   expect run_day(Day { ..gas_day, shift: hours("09:00", "09:20:18") })
     == CommandResult { stdout: edited(gas_report, "10:00:00", "09:20:18") }
