@@ -1,5 +1,6 @@
 import random
 import ./sample_days { file_text, on_the_clock, random_day, under_way, without_ambiguous_visits }
+import ./wrong_day { WrongDay }
 
 const sample = """
   \{
@@ -38,7 +39,9 @@ test "a day that's written out reads back" (seed: Int) {
   drawn = random_day(edit rng)
   day = without_ambiguous_visits(drawn)
   expect read(file_text(day)) == day
-  if drawn != day { expect read(file_text(drawn)) fails AmbiguousVisit { .. } }
+  if drawn != day {
+    expect read(file_text(drawn)) fails WrongDay(:early_visit(_))
+  }
 }
 
 // Returns where the sample is refused after an edit.
@@ -62,7 +65,7 @@ test refused_at {
 // The sample's shift is from 22:00 to 26:00, and its clearance is 15m.
 fn accepts_visit(start: Str, end: Str) -> Bool {
   text = sample.replace(`"23:00", "end": "23:30"`, "\"{start}\", \"end\": \"{end}\"")
-  _ = read(text) catch AmbiguousVisit(_) { return false }
+  _ = read(text) catch WrongDay(:early_visit(_)) { return false }
   true
 }
 
@@ -81,7 +84,7 @@ const hour = 3600
 fn accepts_late_visit(start: Int, end: Int) -> Bool {
   visit = Visit { name: "repair", period: Period { start, end } }
   day = Day { shift: Period { start: 0, end: 8 * hour }, clearance: 0, visits: [visit] }
-  _ = read(file_text(day)) catch LateVisit(_) { return false }
+  _ = read(file_text(day)) catch WrongDay(:late_visit(_, _)) { return false }
   true
 }
 
@@ -118,7 +121,9 @@ test "a file is read as it was meant or refused, whichever way its visits are wr
   edit visit = written.visits[rng.below(meant.visits.size)]
   midnight = visit.period.start / (24 * hour) * 24 * hour
   visit.period = Period { start: visit.period.start - midnight, end: visit.period.end - midnight }
-  if written != meant { expect read(file_text(written)) fails AmbiguousVisit { .. } }
+  if written != meant {
+    expect read(file_text(written)) fails WrongDay(:early_visit(_))
+  }
 }
 
 // Returns the message, or none if the day's file reads back as that day.
@@ -164,7 +169,7 @@ test "a shift is never taken as free of a visit from the day before that's still
 
 fn accepts_now(now: Str) -> Bool {
   text = sample.replace(`"clearance"`, "\"now\": \"{now}\", \"clearance\"")
-  _ = read(text) catch AmbiguousNow(_) { return false }
+  _ = read(text) catch WrongDay(:early_now(_)) { return false }
   true
 }
 
@@ -192,7 +197,7 @@ fn accepts_firing(shift_start: Int, now: Seconds?, start: Int) -> Bool {
     fired: [Firing { pulse: Pulse { name: "a", length: 8, loads: Map() }, start }],
   }
 
-  _ = read(file_text(day)) catch AmbiguousFiring(_) { return false }
+  _ = read(file_text(day)) catch WrongDay(:early_firing(_)) { return false }
   true
 }
 
