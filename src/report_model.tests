@@ -5,16 +5,14 @@ import random
 import server/scenarios
 import ./main { printed_lines }
 import ./sample_days {
-  file_text, on_the_clock, random_day, under_way, with_slips, without_ambiguous_visits,
+  file_text, leaves_shift_free, on_the_clock, random_day, under_way, with_slips,
 }
 
 test "every count, section, time and reason that's printed is right" (seed: Int) with scenarios {
   var rng = random.new(seed)
   for _ in 0..5 {
     day = random_day(edit rng)
-
-    // Leaving out a visit that would be refused mustn't change the timetable.
-    expect printed_lines(file_text(without_ambiguous_visits(day))) == expected_lines(day)
+    expect printed_lines(file_text(day)) == expected_lines(day)
   }
 }
 
@@ -33,7 +31,7 @@ test "each visit either takes time from the shift or is listed once" (seed: Int)
 test "every line is right for a day that's planned again" (seed: Int) with scenarios {
   var rng = random.new(seed)
   for _ in 0..5 {
-    drawn = without_ambiguous_visits(random_day(edit rng))
+    drawn = random_day(edit rng)
     day = under_way(edit rng, drawn)
     expect printed_lines(file_text(day)) == expected_lines(day)
   }
@@ -104,23 +102,15 @@ fn expected_lines(day: Day) -> List<Text> {
   lines
 }
 
-// A visit that isn't refused must either take time from the shift or be listed.
+// A visit must either take time from the shift or be listed.
 fn expected_visits(day: Day) -> List<Text> {
-  visits = without_ambiguous_visits(day).visits
   var listed = List<(Int, Int, Text)>()
-  for position, visit in visits {
+  for position, visit in day.visits {
     row = "{on_the_clock(visit.period.start)}|{on_the_clock(visit.period.end)}|{visit.name}"
     if leaves_shift_free(day, visit) { listed.push((visit.period.start, position, row)) }
   }
 
   listed.sorted().map(((_, _, row)) => row)
-}
-
-// Whether the day would have room for a pulse as long as its shift, if this were its only visit.
-fn leaves_shift_free(day: Day, visit: Visit) -> Bool {
-  pulse = Pulse { name: "all shift", length: day.shift.end - day.shift.start, loads: Map() }
-  alone = Day { shift: day.shift, clearance: day.clearance, visits: [visit], pulses: [pulse] }
-  pulse_clock.plan(alone).overrun.is_empty()
 }
 
 fn expected_fired_row(day: Day, outcome: Outcome) -> Text {

@@ -3,8 +3,14 @@ import json { quote }
 import pulse_clock { Day, Firing, Period, Pulse, RecoveryRow, RollingLimit, System, Visit }
 import random { Rng }
 
-// A day's times are all multiples of one step, so that a pulse often ends just as the shift does.
+// Returns a day that the command accepts.
 pub fn random_day(edit rng: Rng) -> Day {
+  without_early_visits(without_late_visits(unchecked_day(edit rng)))
+}
+
+// Returns a day whose visits may be refused. Its times are all multiples of one step, so that a
+// pulse often ends just as the shift does.
+pub fn unchecked_day(edit rng: Rng) -> Day {
   step = [1, 7, 60, 601, 3600, 9_999_991][rng.below(6)]
   unit = [1, 100, Int.max_value() / 9][rng.below(3)]
   var day = Day { shift: random_period(edit rng, step, 10, 60), clearance: step * rng.below(4) }
@@ -19,7 +25,7 @@ pub fn random_day(edit rng: Rng) -> Day {
 
   day.pulses = List.filled_by(rng.below(9), _ => random_pulse(edit rng, day.systems, step, unit))
   day.standby = List.filled_by(rng.below(6), _ => random_pulse(edit rng, day.systems, step, unit))
-  without_late_visits(day)
+  day
 }
 
 // Gives a day a log that pays no heed to its limits, and usually a `now`. Neither could be taken
@@ -57,7 +63,7 @@ pub fn with_slips(edit rng: Rng, listed: Pulse) -> Pulse {
 }
 
 // Leaves out the visits that the command refuses, since they might be meant for the next day.
-pub fn without_ambiguous_visits(day: Day) -> Day {
+pub fn without_early_visits(day: Day) -> Day {
   visits = day.visits.filter(visit => {
     visit.period.end > day.shift.start - day.clearance
       or visit.period.start >= day.shift.end - 86_400
@@ -67,7 +73,7 @@ pub fn without_ambiguous_visits(day: Day) -> Day {
 }
 
 // Leaves out the visits that the command refuses, since they might be last night's.
-fn without_late_visits(day: Day) -> Day {
+pub fn without_late_visits(day: Day) -> Day {
   visits = day.visits.filter(visit => {
     visit.period.start < day.shift.end
       or visit.period.start >= 86_400
@@ -75,6 +81,13 @@ fn without_late_visits(day: Day) -> Day {
   })
 
   Day { ..day, visits }
+}
+
+// Whether the day would have room for a pulse as long as its shift, if this were its only visit.
+pub fn leaves_shift_free(day: Day, visit: Visit) -> Bool {
+  pulse = Pulse { name: "all shift", length: day.shift.end - day.shift.start, loads: Map() }
+  alone = Day { shift: day.shift, clearance: day.clearance, visits: [visit], pulses: [pulse] }
+  pulse_clock.plan(alone).overrun.is_empty()
 }
 
 fn random_period(edit rng: Rng, step: Int, latest_start: Int, longest: Int) -> Period {
