@@ -46,12 +46,14 @@ test "a visit is late if it's after the shift, and last night's would reach into
 
 test "a drawn day is refused for an early or a late visit" (seed: Int) {
   var rng = random.new(seed)
-  drawn = unchecked_day(edit rng)
-  (with_early, with_late) = (without_late_visits(drawn), without_early_visits(drawn))
-  accepted = without_early_visits(with_early)
-  expect refusal_of(accepted) is none
-  if with_early != accepted { expect refusal_of(with_early) is some(:early_visit(_)) }
-  if with_late != accepted { expect refusal_of(with_late) is some(:late_visit(_, _)) }
+  for _ in 0..20 {
+    drawn = unchecked_day(edit rng)
+    (with_early, with_late) = (without_late_visits(drawn), without_early_visits(drawn))
+    accepted = without_early_visits(with_early)
+    expect refusal_of(accepted) is none
+    if with_early != accepted { expect refusal_of(with_early) is some(:early_visit(_)) }
+    if with_late != accepted { expect refusal_of(with_late) is some(:late_visit(_, _)) }
+  }
 }
 
 test "leaving out an early visit, as its refusal suggests, doesn't change the timetable" (
