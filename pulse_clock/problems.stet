@@ -1,6 +1,8 @@
 // Finds the mistakes that keep a day from being timed.
 import ./day { Day, Firing, Pulse, RecoveryRow, System, Units, max_pulses }
-import ./progress { Progress, is_progress_of, main_left, may_cross_off, progress_of, standby_left }
+import ./progress {
+  Progress, main_left, may_cross_off, progress_of, shows_crossing_off, standby_left,
+}
 
 pub type Problem =
   | repeated_system(system: Text)
@@ -167,7 +169,9 @@ spec fn is_fault_of(pulse: Pulse, systems: [System], problem: Problem) -> Bool {
 // which decides the pulses that are checked.
 pub fn check(day: Day) -> Progress fails Problem {
   claim succeeds == is_sound(day)
-  claim if succeeds { is_progress_of(day, result) }
+  claim if succeeds { shows_crossing_off(day, day.log(), result.fired) }
+  claim if succeeds { identical(result.main, main_left(day, day.log())) }
+  claim if succeeds { identical(result.standby, standby_left(day, day.log())) }
   claim if fails Problem(problem) { has_problem(day, problem) }
 
   if day.pulses.size + day.standby.size + day.fired.size > max_pulses { fail :too_many_pulses }

@@ -1,6 +1,7 @@
 // Works out from the log which pulses are still to fire.
 import ./checklist { Checklist, first_named, has_named, without_first }
 import ./day { Day, Firing, Pulse, Units }
+import ./slots { Limit }
 
 // The list that a fired pulse crossed a pulse off, or why it crossed off none.
 pub type FiredAs = main | standby | extra | failed
@@ -8,12 +9,18 @@ pub type FiredAs = main | standby | extra | failed
 // A load that was logged at under half that of the pulse it crossed off, and so may be a slip.
 pub data Shortfall { system: Text, logged: Units, listed: Units }
 
+// What a pulse in the log did.
+pub data Outcome {
+  firing: Firing,
+  list: FiredAs,
+  broke: List<Limit>,  // the turnaround, each system's recovery and rolling limits, the visits
+  shortfalls: List<Shortfall> = [],  // in the order of the day's systems
+}
+
 pub data Progress {
-  log: List<Firing>,                  // in order of start
-  lists: List<FiredAs>,               // for each pulse in `log`
-  shortfalls: List<List<Shortfall>>,  // for each pulse in `log`
-  main: List<Pulse>,                  // what's left of the main list
-  standby: List<Pulse>,               // and of the standby list
+  fired: List<Outcome>,  // in order of start
+  main: List<Pulse>,     // what's left of the main list
+  standby: List<Pulse>,  // and of the standby list
 }
 
 // A pulse that failed is still to fire, and one from before the shift isn't one of this day's.
@@ -78,45 +85,36 @@ pub spec fn are_shortfalls(day: Day, fired: Pulse, crossed: Pulse?, found: [Shor
   }
 }
 
-pub spec fn is_progress_of(day: Day, progress: Progress) -> Bool {
-  identical(progress.log, day.log())
-    and identical(progress.main, main_left(day, progress.log))
-    and identical(progress.standby, standby_left(day, progress.log))
-    and progress.lists.size == progress.log.size
-    and every i, list in progress.lists {
-      list == fired_as(day, progress.log[..i], progress.log[i])
-    }
-    and progress.shortfalls.size == progress.log.size
-    and every i, firing in progress.log {
-      are_shortfalls(
-        day,
-        firing.pulse,
-        crossed_off(day, progress.log[..i], firing),
-        progress.shortfalls[i],
-      )
-    }
+// Whether these are the log's pulses, each with the list that it crossed a pulse off and the loads
+// that it has under half of.
+pub spec fn shows_crossing_off(day: Day, log: [Firing], fired: [Outcome]) -> Bool {
+  fired.size == log.size and every i, outcome in fired {
+    identical(outcome.firing, log[i])
+      and outcome.list == fired_as(day, log[..i], log[i])
+      and are_shortfalls(day, log[i].pulse, crossed_off(day, log[..i], log[i]), outcome.shortfalls)
+  }
 }
 
+// Each outcome's `broke` is left empty, for `schedule.replay` to fill in. That can be slow, so it
+// waits until the pulses that are left have been checked.
 pub fn progress_of(day: Day) -> Progress {
   claim never panics
-  claim is_progress_of(day, result)
+  claim shows_crossing_off(day, day.log(), result.fired)
+  claim identical(result.main, main_left(day, day.log()))
+  claim identical(result.standby, standby_left(day, day.log()))
 
   // This saves counting the names.
   if day.fired.is_empty() {
-    return Progress { log: [], lists: [], shortfalls: [], main: day.pulses, standby: day.standby }
+    return Progress { fired: [], main: day.pulses, standby: day.standby }
   }
 
   log = day.log()
   var main = Checklist.new(day.pulses), standby = Checklist.new(day.standby)
-  var lists = List<FiredAs>(), shortfalls = List<List<Shortfall>>()
+  var fired = List<Outcome>()
   for at, firing in log {
     invariant identical(main.left(), main_left(day, log[..at]))
     invariant identical(standby.left(), standby_left(day, log[..at]))
-    invariant lists.size == at
-      and every i, list in lists { list == fired_as(day, log[..i], log[i]) }
-    invariant shortfalls.size == at and every i, found in shortfalls {
-      are_shortfalls(day, log[i].pulse, crossed_off(day, log[..i], log[i]), found)
-    }
+    invariant shows_crossing_off(day, log[..at], fired)
 
     (list, crossed): (FiredAs, Pulse?) = if not may_cross_off(day, firing) {
       (if firing.failed { :failed } else { :extra }, none)
@@ -128,11 +126,11 @@ pub fn progress_of(day: Day) -> Progress {
       (:extra, none)
     }
 
-    lists.push(list)
-    shortfalls.push(shortfalls_of(day, firing.pulse, crossed))
+    shortfalls = shortfalls_of(day, firing.pulse, crossed)
+    fired.push(Outcome { firing, list, broke: [], shortfalls })
   }
 
-  Progress { log, lists, shortfalls, main: main.remaining(), standby: standby.remaining() }
+  Progress { fired, main: main.remaining(), standby: standby.remaining() }
 }
 
 fn shortfalls_of(day: Day, fired: Pulse, crossed: Pulse?) -> List<Shortfall> {

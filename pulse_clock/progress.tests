@@ -9,6 +9,8 @@ fn after(fired: [Firing]) -> Progress {
   })
 }
 
+fn lists(progress: Progress) -> List<FiredAs> { progress.fired.map(outcome => outcome.list) }
+
 fn lengths_left(progress: Progress) -> List<Int> {
   (progress.main + progress.standby).map(left => left.length)
 }
@@ -19,20 +21,20 @@ test "the first pulse with the name is crossed off, and one that was skipped kee
 
 test "in order of start, repeats cross off the main list, then standby, and then nothing" {
   progress = after([firing("b", 1040), firing("b", 1010), firing("b", 1030), firing("b", 1020)])
-  expect progress.log.map(fired => fired.start) == [1010, 1020, 1030, 1040]
-  expect progress.lists == [:main, :main, :standby, :extra]
+  expect progress.fired.map(outcome => outcome.firing.start) == [1010, 1020, 1030, 1040]
+  expect lists(progress) == [:main, :main, :standby, :extra]
   expect lengths_left(progress) == [1, 3, 6]
 }
 
 test "a pulse that failed, or whose name is nearly right, crosses nothing off" {
   progress =
     after([Firing { ..firing("a", 1010), failed: true }, firing("A", 1020), firing("a ", 1030)])
-  expect progress.lists == [:failed, :extra, :extra]
+  expect lists(progress) == [:failed, :extra, :extra]
   expect lengths_left(progress) == [1, 2, 3, 4, 5, 6]
 }
 
 test "a pulse from before the shift crosses nothing off, on either list" {
   progress = after([firing("a", 980), firing("d", 990), firing("b", 999), firing("c", 1004)])
-  expect progress.lists == [:extra, :extra, :extra, :main]
+  expect lists(progress) == [:extra, :extra, :extra, :main]
   expect lengths_left(progress) == [1, 2, 4, 5, 6]
 }

@@ -30,7 +30,7 @@ pub type Limit = slots.Limit
 pub type Slot = slots.Slot
 pub type FiredAs = progress.FiredAs
 pub type Shortfall = progress.Shortfall
-pub type Outcome = schedule.Outcome
+pub type Outcome = progress.Outcome
 pub type Schedule = schedule.Schedule
 
 // Gives each pulse that's still to fire its earliest permitted time. Fails if the day has a mistake

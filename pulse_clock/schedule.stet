@@ -3,23 +3,13 @@ part proofs/schedule
 
 import ./day { Day, Firing, Pulse, Seconds, max_pulses, max_seconds }
 import ./problems { Problem }
-import ./progress {
-  FiredAs, Shortfall, are_shortfalls, crossed_off, fired_as, main_left, standby_left,
-}
+import ./progress { Outcome, fired_as, main_left, shows_crossing_off, standby_left }
 import ./rules {
   can_ever_allow, end_of, fills_gaps, fired_slots, fits_nowhere, is_timed_in_order, is_within,
   keeps, takes_turns,
 }
 import ./slots { Limit, Slot, Time, slot_of }
 import ./timeline { Timeline, limits_of }
-
-// What a pulse in the log did.
-pub data Outcome {
-  firing: Firing,
-  list: FiredAs,
-  broke: List<Limit>,  // the turnaround, each system's recovery and rolling limits, the visits
-  shortfalls: List<Shortfall> = [],  // in the order of the day's systems
-}
 
 // `main` followed by `overrun` is all that's left of the main list, in its order.
 pub data Schedule {
@@ -30,15 +20,12 @@ pub data Schedule {
   fired: List<Outcome> = [],  // the log, in order of start
 }
 
-// Whether these are the day's fired pulses by start, each with the list that it crossed a pulse
-// off, the loads that it has under half of, and the limits that forbade it after those before it.
+// Whether these are the day's fired pulses by start, each with what it crossed off, and the limits
+// that forbade it after those before it.
 pub spec fn accounts_for_log(day: Day, limits: [Limit], fired: [Outcome]) -> Bool {
   log = day.log()
-  fired.size == log.size and every i, outcome in fired {
-    identical(outcome.firing, log[i])
-      and outcome.list == fired_as(day, log[..i], log[i])
-      and are_shortfalls(day, log[i].pulse, crossed_off(day, log[..i], log[i]), outcome.shortfalls)
-      and outcome.broke == rules.broken(limits, fired_slots(day)[..i], log[i].pulse, log[i].start)
+  shows_crossing_off(day, log, fired) and every i, outcome in fired {
+    outcome.broke == rules.broken(limits, fired_slots(day)[..i], log[i].pulse, log[i].start)
   }
 }
 
@@ -118,42 +105,41 @@ pub fn plan(day: Day) -> Schedule fails Problem {
     )
   }
 
-  progress = problems.check(day)
+  var progress = problems.check(day)
   var timeline = Timeline.new(limits_of(day))
-  broken = replay(edit timeline, progress.log)
+  replay(edit timeline, edit progress.fired)
+  prove identical(timeline.fired, fired_slots(day))
 
   // All of the main list is booked before any standby pulse is looked at, so none can delay it.
   var main = book_in_order(edit timeline, progress.main, day.plans_from())
   (standby, left_out) =
     book_into_gaps(edit timeline, progress.standby, day.plans_from(), day.shift.end)
   overrun = main.split_off(main.find_where(slot => slot.end() > day.shift.end) else main.size)
-  fired = List.filled_by(progress.log.size, i => Outcome {
-    firing: progress.log[i],
-    list: progress.lists[i],
-    broke: broken[i],
-    shortfalls: progress.shortfalls[i],
-  })
-
-  Schedule { main, overrun, standby, left_out, fired }
+  Schedule { main, overrun, standby, left_out, fired: progress.fired }
 }
 
-// Counts each pulse of the log, in order. Returns the limits that each one broke.
-fn replay(edit timeline: Timeline, log: [Firing]) -> List<List<Limit>> {
-  proved require timeline.booked().size == 0 and log.size <= max_pulses
-  proved require every firing in log {
-    every limit in timeline.limits { rules.can_measure(limit, firing.pulse) }
+// Counts each pulse of the log, in order, and fills in the limits that it broke.
+fn replay(edit timeline: Timeline, edit fired: [Outcome]) {
+  proved require timeline.booked().size == 0 and fired.size <= max_pulses
+  proved require every outcome in fired {
+    every limit in timeline.limits { rules.can_measure(limit, outcome.firing.pulse) }
   }
 
   claim never panics
   claim timeline.limits == old timeline.limits and timeline.planned.size == 0
-  claim identical(timeline.fired, log.map(slot_of))
-  claim result.size == log.size and every i, firing in log {
-    result[i] == rules.broken(timeline.limits, timeline.fired[..i], firing.pulse, firing.start)
+  claim identical(timeline.fired, (old fired).map(outcome => slot_of(outcome.firing)))
+  claim every i, outcome in fired {
+    identical(outcome, Outcome { ..(old fired)[i], broke: outcome.broke })
   }
 
-  var broken = List<List<Limit>>()
-  for firing in log { broken.push(timeline.record_fired(slot_of(firing))) }
-  broken
+  claim every i, outcome in fired {
+    firing = outcome.firing
+    outcome.broke == rules.broken(timeline.limits, timeline.fired[..i], firing.pulse, firing.start)
+  }
+
+  for edit outcome in fired {
+    outcome.broke = timeline.record_fired(slot_of(outcome.firing))
+  }
 }
 
 // Whether there's sure to be a time for each of these pulses.
