@@ -119,7 +119,7 @@ pub spec fn has_a_falling_wait(day: Day) -> Bool {
 // Whether someone who logged this pulse's name could have fired a listed pulse of another length or
 // other loads. If only the main list has the name, its order tells them apart.
 pub spec fn could_be_mistaken(day: Day, crossed: Pulse) -> Bool {
-  any spare in day.standby { spare.name == crossed.name }
+  any standby in day.standby { standby.name == crossed.name }
     and any fired in day.pulses + day.standby {
       fired.name == crossed.name
         and (fired.length != crossed.length or any system: Text {

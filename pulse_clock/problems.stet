@@ -1,8 +1,7 @@
 // Finds the mistakes that keep a day from being timed.
 import ./day { Day, Firing, Pulse, RecoveryRow, System, Units, max_pulses }
-import ./progress {
-  Progress, main_left, may_cross_off, progress_of, shows_crossing_off, standby_left,
-}
+import ./progress { Progress, main_left, may_cross_off, standby_left }
+import ./shared_names { ambiguous_names, is_ambiguous }
 
 pub type Problem =
   | repeated_system(system: Text)
@@ -42,16 +41,23 @@ pub Problem is Shown {
 
 // Whether a day has none of those problems.
 pub spec fn is_sound(day: Day) -> Bool {
+  are_systems_and_log_sound(day) and can_fire_pulses_left(day)
+}
+
+spec fn are_systems_and_log_sound(day: Day) -> Bool {
   every j, system in day.systems {
     rises(system.recovery)
       and waits_never_fall(system.recovery)
       and every i in 0..j { day.systems[i].name != system.name }
   }
-    and every pulse in main_left(day, day.log()) { can_fire(pulse, day.systems) }
-    and every pulse in standby_left(day, day.log()) { can_fire(pulse, day.systems) }
     and is_log_sound(day)
     and are_logged_names_clear(day)
     and day.pulses.size + day.standby.size + day.fired.size <= max_pulses
+}
+
+spec fn can_fire_pulses_left(day: Day) -> Bool {
+  every pulse in main_left(day, day.log()) { can_fire(pulse, day.systems) }
+    and every pulse in standby_left(day, day.log()) { can_fire(pulse, day.systems) }
 }
 
 // A log may have broken any limit, so long as it could have happened and its waits are known.
@@ -64,14 +70,6 @@ pub spec fn is_log_sound(day: Day) -> Bool {
 pub spec fn are_logged_names_clear(day: Day) -> Bool {
   every firing in day.fired {
     not may_cross_off(day, firing) or not is_ambiguous(day, firing.pulse.name)
-  }
-}
-
-// Whether a standby pulse shares this name with a different pulse, on either list.
-spec fn is_ambiguous(day: Day, name: Str) -> Bool {
-  any spare in day.standby {
-    spare.name == name
-      and any other in day.pulses + day.standby { other.name == name and not spare.is_like(other) }
   }
 }
 
@@ -165,13 +163,9 @@ spec fn is_fault_of(pulse: Pulse, systems: [System], problem: Problem) -> Bool {
   }
 }
 
-// Fails with the day's first problem, if it has one. Otherwise returns how far the day has got,
-// which decides the pulses that are checked.
-pub fn check(day: Day) -> Progress fails Problem {
-  claim succeeds == is_sound(day)
-  claim if succeeds { shows_crossing_off(day, day.log(), result.fired) }
-  claim if succeeds { identical(result.main, main_left(day, day.log())) }
-  claim if succeeds { identical(result.standby, standby_left(day, day.log())) }
+// Fails with the first problem that doesn't depend on which pulses are crossed off.
+pub fn check_systems_and_log(day: Day) fails Problem {
+  claim succeeds == are_systems_and_log_sound(day)
   claim if fails Problem(problem) { has_problem(day, problem) }
 
   if day.pulses.size + day.standby.size + day.fired.size > max_pulses { fail :too_many_pulses }
@@ -181,14 +175,19 @@ pub fn check(day: Day) -> Progress fails Problem {
   }
 
   check_log(day)
-  check_logged_names(day)
-  progress = progress_of(day)
-  for pulse in progress.main { check_pulse(pulse, day.systems) }
-  for pulse in progress.standby { check_pulse(pulse, day.systems) }
-  progress
+  check_logged_names_are_clear(day)
 }
 
-fn has_system(systems: [System], name: Str) -> Bool { systems.any(system => system.name == name) }
+// Fails if a pulse that's still to fire never could be. One that's crossed off isn't checked.
+pub fn check_pulses_left(day: Day, progress: Progress) fails Problem {
+  proved require identical(progress.main, main_left(day, day.log()))
+  proved require identical(progress.standby, standby_left(day, day.log()))
+  claim succeeds == can_fire_pulses_left(day)
+  claim if fails Problem(problem) { has_problem(day, problem) }
+
+  for pulse in progress.main { check_can_fire(pulse, day.systems) }
+  for pulse in progress.standby { check_can_fire(pulse, day.systems) }
+}
 
 // A load or a wait that's out of order is most likely a typing error, and could cut a rest short.
 fn check_table(system: System) fails Problem {
@@ -218,16 +217,6 @@ fn check_log(day: Day) fails Problem {
   check_overlaps(day)
 }
 
-fn check_fired_loads(pulse: Pulse, systems: [System]) fails Problem {
-  claim succeeds == has_known_loads(pulse, systems)
-  claim if fails Problem(problem) {
-    is_fault_of(pulse, systems, problem) and problem is not :over_the_limit(_, _, _, _)
-  }
-
-  check_names(pulse, systems)
-  for system in systems { _ = load_in_table(pulse, system) }
-}
-
 fn check_overlaps(day: Day) fails Problem {
   claim succeeds == are_apart(day.fired)
   claim if fails Problem(problem) { has_problem(day, problem) }
@@ -241,12 +230,13 @@ fn check_overlaps(day: Day) fails Problem {
   }
 }
 
-// A standby pulse can go before any other, so only its name says which pulse it was.
-fn check_logged_names(day: Day) fails Problem {
+fn check_logged_names_are_clear(day: Day) fails Problem {
   claim succeeds == are_logged_names_clear(day)
   claim if fails Problem(problem) { has_problem(day, problem) }
 
+  // With no log, no name can be refused, so this saves searching both lists.
   if day.fired.is_empty() { return }
+
   ambiguous = ambiguous_names(day)
   for firing in day.fired {
     if may_cross_off(day, firing) and ambiguous.has(firing.pulse.name) {
@@ -255,48 +245,21 @@ fn check_logged_names(day: Day) fails Problem {
   }
 }
 
-fn ambiguous_names(day: Day) -> Set<Text> {
-  claim every name: Text { result.has(name) == is_ambiguous(day, name) }
-
-  // If every pulse with a name is like one of them, they're all alike, so one of each will do.
-  spares = one_of_each_name(day.standby)
-  unlike_names(day.pulses, spares).union(unlike_names(day.standby, spares))
-}
-
-fn one_of_each_name(pulses: [Pulse]) -> Map<Text, read Pulse> {
-  claim every pulse in pulses { result.has(pulse.name) }
-  claim every name, kept in result {
-    kept.name == name and any pulse in pulses { identical(pulse, kept) }
+fn check_fired_loads(pulse: Pulse, systems: [System]) fails Problem {
+  claim succeeds == has_known_loads(pulse, systems)
+  claim if fails Problem(problem) {
+    is_fault_of(pulse, systems, problem) and problem is not :over_the_limit(_, _, _, _)
   }
 
-  var found = Map<Text, read Pulse>()
-  for pulse in pulses { found[pulse.name] = pulse }
-  found
+  check_loaded_systems_exist(pulse, systems)
+  for system in systems { _ = load_in_table(pulse, system) }
 }
 
-// Returns the names of the pulses that differ from the sample with their name.
-fn unlike_names(pulses: [Pulse], samples: Map<Text, read Pulse>) -> Set<Text> {
-  claim every name: Text {
-    result.has(name)
-      == (samples.get(name) is some(sample)
-        and any pulse in pulses { pulse.name == name and not sample.is_like(pulse) })
-  }
-
-  var names = Set<Text>()
-  for pulse in pulses {
-    if samples.get(pulse.name) is some(sample) and not sample.is_like(pulse) {
-      names.add(pulse.name)
-    }
-  }
-
-  names
-}
-
-fn check_pulse(pulse: Pulse, systems: [System]) fails Problem {
+fn check_can_fire(pulse: Pulse, systems: [System]) fails Problem {
   claim succeeds == can_fire(pulse, systems)
   claim if fails Problem(problem) { is_fault_of(pulse, systems, problem) }
 
-  check_names(pulse, systems)
+  check_loaded_systems_exist(pulse, systems)
   for system in systems {
     load = load_in_table(pulse, system)
     for limit in system.limits {
@@ -308,11 +271,13 @@ fn check_pulse(pulse: Pulse, systems: [System]) fails Problem {
 }
 
 // A load under a misspelled name would escape its system's limits.
-fn check_names(pulse: Pulse, systems: [System]) fails Problem {
+fn check_loaded_systems_exist(pulse: Pulse, systems: [System]) fails Problem {
   for name, _ in pulse.loads {
     if not has_system(systems, name) { fail :unknown_system(pulse.name, name) }
   }
 }
+
+fn has_system(systems: [System], name: Str) -> Bool { systems.any(system => system.name == name) }
 
 // Returns a pulse's load on a system, or fails if the recovery table has no wait for it.
 fn load_in_table(pulse: Pulse, system: System) -> Units fails Problem {

@@ -1,4 +1,5 @@
 import ./samples { cooling, empty_day, firing, limited, pulse }
+import ./schedule { plan }
 
 // A day with one pulse, either on the main list or on standby.
 fn day_with(system: Str, load: Units, is_standby: Bool) -> Day {
@@ -11,29 +12,29 @@ fn day_with(system: Str, load: Units, is_standby: Bool) -> Day {
 
 test "a load may reach the end of its table, or its limit, but not pass it" {
   is_standby = each(false, true)
-  expect check(day_with("coil", 50, is_standby)) succeeds
-  expect check(day_with("coil", 51, is_standby)) fails :off_the_table("a", "coil", 51)
-  expect check(day_with("beam", 30, is_standby)) succeeds
-  expect check(day_with("beam", 31, is_standby)) fails :over_the_limit("a", "beam", 31, 30)
+  expect plan(day_with("coil", 50, is_standby)) succeeds
+  expect plan(day_with("coil", 51, is_standby)) fails :off_the_table("a", "coil", 51)
+  expect plan(day_with("beam", 30, is_standby)) succeeds
+  expect plan(day_with("beam", 31, is_standby)) fails :over_the_limit("a", "beam", 31, 30)
 }
 
 test "a load on a misspelled system is refused" {
-  expect check(day_with("coils", 1, each(false, true))) fails :unknown_system("a", "coils")
+  expect plan(day_with("coils", 1, each(false, true))) fails :unknown_system("a", "coils")
 }
 
 test "two systems can't share a name" {
   day = Day { ..empty_day(), systems: [cooling("coil", []), limited("coil", [])] }
-  expect check(day) fails :repeated_system("coil")
+  expect plan(day) fails :repeated_system("coil")
 }
 
 test "a recovery table's loads have to rise" {
   day = Day { ..empty_day(), systems: [cooling("coil", [(10, 60), (each(9, 10), 900)])] }
-  expect check(day) fails :table_out_of_order("coil")
+  expect plan(day) fails :table_out_of_order("coil")
 }
 
 test "a table that's upside down is refused for its loads, and not its waits" {
   day = Day { ..empty_day(), systems: [cooling("coil", [(50, 900), (10, 60)])] }
-  expect check(day) fails :table_out_of_order("coil")
+  expect plan(day) fails :table_out_of_order("coil")
 }
 
 test "waits may stay level but not fall, and the first row that falls is named" {
@@ -41,34 +42,32 @@ test "waits may stay level but not fall, and the first row that falls is named" 
   coil = cooling("coil", List.filled_by(waits.size, i => (100 * i, waits[i])))
   day = Day { ..empty_day(), systems: [cooling("beam", [(1, 60)]), coil] }
   if waits.is_sorted() {
-    expect check(day) succeeds
+    expect plan(day) succeeds
   } else {
     row = if waits[1] < waits[0] { 100 } else if waits[2] < waits[1] { 200 } else { 300 }
-    expect check(day) fails Problem(problem) and problem == :wait_too_short("coil", row)
+    expect plan(day) fails Problem(problem) and problem == :wait_too_short("coil", row)
   }
 }
 
 test "a fired pulse has to be over by now, which is the shift's start by default" {
   now = each(none, some(500), some(1500), some(2500))
   deadline = now else 1000
-  expect check(Day { ..empty_day(), now, fired: [firing("a", deadline - 5)] }) succeeds
-  expect check(Day {
-    ..empty_day(),
-    now,
-    fired: [firing("a", deadline - 4)],
-  }) fails :ends_after_now("a")
+  expect plan(Day { ..empty_day(), now, fired: [firing("a", deadline - 5)] }) succeeds
+  expect plan(Day { ..empty_day(), now, fired: [firing("a", deadline - 4)] }) fails :ends_after_now(
+    "a"
+  )
 }
 
 fn day_with_log(fired: [Firing]) -> Day { Day { ..day_with("coil", 1, false), fired } }
 
 test "fired pulses may touch but not overlap, wherever they are in the log" {
-  expect check(day_with_log([firing("a", 15), firing("b", 90), firing("c", 10)])) succeeds
-  expect check(day_with_log([
+  expect plan(day_with_log([firing("a", 15), firing("b", 90), firing("c", 10)])) succeeds
+  expect plan(day_with_log([
     firing("a", 14),
     firing("b", 90),
     firing("c", 10),
   ])) fails :fired_together("a", "c")
-  expect check(day_with_log([firing("a", 10), firing("a", 10)])) fails :fired_together("a", "a")
+  expect plan(day_with_log([firing("a", 10), firing("a", 10)])) fails :fired_together("a", "a")
 }
 
 fn day_that_fired(system: Str, load: Units, failed: Bool) -> Day {
@@ -77,18 +76,16 @@ fn day_that_fired(system: Str, load: Units, failed: Bool) -> Day {
 
 test "a fired pulse may exceed a rolling limit, but its systems and waits have to be known" {
   failed = each(false, true)
-  expect check(day_that_fired("beam", Int.max_value(), failed)) succeeds
-  expect check(day_that_fired("coil", 50, failed)) succeeds
-  expect check(day_that_fired("coil", 51, failed)) fails :off_the_table("b", "coil", 51)
-  expect check(day_that_fired("coils", 1, failed)) fails :unknown_system("b", "coils")
+  expect plan(day_that_fired("beam", Int.max_value(), failed)) succeeds
+  expect plan(day_that_fired("coil", 50, failed)) succeeds
+  expect plan(day_that_fired("coil", 51, failed)) fails :off_the_table("b", "coil", 51)
+  expect plan(day_that_fired("coils", 1, failed)) fails :unknown_system("b", "coils")
 }
 
 test "a pulse that's crossed off isn't checked, but one that failed or was fired early still is" {
   (system, load) = each(("coil", 51), ("beam", 31), ("coils", 1))
   day = Day { ..day_with(system, load, each(false, true)), now: 1100 }
-  expect check(Day { ..day, fired: [firing("a", 1000)] }) succeeds
-  expect check(Day { ..day, fired: [Firing { ..firing("a", 1000), failed: true }] }) fails Problem(
-    _
-  )
-  expect check(Day { ..day, fired: [firing("a", 999)] }) fails Problem(_)
+  expect plan(Day { ..day, fired: [firing("a", 1000)] }) succeeds
+  expect plan(Day { ..day, fired: [Firing { ..firing("a", 1000), failed: true }] }) fails Problem(_)
+  expect plan(Day { ..day, fired: [firing("a", 999)] }) fails Problem(_)
 }

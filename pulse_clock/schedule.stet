@@ -3,7 +3,7 @@ part proofs/schedule
 
 import ./day { Day, Firing, Pulse, Seconds, max_pulses, max_seconds }
 import ./problems { Problem }
-import ./progress { Outcome, fired_as, main_left, shows_crossing_off, standby_left }
+import ./progress { Outcome, fired_as, main_left, progress_of, shows_crossing_off, standby_left }
 import ./rules {
   can_ever_allow, end_of, fills_gaps, fired_slots, fits_nowhere, is_timed_in_order, is_within,
   keeps, takes_turns,
@@ -105,7 +105,10 @@ pub fn plan(day: Day) -> Schedule fails Problem {
     )
   }
 
-  var progress = problems.check(day)
+  problems.check_systems_and_log(day)
+  var progress = progress_of(day)
+  problems.check_pulses_left(day, progress)
+
   var timeline = Timeline.new(limits_of(day))
   replay(edit timeline, edit progress.fired)
   prove identical(timeline.fired, fired_slots(day))
