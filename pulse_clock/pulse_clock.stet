@@ -5,11 +5,9 @@ pub module
 import ./day
 import ./harms
 import ./problems
-import ./progress { main_left, standby_left }
-import ./rules {
-  end_of, fills_gaps, fired_slots, fits_nowhere, is_timed_in_order, is_within, keeps_all,
-}
-import ./schedule
+import ./progress
+import ./rules { fired_slots, keeps_all }
+import ./schedule { accounts_for_log, main_list, places_standby, timed, times_main_list }
 import ./slots
 import ./timeline { limits_of }
 
@@ -36,33 +34,27 @@ pub type Schedule = schedule.Schedule
 // Gives each pulse that's still to fire its earliest permitted time. Fails if the day has a mistake
 // in it.
 pub fn plan(given: Day) -> Schedule fails Problem {
+  // Refusals. Every day gets an answer. It's refused just when it has a mistake, and the refusal
+  // names one that it really has.
   claim never panics
   claim terminates
-
-  // A day is refused just when it has a mistake, and the refusal names one that it really has.
   claim succeeds == problems.is_sound(given)
   claim if fails Problem(problem) { problems.has_problem(given, problem) }
+  claim if succeeds { not harms.has_a_falling_wait(given) }
 
-  // With the fired pulses counted, no planned pulse does harm, whether it's on the main list, on
-  // overtime or on standby.
+  // Safety. With the fired pulses counted, every planned pulse keeps to every limit and does no
+  // harm, whether it's on the main list, on overtime or on standby.
+  claim if succeeds { keeps_all(given, fired_slots(given), timed(result)) }
   claim if succeeds { not harms.overloads_a_system(given, timed(result)) }
   claim if succeeds { not harms.endangers_a_visitor(given, timed(result)) }
   claim if succeeds { not harms.fires_two_at_once(given, timed(result)) }
   claim if succeeds { not harms.cuts_a_turnaround_short(given, timed(result)) }
   claim if succeeds { not harms.cuts_a_recovery_short(given, timed(result)) }
-
-  // Nothing is planned in the past, or before the shift.
   claim if succeeds { not harms.starts_too_soon(given, timed(result)) }
 
-  // Every fired pulse is shown once, by start, with its list, just the limits that it broke, and
-  // just the loads that are under half of those that it crossed off.
-  claim if succeeds {
-    is_permutation(result.fired.map(outcome => outcome.firing), given.fired)
-  }
-
-  claim if succeeds {
-    schedule.accounts_for_log(given, limits_of(given), result.fired)
-  }
+  // Times and reasons. Each pulse has the earliest time that's open to it, and says what held it.
+  claim if succeeds { times_main_list(given, limits_of(given), result) }
+  claim if succeeds { places_standby(given, limits_of(given), result) }
 
   // A turnaround of 0 holds nothing back, and is never broken.
   claim if succeeds and given.turnaround == 0 {
@@ -70,6 +62,13 @@ pub fn plan(given: Day) -> Schedule fails Problem {
       and every outcome in result.fired {
         every limit in outcome.broke { limit is not :turnaround(_) }
       }
+  }
+
+  // The log. Every fired pulse is shown once, by start, with its list, just the limits that it
+  // broke, and just the loads that are under half of those that it crossed off.
+  claim if succeeds { accounts_for_log(given, limits_of(given), result.fired) }
+  claim if succeeds {
+    is_permutation(result.fired.map(outcome => outcome.firing), given.fired)
   }
 
   // No listed pulse is lost, or both crossed off and planned.
@@ -102,84 +101,13 @@ pub fn plan(given: Day) -> Schedule fails Problem {
     }
   }
 
-  // No timetable comes from a table in which a later row waits less than an earlier one.
-  claim if succeeds { not harms.has_a_falling_wait(given) }
-
-  // With the standby pulses in it, the day keeps to every one of its limits.
-  claim if succeeds { keeps_all(given, fired_slots(given), timed(result)) }
-
-  // Each main pulse has its earliest time, and names a limit that forbade the second before.
-  claim if succeeds {
-    is_timed_in_order(
-      limits_of(given),
-      fired_slots(given),
-      main_left(given, given.log()),
-      given.plans_from(),
-      main_list(result),
-    )
-  }
-
-  // The main list is split just where the shift ends.
-  claim if succeeds {
-    every slot in result.main { is_within(given.shift, slot) }
-      and every slot in result.overrun { end_of(slot) > given.shift.end }
-  }
-
-  // Each standby pulse either has the first gap left in the shift that fits it, or has no room.
-  claim if succeeds {
-    fills_gaps(
-      limits_of(given),
-      fired_slots(given) + main_list(result),
-      given.plans_from(),
-      given.shift.end,
-      result.standby,
-    )
-  }
-
-  claim if succeeds {
-    every pulse in result.left_out {
-      fits_nowhere(
-        limits_of(given),
-        fired_slots(given) + timed(result),
-        given.plans_from(),
-        given.shift.end,
-        pulse,
-      )
-    }
-  }
-
-  claim if succeeds {
-    is_permutation(
-      result.standby.map(slot => slot.pulse) + result.left_out,
-      standby_left(given, given.log()),
-    )
-  }
-
-  // The most wanted standby pulse has the first choice.
-  claim if succeeds {
-    rules.takes_turns(
-      limits_of(given),
-      fired_slots(given) + main_list(result),
-      given.plans_from(),
-      given.shift.end,
-      standby_left(given, given.log()),
-      result.standby,
-    )
-  }
-
   planned = schedule.plan(given)
   prove every slot in main_list(planned) { problems.can_fire(slot.pulse, given.systems) }
   proof schedule.lists_add_up(given, given.log(), planned.fired)
   proof harms.limits_prevent_harm(given, timed(planned))
-  proof harms.turnarounds_hold(given, timed(planned))
   proof harms.clear_names_prevent_mistakes(given)
   planned
 }
-
-spec fn main_list(planned: Schedule) -> [Slot] { planned.main + planned.overrun }
-
-// Every pulse that was given a time.
-spec fn timed(planned: Schedule) -> [Slot] { main_list(planned) + planned.standby }
 
 // The main list comes out the same whatever is on standby.
 pub proof fn standby_delays_nothing(given: Day, other_standby: List<Pulse>) {

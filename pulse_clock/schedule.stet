@@ -6,7 +6,7 @@ import ./problems { Problem }
 import ./progress { Outcome, fired_as, main_left, progress_of, shows_crossing_off, standby_left }
 import ./rules {
   can_ever_allow, end_of, fills_gaps, fired_slots, fits_nowhere, is_timed_in_order, is_within,
-  keeps, takes_turns,
+  keeps_all, takes_turns,
 }
 import ./slots { Limit, Slot, Time, slot_of }
 import ./timeline { Timeline, limits_of }
@@ -20,6 +20,11 @@ pub data Schedule {
   fired: List<Outcome> = [],  // the log, in order of start
 }
 
+pub spec fn main_list(planned: Schedule) -> [Slot] { planned.main + planned.overrun }
+
+// Every pulse that was given a time.
+pub spec fn timed(planned: Schedule) -> [Slot] { main_list(planned) + planned.standby }
+
 // Whether these are the day's fired pulses by start, each with what it crossed off, and the limits
 // that forbade it after those before it.
 pub spec fn accounts_for_log(day: Day, limits: [Limit], fired: [Outcome]) -> Bool {
@@ -29,81 +34,39 @@ pub spec fn accounts_for_log(day: Day, limits: [Limit], fired: [Outcome]) -> Boo
   }
 }
 
+// Whether each main pulse that's still to fire has its earliest time, as if there were no standby
+// pulses, and names a limit that forbade the second before. The list is split where the shift ends.
+pub spec fn times_main_list(day: Day, limits: [Limit], planned: Schedule) -> Bool {
+  to_fire = main_left(day, day.log())
+  is_timed_in_order(limits, fired_slots(day), to_fire, day.plans_from(), main_list(planned))
+    and every slot in planned.main { is_within(day.shift, slot) }
+    and every slot in planned.overrun { end_of(slot) > day.shift.end }
+}
+
+// Whether each standby pulse that's still to fire has the first gap left in the shift that fits it,
+// or else has no room. The most wanted has the first choice.
+pub spec fn places_standby(day: Day, limits: [Limit], planned: Schedule) -> Bool {
+  (from, until) = (day.plans_from(), day.shift.end)
+  booked = fired_slots(day) + main_list(planned)
+  to_fire = standby_left(day, day.log())
+  is_permutation(planned.standby.map(slot => slot.pulse) + planned.left_out, to_fire)
+    and fills_gaps(limits, booked, from, until, planned.standby)
+    and every pulse in planned.left_out {
+      fits_nowhere(limits, fired_slots(day) + timed(planned), from, until, pulse)
+    }
+    and takes_turns(limits, booked, from, until, to_fire, planned.standby)
+}
+
+// The public `plan` makes these claims in the same words, and adds what follows from them.
 pub fn plan(day: Day) -> Schedule fails Problem {
   claim never panics
   claim terminates
   claim succeeds == problems.is_sound(day)
   claim if fails Problem(problem) { problems.has_problem(day, problem) }
+  claim if succeeds { keeps_all(day, fired_slots(day), timed(result)) }
+  claim if succeeds { times_main_list(day, limits_of(day), result) }
+  claim if succeeds { places_standby(day, limits_of(day), result) }
   claim if succeeds { accounts_for_log(day, limits_of(day), result.fired) }
-
-  // With the standby pulses in it, the day keeps to every one of its limits.
-  claim if succeeds {
-    every limit: Limit {
-      if rules.is_limit_of(day, limit) {
-        keeps(limit, fired_slots(day), result.main + result.overrun + result.standby)
-      }
-    }
-  }
-
-  // Each main pulse has its earliest time, judged as if there were no standby pulses.
-  claim if succeeds {
-    is_timed_in_order(
-      limits_of(day),
-      fired_slots(day),
-      main_left(day, day.log()),
-      day.plans_from(),
-      result.main + result.overrun,
-    )
-  }
-
-  claim if succeeds {
-    every slot in result.main { is_within(day.shift, slot) }
-  }
-
-  claim if succeeds {
-    every slot in result.overrun { end_of(slot) > day.shift.end }
-  }
-
-  // Each standby pulse either has the first gap left in the shift that fits it, or has no room.
-  claim if succeeds {
-    fills_gaps(
-      limits_of(day),
-      fired_slots(day) + result.main + result.overrun,
-      day.plans_from(),
-      day.shift.end,
-      result.standby,
-    )
-  }
-
-  claim if succeeds {
-    every pulse in result.left_out {
-      fits_nowhere(
-        limits_of(day),
-        fired_slots(day) + result.main + result.overrun + result.standby,
-        day.plans_from(),
-        day.shift.end,
-        pulse,
-      )
-    }
-  }
-
-  claim if succeeds {
-    is_permutation(
-      result.standby.map(slot => slot.pulse) + result.left_out,
-      standby_left(day, day.log()),
-    )
-  }
-
-  claim if succeeds {
-    takes_turns(
-      limits_of(day),
-      fired_slots(day) + result.main + result.overrun,
-      day.plans_from(),
-      day.shift.end,
-      standby_left(day, day.log()),
-      result.standby,
-    )
-  }
 
   problems.check_systems_and_log(day)
   var progress = progress_of(day)

@@ -10,6 +10,9 @@ pub proof fn limits_prevent_harm(day: Day, slots: [Slot]) {
   require every slot in slots { problems.can_fire(slot.pulse, day.systems) }
   claim not overloads_a_system(day, slots) and not endangers_a_visitor(day, slots)
   claim not fires_two_at_once(day, slots) and not cuts_a_recovery_short(day, slots)
+  claim if not starts_too_soon(day, slots) { not cuts_a_turnaround_short(day, slots) } by {
+    turnarounds_hold(day, slots)
+  }
 
   spec fired = logged(day)
   prove is_permutation(fired_slots(day), fired) by { same_log(day) }
@@ -33,7 +36,8 @@ pub proof fn limits_prevent_harm(day: Day, slots: [Slot]) {
   }
 }
 
-pub proof fn turnarounds_hold(day: Day, slots: [Slot]) {
+// Only this harm needs the planned pulses to start from now, which puts them after every fired one.
+proof fn turnarounds_hold(day: Day, slots: [Slot]) {
   require problems.is_log_sound(day) and keeps_all(day, fired_slots(day), slots)
   require not starts_too_soon(day, slots)
   claim not cuts_a_turnaround_short(day, slots)
