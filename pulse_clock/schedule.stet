@@ -57,8 +57,8 @@ pub spec fn places_standby(day: Day, limits: [Limit], planned: Schedule) -> Bool
     and takes_turns(limits, booked, from, until, to_fire, planned.standby)
 }
 
-// The public `plan` makes these claims in the same words, and adds what follows from them.
 pub fn plan(day: Day) -> Schedule fails Problem {
+  // The public `plan` makes these claims in the same words, and adds what follows from them.
   claim never panics
   claim terminates
   claim succeeds == problems.is_sound(day)
@@ -67,6 +67,15 @@ pub fn plan(day: Day) -> Schedule fails Problem {
   claim if succeeds { times_main_list(day, limits_of(day), result) }
   claim if succeeds { places_standby(day, limits_of(day), result) }
   claim if succeeds { accounts_for_log(day, limits_of(day), result.fired) }
+
+  // The main list is worked out without the standby list, as `standby_delays_nothing` needs.
+  claim if succeeds {
+    logged = replayed(Timeline.new(limits_of(day)), fired_slots(day))
+    identical(
+      main_slots(logged, main_left(day, day.log()), day.plans_from()),
+      some(main_list(result)),
+    )
+  }
 
   problems.check_systems_and_log(day)
   var progress = progress_of(day)
@@ -103,7 +112,12 @@ fn replay(edit timeline: Timeline, edit fired: [Outcome]) {
     outcome.broke == rules.broken(timeline.limits, timeline.fired[..i], firing.pulse, firing.start)
   }
 
+  // What the pulses crossed off has no say in the timeline, so neither has the standby list.
+  claim identical(replayed(old timeline, timeline.fired), some(timeline))
+
   for edit outcome in fired {
+    invariant identical(replayed(old timeline, timeline.fired), some(timeline))
+
     outcome.broke = timeline.record_fired(slot_of(outcome.firing))
   }
 }

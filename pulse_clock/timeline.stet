@@ -33,10 +33,16 @@ pub fn Timeline.new(limits: [Limit]) -> Timeline {
   }
 }
 
+// Fired pulses come before any planned one, and their waits have to be known.
+pub spec fn Timeline.can_record(self, slot: Slot) -> Bool {
+  @planned.size == 0
+    and is_in_range(@fired, slot.start)
+    and every limit in @limits { can_measure(limit, slot.pulse) }
+}
+
 // Counts a pulse that has been fired, and returns the limits that it broke.
 pub fn Timeline.record_fired(edit self, slot: Slot) -> List<Limit> {
-  proved require every limit in @limits { can_measure(limit, slot.pulse) }
-  proved require @planned.size == 0 and is_in_range(@fired, slot.start)
+  proved require @can_record(slot)
   claim never panics
   claim @limits == old @limits and @planned.size == 0
   claim identical(@fired, old @fired + [slot])
