@@ -8,19 +8,22 @@ const example_report: Str = embed "../examples/day.txt"
 const example_again: Str = embed "../examples/day_again.json"
 const example_again_report: Str = embed "../examples/day_again.txt"
 
-// Runs the command with this standard input, on a machine that has the example as day.json.
-pub fn run(input: Str = "", arguments: Str = "") -> CommandResult {
-  var ended: CommandResult? = none
+// Runs the command with each standard input, on one machine that has the example as day.json.
+pub fn run_each(inputs: [Text], arguments: Str = "") -> List<CommandResult> {
+  var results = List<CommandResult>()
   scenarios.run(main, autostart: false, files: [("day.json", example)], () => {
-    ended = run_command(arguments, input: input)
+    for input in inputs { results.push(run_command(arguments, input: input)) }
   })
 
-  ended else panic("the command wasn't run")
+  results
+}
+
+pub fn run(input: Str = "", arguments: Str = "") -> CommandResult {
+  run_each([input], arguments)[0]
 }
 
 // Expects a report, and returns its lines with a | between columns.
-pub fn printed_lines(input: Str) -> List<Text> {
-  printed = run(input)
+pub fn printed_lines(printed: CommandResult) -> List<Text> {
   expect printed.exit_code == 0 and printed.stderr == ""
   printed.stdout.lines().map(with_bars)
 }

@@ -3,17 +3,14 @@
 import pulse_clock { Day, Firing, Limit, Outcome, Period, Pulse, Slot, Visit }
 import random
 import server/scenarios
-import ./main { printed_lines }
+import ./main { printed_lines, run_each }
 import ./sample_days {
   file_text, leaves_shift_free, on_the_clock, random_day, under_way, with_slips,
 }
 
 test "every count, section, time and reason that's printed is right" (seed: Int) with scenarios {
   var rng = random.new(seed)
-  for _ in 0..5 {
-    day = random_day(edit rng)
-    expect printed_lines(file_text(day)) == expected_lines(day)
-  }
+  compare_with_model(List.filled_by(5, _ => random_day(edit rng)))
 }
 
 test "each visit either takes time from the shift or is listed once" (seed: Int) with scenarios {
@@ -25,16 +22,15 @@ test "each visit either takes time from the shift or is listed once" (seed: Int)
   })
 
   day = Day { shift: Period { start: 7, end: 8 + rng.below(4) }, clearance: rng.below(4), visits }
-  expect printed_lines(file_text(day)) == expected_lines(day)
+  compare_with_model([day])
 }
 
 test "every line is right for a day that's planned again" (seed: Int) with scenarios {
   var rng = random.new(seed)
-  for _ in 0..5 {
+  compare_with_model(List.filled_by(5, _ => {
     drawn = random_day(edit rng)
-    day = under_way(edit rng, drawn)
-    expect printed_lines(file_text(day)) == expected_lines(day)
-  }
+    under_way(edit rng, drawn)
+  }))
 }
 
 test "every load that's logged at under half is shown, and no other" (seed: Int) with scenarios {
@@ -52,7 +48,12 @@ test "every load that's logged at under half is shown, and no other" (seed: Int)
 
   day.now = start
   rng.shuffle(edit day.fired)
-  expect printed_lines(file_text(day)) == expected_lines(day)
+  compare_with_model([day])
+}
+
+fn compare_with_model(days: [Day]) {
+  results = run_each(days.map(file_text))
+  for i, day in days { expect printed_lines(results[i]) == expected_lines(day) }
 }
 
 // Returns the report's lines, with a | between columns. Only the times and their reasons come from

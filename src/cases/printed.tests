@@ -47,7 +47,7 @@ pub fn sections(day: Day) -> Sections {
 }
 
 fn blocks_of(day: Day) -> List<List<Text>> {
-  lines = printed_lines(file_text(day))
+  lines = printed_lines(run_day(day))
   lines.split_where(line => line.is_empty()).map(block => copy block)
 }
 
