@@ -108,13 +108,12 @@ pub fn progress_of(day: Day) -> Progress {
     return Progress { fired: [], main: day.pulses, standby: day.standby }
   }
 
-  log = day.log()
   var main = Checklist.new(day.pulses), standby = Checklist.new(day.standby)
   var fired = List<Outcome>()
-  for at, firing in log {
-    invariant identical(main.left(), main_left(day, log[..at]))
-    invariant identical(standby.left(), standby_left(day, log[..at]))
-    invariant shows_crossing_off(day, log[..at], fired)
+  for at, firing in take day.log() {
+    invariant identical(main.left(), main_left(day, day.log()[..at]))
+    invariant identical(standby.left(), standby_left(day, day.log()[..at]))
+    invariant shows_crossing_off(day, day.log()[..at], fired)
 
     (list, crossed): (FiredAs, Pulse?) = if not may_cross_off(day, firing) {
       (if firing.failed { :failed } else { :extra }, none)
