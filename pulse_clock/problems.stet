@@ -221,7 +221,10 @@ fn check_overlaps(day: Day) fails Problem {
   claim succeeds == are_apart(day.fired)
   claim if fails Problem(problem) { has_problem(day, problem) }
 
-  log = day.log()
+  // `day.log()` would copy every pulse.
+  var log = List<read Firing>()
+  for firing in day.fired { log.push(firing) }
+  log.sort_by(firing => firing.start)
   proof permutation_all_pairs(day.fired, log, (one, other) => not overlap(one, other))
   for i in 1..log.size {
     if log[i].start < log[i - 1].end() {
