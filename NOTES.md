@@ -29,4 +29,3 @@ None.
 - A fired pulse has to be over by `now` even when that is before the shift's start.
 - A pulse from 24 hours or more before now doesn't still count just because its turnaround isn't over. On a shift from 24:00 or later, one with a load on an unknown system or past a table's end is refused for that, and not for its age.
 - An ambiguous name is accepted, with no warning, until it's logged. Whether it's ambiguous goes by the whole lists, with the pulses that are already crossed off.
-- Times are plain clock readings, with no date or time zone, so a clock change during the shift isn't allowed for.

@@ -1,124 +1,178 @@
 # Fusion Pulse Day Clock
 
-Times a day of experimental pulses around cooling waits, rolling duty limits and hall access, and shows what still fits before the shift ends. Each pulse gets its earliest permitted time and the name of the limit that held it back, and standby pulses are fitted into the waits. It's a library, in pulse_clock/, with a small command in src/.
+A fusion experiment runs for seconds, and then needs many minutes to recover. This program times a day of such pulses around cooling waits, rolling duty limits and visits to the machine hall. It gives each pulse its earliest permitted time, names the limit that held it back, and shows what fits before the shift ends. It also fits standby pulses into the waits.
 
-NOTES.md gives the rules that apply where the spec leaves a choice. Check them against your machine before you rely on a timetable.
+It's written in Stet, as a library in pulse_clock/ and a small command in src/.
 
-## The command
-    stet build -o tmp/pulse-clock
-    tmp/pulse-clock examples/day.json
+## A first day
+This day has half an hour for two pulses, and a coil that needs 20 minutes after each. A third pulse is on standby, in case there's room. The file is examples/small_day.json:
+
+```json
+{
+  "shift": {"start": "09:00", "end": "09:30"},
+  "clearance": "15m",
+  "systems": [{"name": "coil", "recovery": [{"up_to": 600, "wait": "20m"}]}],
+  "pulses": [
+    {"name": "reference", "length": "8s", "loads": {"coil": 400}},
+    {"name": "scan", "length": "10s", "loads": {"coil": 550}}
+  ],
+  "standby": [{"name": "gas check", "length": "2s", "loads": {}}]
+}
+```
+
+Build the command and run it, from the top of this project:
+
+```sh
+stet build -o tmp/pulse-clock
+tmp/pulse-clock examples/small_day.json
+```
+
+It prints this report:
 
 ```
-Shift ends:      13:00:00
-Main pulses:     6 of 7 fit
-Standby pulses:  3 of 4 fit
+Shift ends:      09:30:00
+Main pulses:     2 of 2 fit
+Standby pulses:  1 of 1 fit
 
 In the shift
-Start     End       List     Pulse              Held back by
-09:00:00  09:00:08  main     reference          -
-09:00:08  09:00:10  standby  beam conditioning  another pulse
-09:20:08  09:20:18  main     scan 1             toroidal field: recovery
-09:40:18  09:40:28  main     scan 2             toroidal field: recovery
-10:00:28  10:00:31  standby  coil check         toroidal field: recovery
-10:08:31  10:08:51  standby  calibration        toroidal field: recovery
-11:15:00  11:15:10  main     scan 3             leak check: hall access until 11:00:00, then 15m clearance
-11:35:10  11:35:22  main     high field         toroidal field: recovery
-12:15:10  12:15:40  main     long pulse         neutral beam: limit of 250 in 1h
-
-Only with overtime
-Start     End       List  Pulse   Held back by
-13:15:40  13:16:10  main  repeat  neutral beam: limit of 250 in 1h
-
-Standby pulses with no room
-stress test
+Start     End       List     Pulse      Held back by
+09:00:00  09:00:08  main     reference  -
+09:00:08  09:00:10  standby  gas check  another pulse
+09:20:08  09:20:18  main     scan       coil: recovery
 ```
 
-With no file, it reads standard input. It exits with 0 if the day was timed, even if not all of it fits, with 1 for a mistake in the day, 2 for a wrong option or a file that can't be read, and 3 if the report couldn't be written. A closed pipe ends it with 141, and `--help` with 101 if that can't be written.
+[examples/day.json](examples/day.json) is a fuller day, with a rolling limit and a visit, and [examples/day.txt](examples/day.txt) is its report.
 
-A day is a JSON object, as in [examples/day.json](examples/day.json). A field that isn't listed here is refused.
+Before you rely on a timetable, read [what the program can't notice](#what-the-program-cant-notice), and check the rules here and in [NOTES.md](NOTES.md) against your machine.
+
+## Timing a day
+### The file
+A day is a JSON object with these fields. Any other field is refused.
 
 | Field | What it holds |
 |-|-|
-| `shift` | `start` and `end` |
-| `clearance` | How long pulses stay barred after each visit |
-| `turnaround` (optional) | How long the control room needs after each pulse, before the next may start. It's `0s` by default |
-| `systems` | Each has a `name`, and may have `recovery` rows and rolling `limits`. A row says that a load of at most `up_to` needs a `wait`, counted from the pulse's end, and rows go by rising load. A limit allows `max_load` in any `window` |
-| `visits` (optional) | Each has a `name`, `start` and `end`. They may overlap, and come in any order |
-| `pulses` | The main list, in firing order. Each has a `name`, a `length`, and `loads` by system name |
-| `standby` (optional) | More pulses, with the most wanted first |
-| `now` (optional) | The time to plan from, which is the shift's start by default. Nothing is planned before either. It may be past the shift's end |
-| `fired` (optional) | The log, in any order. Each entry has a `name`, a `start`, the real `length` and `loads`, and may have `"failed": true`. Entries may lie outside the shift |
+| `shift` | The shift has a `start` and an `end`. |
+| `clearance` | Pulses stay barred for this long after each visit. |
+| `turnaround` (optional) | The control room needs this long after each pulse. It's `0s` by default. |
+| `systems` | Each system has a `name`, and may have `recovery` rows and rolling `limits`. |
+| `visits` (optional) | Each visit has a `name`, a `start` and an `end`. They may overlap, and come in any order. |
+| `pulses` | This is the main list, in firing order. Each pulse has a `name`, a `length`, and `loads` by system name. Repeats may share a name. |
+| `standby` (optional) | These pulses are fired if there's room. List the most wanted first. |
+| `now`, `fired` (optional) | These are for [planning again](#planning-again). |
 
-Times are written `09:00` or `09:00:30`, and go on past midnight, so 2 a.m. the next day is `26:00`. Lengths, waits, windows, the clearance and the turnaround are written `8s`, `20m` or `1h30m`, and must come to exactly a whole number of seconds, so `1.5m` and `2000ms` are accepted, but `1.5s` and `1s1ns` are refused. None of these may pass a billion seconds. Loads are whole numbers, in any unit that you choose for each system.
+Write a time as `09:00` or `09:00:30`. If your day comes near midnight, read [Around midnight](#around-midnight) too.
 
-Every pulse needs the turnaround after it, whatever it loads and whichever list it's on, and the next may start just as it ends. A pulse that waited for it is held back by `turnaround`. It runs alongside recovery, visits and clearance, and isn't added to them. A pulse fits if its own end is within the shift, even if its turnaround isn't. A standby pulse only goes between two others if there's room for a turnaround on each side of it.
+Write a length, a wait, a window, the clearance or the turnaround as `8s`, `20m` or `1h30m`. It must come to exactly a whole number of seconds, so `1.5m` and `2000ms` are accepted, but `1.5s` is refused. No time or length may pass a billion seconds.
 
-A visit's hours go on past midnight too. On a shift from `22:00` to `30:00`, a visit at `01:00` is refused, since it most likely means `25:00`.
+Loads are whole numbers, in any unit that you choose for each system. A load of 0 is the same as no load, and needs no recovery.
 
-A visit that may be last night's is refused too. That's one that begins at or after the shift's end and before `24:00`, if 24 hours earlier it would be over and cleared later than the shift's start, such as `23:30` to `24:30` on a shift from `00:00` to `08:00`. If it is last night's, add 24 hours to the day's other times, so that the shift is `24:00` to `32:00`. If it's tonight's, add them to its times too, so that it's `47:30` to `48:30`. **A visit that touches the shift is taken as written,** so on a shift from `00:00` to `24:00`, that visit is tonight's. The library takes every visit's seconds as they're given.
+### What holds a pulse back
+- **Recovery.** A row such as `{"up_to": 600, "wait": "20m"}` says that after a load of at most 600, the system needs 20 minutes from the pulse's end. Rows must go by rising load. Their waits may be equal, but may never fall, even if no pulse loads the system.
+- **Rolling limits.** A limit such as `{"window": "1h", "max_load": 250}` allows a load of 250 in any hour. All of a pulse's load counts from its start until one window after its end.
+- **Visits.** No part of a pulse may fall during a visit or the clearance after it, even if the visit is outside the shift.
+- **The turnaround.** Every pulse needs it afterward, whatever it loads, and the next may start just as it ends. It runs alongside the other waits, and isn't added to them.
+- **Another pulse.** Only one pulse runs at a time.
 
-A visit is outside the shift if it's over and cleared by the shift's start, or begins at or after the shift's end. The report lists every such visit straight after the counts, under `Visits outside the shift (check their hours)`, so that you can spot `2:00` typed for 2 p.m. They go by start, with ties in the file's order, and each shows its own end, without the clearance. A listed visit still counts as it's written, so it can hold back a pulse on overtime. Wrong hours that land inside the shift can't be noticed.
+Main pulses keep their order, so a short one never overtakes one that doesn't fit. A pulse fits if it ends within the shift, even if its turnaround doesn't. The rest get the times that they would have on overtime.
 
-A day is refused if a recovery row has a shorter wait than the row before it, even if no pulse loads that system. Equal waits are fine. A wrong wait that keeps the table in order can't be noticed.
+Each standby pulse is then planned at most once, in the first gap in the shift that the limits allow, which may be before the first main pulse or after the last. It never delays a main pulse, even one on overtime, so it needs room for a turnaround on each side. Standby pulses choose in the order listed, and one may take the room that two later ones could have shared.
+
+A pulse that's still to fire gets the whole day refused if it never could be fired, even if it's only on standby. That happens if it loads an unknown system, goes past the end of a recovery table or exceeds a rolling limit by itself.
+
+### The report
+The report begins by counting how many of the pulses still to fire fit in the shift. These sections follow, and one with no rows is left out.
+
+| Section | What it shows |
+|-|-|
+| `Visits outside the shift` | These visits are over and cleared by the shift's start, or begin at or after its end. Check their hours, in case `2:00` was typed for 2 p.m. They go by start, with ties in the file's order, and their ends don't include the clearance. |
+| `Already fired` | This is the log, with the limits that each pulse broke. |
+| `Logged with under half the listed load` | Each row is a load that's logged at less than half that of the pulse it crossed off. Check it, since the plan goes by the logged load. Rows go by start, and then by the systems' order. |
+| `In the shift` | These main and standby pulses fit. |
+| `Only with overtime` | These main pulses end after the shift. |
+| `Standby pulses with no room` | These were left out. |
+
+With no file, the command reads standard input. It exits with 0 if the day was timed, even if not all of it fits. It exits with 1 for a mistake in the day, with 2 for a wrong option or a file that can't be read, and with 3 if the report couldn't be written. A closed pipe ends it with 141, and `--help` ends with 101 if the help can't be written.
 
 ## Planning again
-Keep your lists as they are, log each pulse that you fire, and set `now`. [examples/day_again.json](examples/day_again.json) is the day above, after a late start and a scan that was fired too soon and failed:
+When the day slips, keep your lists as they are, log each pulse that you've fired, and set `now`. Suppose that the first day's reference pulse went a quarter of an hour late. Add these lines at the top of the day, as examples/small_day_again.json does:
 
-```
-"now": "09:50",
-"fired": [
-  {"name": "reference", "start": "09:25", "length": "8s", "loads": {"toroidal field": 400}},
-  {"name": "scan 1", "start": "09:44", "length": "4s", "loads": {"toroidal field": 550}, "failed": true}
-]
+```json
+  "now": "09:16",
+  "fired": [{"name": "reference", "start": "09:15", "length": "8s", "loads": {"coil": 400}}],
 ```
 
+`tmp/pulse-clock examples/small_day_again.json` then shows that the scan no longer fits:
+
 ```
-Shift ends:      13:00:00
-Now:             09:50:00
-Main pulses:     5 of 6 fit
-Standby pulses:  2 of 4 fit
+Shift ends:      09:30:00
+Now:             09:16:00
+Main pulses:     0 of 1 fit
+Standby pulses:  1 of 1 fit
 
 Already fired
-Start     End       List    Pulse      Broke
-09:25:00  09:25:08  main    reference  -
-09:44:00  09:44:04  failed  scan 1     toroidal field: recovery
+Start     End       List  Pulse      Broke
+09:15:00  09:15:08  main  reference  -
 
 In the shift
-Start     End       List     Pulse              Held back by
-09:50:00  09:50:02  standby  beam conditioning  -
-10:04:04  10:04:14  main     scan 1             toroidal field: recovery
-10:24:14  10:24:24  main     scan 2             toroidal field: recovery
-11:15:00  11:15:03  standby  coil check         leak check: hall access until 11:00:00, then 15m clearance
-11:24:24  11:24:34  main     scan 3             neutral beam: limit of 250 in 1h
-11:44:34  11:44:46  main     high field         toroidal field: recovery
-12:24:34  12:25:04  main     long pulse         neutral beam: limit of 250 in 1h
+Start     End       List     Pulse      Held back by
+09:16:00  09:16:02  standby  gas check  -
 
 Only with overtime
-Start     End       List  Pulse   Held back by
-13:25:04  13:25:34  main  repeat  neutral beam: limit of 250 in 1h
-
-Standby pulses with no room
-calibration
-stress test
+Start     End       List  Pulse  Held back by
+09:35:08  09:35:18  main  scan   coil: recovery
 ```
 
-**A pulse that's missing from the log, or a stale `now`, can't be noticed.** The plan is only as safe as those two are true.
+[examples/day_again.json](examples/day_again.json) does the same for the fuller day, after a scan that was fired too soon and failed. Its report is [examples/day_again.txt](examples/day_again.txt).
 
-Every fired pulse, failed or not, needs its turnaround, and counts toward recovery and rolling limits. In order of start, each one crosses off the first remaining `main` pulse with exactly its name, or else the first remaining `standby` pulse with it, or else is an `extra`. One that `failed` crosses nothing off. Nor does one that starts before the shift, such as last night's reference shot, which is an `extra` unless it failed. **If you start early, move the shift's start,** or those pulses will be planned again. The counts cover only the pulses still to fire.
+**Now.** Nothing is planned before `now`, or before the shift starts. It's the shift's start by default, and may be past the shift's end.
 
-A log that broke limits is accepted, and the exit code is still 0. `Broke` gives each limit that would have forbidden the pulse's start, after the pulses fired before it. `turnaround` comes first, and only once. Then come systems, each with its recovery before its rolling limits, and then visits. An overfull window only stops the pulses that load its system.
+**The log.** Each entry in `fired` has a `name`, a `start`, and the real `length` and `loads`. Add `"failed": true` to one that has to be fired again. Entries may come in any order, and may lie outside the shift. Every one, failed or not, needs its turnaround and counts toward recovery and rolling limits. The day is refused if one ends after now, overlaps another, loads an unknown system or goes past the end of a recovery table.
 
-A name is ambiguous if a standby pulse shares it with another pulse, on either list, of a different length or loads. A load of 0 is no load. A day whose log has an ambiguous name is refused, unless that entry failed or started before the shift. Rename the standby pulse, in the log too if it's the one that was fired. Names that are repeated only on the main list are fine.
+**Crossing off.** In order of start, each fired pulse crosses off the first remaining `main` pulse with exactly its name, or else the first remaining `standby` pulse with it. If there's neither, it's an `extra`. One that `failed` crosses nothing off. Nor does one that starts before the shift, which is an `extra` unless it failed. **If you start early, move the shift's start,** or those pulses will be planned again.
 
-The plan goes by the logged loads, so a load that's forgotten loses its wait. Straight after `Already fired`, the section `Logged with under half the listed load (check their loads)` has a row for each fired pulse and system where the logged load is less than half that of the pulse it crossed off. Rows go by start, then by the systems' order, and the exit code is still 0. **A wrong load of half or more isn't noticed,** and nor is any on a pulse that's `extra` or `failed`.
+**Broken limits.** A log that broke limits is accepted, and the exit code is still 0. `Broke` gives each limit that would have forbidden the pulse's start, after the pulses fired before it. The turnaround comes first, and only once. Then come the systems, each with its recovery before its rolling limits, and then the visits.
 
-A day is refused if a fired pulse ends after now, overlaps another, loads an unknown system or goes past the end of a recovery table. The command also refuses two times that most likely mean the next day: a `now` before the shift's start, if 24 hours later is before its end, and a fired pulse that starts before the shift and 24 hours or more before now, unless it's yesterday's as described below. The library takes both as they're given.
+**Shared names.** A name is ambiguous if a standby pulse shares it with another pulse, on either list, of a different length or loads. A day whose log has an ambiguous name is refused, unless that entry failed or started before the shift. Rename the standby pulse, in the log too if it's the one that was fired. Names that are repeated only on the main list are fine.
 
-To log a pulse from before the day's midnight, write its start as the clock showed it, and add 24 hours to all of the day's own times: the shift, the visits, `now` and the pulses fired since midnight. For a pulse at 23:58 before a shift from 00:00 to 08:00, log it at `23:58`, and write the shift as `24:00` to `32:00`. The report's times then have the 24 hours added too.
+## Around midnight
+Times are plain clock readings, with no date or time zone. They all count from one midnight, and their hours go on past 24.
 
-On a shift that starts at `24:00` or later, a pulse from 24 hours or more before now is accepted as yesterday's if it still counts at now: a system that it loads is still recovering from it, or has it in a rolling window. Once it no longer counts it's refused, and can be left out. **Today's pulse that's logged without its 24 hours passes for yesterday's** if it would still count, so it crosses nothing off, and its waits and windows end a day too soon.
+- **If the shift runs past midnight,** add 24 hours to every time after it, including visits, `now` and the log. A shift from 10 p.m. to 6 a.m. is `22:00` to `30:00`, and 1 a.m. in it is `25:00`.
+- **If a visit or a pulse from before midnight matters today,** write its start as the clock showed it, and add 24 hours to all of today's times. After a pulse at `23:58` or a visit from `23:30` to `24:30`, a shift from midnight to 8 a.m. is `24:00` to `32:00`. The report's times then have the 24 hours added too.
+
+The command refuses four kinds of time that may be meant for another day. The library makes none of these checks, and takes its seconds as they're given.
+
+1. A visit is refused if it's over and cleared by the shift's start, and 24 hours later it would begin before the shift ends. On that night shift, `01:00` most likely means `25:00`. If it doesn't, leave the visit out.
+2. A visit is refused if it begins at or after the shift's end and before `24:00`, and 24 hours earlier it wouldn't be cleared by the shift's start. On a shift from `00:00` to `08:00`, a visit from `23:30` to `24:30` could be last night's or tonight's. Add 24 hours to the day's other times. If it's tonight's, add them to its times too, so that it's `47:30` to `48:30`.
+3. `now` is refused if it's before the shift's start, and 24 hours later it would be before the shift's end.
+4. A fired pulse is refused if it starts before the shift, and 24 hours or more before now. But on a shift that starts at `24:00` or later, it's accepted as yesterday's while it still counts, which means that at now a system that it loads is still recovering from it or has it in a rolling window. Once it no longer counts, leave it out.
+
+## What the program can't notice
+A plan is only as safe as the day that it's given. It's up to you to watch for these.
+
+**In the log**
+- **A pulse is missing.** It's planned again at once, and nothing waits for it.
+- **A fired pulse has the wrong hours.** One that's logged at `2:00` for 2 p.m. loses its wait, and the only sign is its row under `Already fired`. Today's pulse that's logged without its 24 hours passes for yesterday's, if it would still count. It then crosses nothing off, and its waits and windows end a day too soon.
+- **A logged load is wrong.** Only a load of under half the listed one is shown, and not even that for a pulse that's `extra` or `failed`.
+- **A shot that went past the recovery table is logged at the table's last load.** That may cut its wait short. Its real load is refused until the table covers it, so add a row with the right wait.
+
+**In the times**
+- **`now` is stale, or has the wrong hours.** Pulses are then planned in the past. With `2:05` on a shift from `13:50`, or `06:05` on one from `22:00` to `30:00`, the plan begins at the shift's start, and the only sign is the `Now:` line.
+- **A visit has wrong hours that touch the shift.** It's taken as written. So on a shift from `00:00` to `24:00`, a visit from `23:30` is tonight's, even if you meant last night's.
+- **A visit near the end of a night shift is written as the clock shows it.** A pulse may then be planned during the real visit. On a shift from `22:00` to `30:00`, a visit at `06:00` is only listed as outside the shift, and doesn't hold back overtime. On a shift from `08:00` to `32:00`, one from `07:30` to `07:50` isn't even listed if its clearance reaches the shift.
+- **The clocks change during the shift.** A jump forward cuts short any wait that spans it. Keep to the old clock until the shift ends.
+
+**In the tables and lists**
+- **A wait is wrong, but keeps its table in order.** It's used as written.
+- **A main pulse far into overtime keeps standby pulses out.** Its time is protected even if it can't be fired until tomorrow, so under a long window a standby pulse may have no room while the machine stands idle. If you won't fire that pulse today, take it off the list.
 
 ## The library
+To use the library in your own Stet project, copy the pulse_clock/ folder to the top of that project, and add this line to its package.stet. Without the line, `import pulse_clock` isn't found.
+
+```
+folder pulse_clock restricted
+```
+
 `pulse_clock.plan` takes a `Day`, with times in seconds from midnight, and returns a `Schedule` or fails with a `Problem`. It only computes, and reaches no file, clock or network. This is examples/demo.stet:
 
 ```
@@ -141,6 +195,15 @@ fn main() {
 
   Console.print("{schedule.overrun.size} left over")
 }
+```
+
+Run it from the top of this project with `stet run examples/demo.stet`. It prints:
+
+```
+shot at second 32400
+shot at second 33608, once coil has cooled
+shot at second 34816, once coil has cooled
+1 left over
 ```
 
 A Schedule has four lists of the pulses still to fire: the `main` pulses that fit in the shift, those that `overrun` it, the `standby` pulses that fit, and those that are `left_out`.
@@ -184,7 +247,7 @@ The library's `plan` always finishes, with a schedule or a refusal, and never pa
 - a pulse that's still to fire exceeds a rolling limit by itself;
 - a fired pulse ends after now, or overlaps another;
 - a fired pulse has an ambiguous name, and neither failed nor started before the shift; or
-- the day has over two billion pulses, counting the log.
+- the two lists and the log have over two billion entries in all, crossed off or not.
 
 **The command**
 - The report holds each pulse of the schedule once, planned or fired, with its own list, start, limits and loads under half, and each timetable is in order of time. Those in the shift lie wholly inside it, and those on overtime are main pulses that end after it.
@@ -194,12 +257,18 @@ The library's `plan` always finishes, with a schedule or a refusal, and never pa
 - Once the options are read, exit code 0 means that the text laid out for that day was all printed, and nothing else. That the text shows every row is only tested.
 - After that point too, the code is 1 or 2 just when the day couldn't be read or was refused, and then no report is printed. It's 3 just when writing the report failed. A panic or a closed pipe ends the command with a different code.
 
-The claims are in pulse_clock/pulse_clock.stet, src/report.stet and src/main.stet. Their terms are defined in pulse_clock/rules.stet, crossing off in pulse_clock/progress.stet, and refusals in pulse_clock/problems.stet. The safety rules and the rule on shared names are worded separately, in pulse_clock/harms.stet, which shares no function with the other rules or the code.
+The claims are in pulse_clock/pulse_clock.stet, src/report.stet and src/main.stet. Their terms are defined in pulse_clock/: the limits in rules.stet, a right schedule in schedule.stet, crossing off in progress.stet, and refusals in problems.stet and shared_names.stet. The safety rules and the rule on shared names are worded separately, in pulse_clock/harms.stet, which shares no function with the other rules or the code.
 
 ## What's only tested
-- Reading the options and the file, including the refusal of a visit, a `now` or a fired pulse that may be meant for the next day, of a visit that may be last night's, and of a length that isn't whole seconds. Drawn days are written out and read back, the planner is asked whether drawn visits and pulses from the day before still count, and drawn lengths are compared with exact arithmetic.
-- Laying the report out: its headings, which cell goes in which column, the order of visits that start together, the order of broken limits and that `turnaround` isn't repeated among them, the order of loads under half and that none is repeated, times and lengths as text, and keeping control characters out. Drawn days go through the whole command, and every printed line is compared. One script runs a day of over 3,000 pulses, and checks the printed times against the limits, and the sections and counts against the times. It then plans that day again, from a log that kept to the plan, from one that broke the limits, from that one with a turnaround, and from one that has yesterday's pulses and leaves out today's loads.
-- The wording of refusals, the exit code for a wrong option, and that a full disk is noticed. The refusal of over two billion pulses is proved, but too large to try.
-- That reading and laying out never panic. Overflow there is checked at run time.
+- **Reading the options and the file** is only tested. That includes the four refusals around midnight, and that of a length that isn't whole seconds. Drawn days are written out and read back, the planner is asked whether drawn visits and pulses from the day before still count, and drawn lengths are compared with exact arithmetic.
+- **Laying the report out** is only tested. That covers its headings and columns, times and lengths as text, and keeping control characters out. It also covers the order of visits that start together, and that broken limits and loads under half are in order and never repeated. Drawn days go through the whole command, and every printed line is compared with a model's.
+- **Failures** are only tested for their wording, for which of several mistakes is named first, for the exit code after a wrong option, and for noticing a full disk. The refusal of over two billion pulses is proved, but is too large to try.
+- **That reading and laying out never panic** is only tested. Overflow there is checked at run time.
 
-`plan` is also compared with a separate model, which tries every second of small days, and each second at which something ends on days with real or extreme times and loads, with and without a log or a turnaround. Drawn days with shared names are fired to their timetables and planned again after each pulse, which has to leave just the pulses that weren't fired. Nothing is proved about how much time or memory `plan` takes.
+`plan` is also compared with a separate model, with and without a log or a turnaround. The model tries every second of small days, and each second at which something ends on days with real or extreme times and loads. Drawn days with shared names are fired to their timetables and planned again after each pulse, which has to leave just the pulses that weren't fired.
+
+One script runs a day of over 3,000 pulses through the built command. It checks the printed times against the limits, and the sections and counts against the times. It then plans that day again from a log that kept to the plan, from one that broke the limits, from that one with a turnaround, and from one that has yesterday's pulses and leaves out today's loads.
+
+Nothing is proved about how much time or memory `plan` takes.
+
+To check all of this yourself, run `stet prove --thorough`, and then `stet test --thorough --scripts`.

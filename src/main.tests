@@ -7,6 +7,9 @@ pub const example: Str = embed "../examples/day.json"
 const example_report: Str = embed "../examples/day.txt"
 const example_again: Str = embed "../examples/day_again.json"
 const example_again_report: Str = embed "../examples/day_again.txt"
+const small_day: Str = embed "../examples/small_day.json"
+const small_day_again: Str = embed "../examples/small_day_again.json"
+const readme: Str = embed "../README.md"
 
 // Runs the command with each standard input, on one machine that has the example as day.json.
 pub fn run_each(inputs: [Text], arguments: Str = "") -> List<CommandResult> {
@@ -43,6 +46,12 @@ test "the example is timed, from a file or from standard input" with scenarios {
 
 test "the example is planned again" with scenarios {
   expect run(example_again) == CommandResult { stdout: example_again_report }
+}
+
+test "README.md shows the small day, and its reports, as they really are" with scenarios {
+  expect readme.contains("```json\n{small_day}```")
+  printed = run(each(small_day, small_day_again))
+  expect printed.exit_code == 0 and readme.contains("```\n{printed.stdout}```")
 }
 
 test "a day with no pulses has just a summary" with scenarios {
