@@ -1,8 +1,6 @@
 // Reads a day from JSON. README.md describes the file.
 import json { Json }
-import pulse_clock {
-  Day, Firing, Period, Pulse, RecoveryRow, RollingLimit, Seconds, System, Units, Visit,
-}
+import pulse_clock { Day, Firing, Period, Pulse, RecoveryRow, RollingLimit, System, Units, Visit }
 import ./times { ClockTime, Span }
 import ./wrong_day
 
