@@ -60,7 +60,14 @@ pub fn Report.for_day(day: Day) -> Report fails Problem {
       and result.outside_visits.map(visit => visit.period.start).is_sorted()
   }
 
-  arrange(pulse_clock.plan(day), day.shift.end, day.now, visits_outside(day))
+  planned = pulse_clock.plan(day)
+
+  // Without this step, the claim on the shift's section takes a long search.
+  prove every slot in planned.main + planned.standby {
+    slot.start + slot.pulse.length <= day.shift.end
+  }
+
+  arrange(planned, day.shift.end, day.now, visits_outside(day))
 }
 
 // Whether a visit and its clearance have no second in common with the shift.
